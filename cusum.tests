@@ -1,0 +1,40 @@
+test "the warm-up learns the mean and the noise of the readings that aren't missing" {
+  var detector = Detector.new(Settings { smallest_shift: 1.0, warm_up: 3 })
+  detector.add(8.0)
+  detector.add(none)
+  detector.add(12.0)
+  expect detector.baseline() is none and detector.warm_up_left() == 1
+
+  detector.add(10.0)
+  expect detector.baseline()?.level == 10.0 and detector.baseline()?.noise == 2.0
+  expect detector.warm_up_left() == 0 and detector.position == 4
+}
+
+test "small noise isn't lost on a large level" {
+  var detector = Detector.new(Settings { smallest_shift: 1.0, warm_up: 3 })
+  for offset in [-2.0, 2.0, 0.0] { detector.add(1e15 + offset) }
+  expect detector.baseline()?.level == 1e15 and detector.baseline()?.noise == 2.0
+}
+
+test "a bad setting is refused" {
+  smallest_shift = each(0.0, -1.0, 1e-101, 1e101, F64.nan(), F64.infinity())
+  expect Detector.new(Settings { smallest_shift }) fails :smallest_shift
+  expect Detector.new(Settings { smallest_shift: 1.0, warm_up: each(1, 0, -1) }) fails :warm_up
+}
+
+test "a bad reading is refused, and changes nothing" {
+  var detector = Detector.new(Settings { smallest_shift: 1.0, warm_up: 2 })
+  count = each(0..4)
+  for _ in 0..count { detector.add(10.0) }
+
+  before = copy detector
+  bad = each(F64.nan(), F64.infinity(), -F64.infinity(), 1e101, -1e101)
+  expect detector.add(bad) fails BadReading { position: count }
+  expect detector == before
+}
+
+test "a failure says what would be accepted" {
+  expect "{BadSetting.smallest_shift}" == "smallest_shift must be from 1e-100 to 1e+100"
+  expect "{BadSetting.warm_up}" == "warm_up must be at least 2, since one reading shows no noise"
+  expect "{BadReading { position: 7 }}" == "reading 7 must be a number from -1e+100 to 1e+100"
+}
