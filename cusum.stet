@@ -16,15 +16,25 @@ pub data Settings {
   smallest_shift: F64,
   // How many readings the baseline is learned from. Missing ones don't count.
   warm_up: Int = 100,
+  limit: Limit = :false_alarm_every(10_000),
 }
 
-pub type BadSetting = smallest_shift | warm_up
+// How to choose the limit that a total has to cross.
+pub type Limit =
+  // Work it out from the warm-up's noise, aiming for at least this many steady readings between
+  // false alarms, on average.
+  | false_alarm_every(Int)
+  // Use this one, in the units of the readings.
+  | fixed(F64)
+
+pub type BadSetting = smallest_shift | warm_up | limit
 
 BadSetting is Shown {
   fn text(self) -> Text {
     match self {
       :smallest_shift => "smallest_shift must be from {min_shift} to {max_magnitude}"
       :warm_up => "warm_up must be at least 2, since one reading shows no noise"
+      :limit => "limit must be above 0, and a fixed one can't be over {max_magnitude}"
     }
   }
 }
@@ -32,7 +42,26 @@ BadSetting is Shown {
 fn Settings.problem(self) -> BadSetting? {
   if not (min_shift <= @smallest_shift <= max_magnitude) { return :smallest_shift }
   if @warm_up < 2 { return :warm_up }
-  none
+  match @limit {
+    :false_alarm_every(count) => if count > 0 { none } else { :limit }
+    :fixed(limit) => if 0.0 < limit <= max_magnitude { none } else { :limit }
+  }
+}
+
+fn Settings.limit_for(self, noise: F64) -> F64 {
+  match @limit {
+    :fixed(limit) => limit
+    :false_alarm_every(count) => {
+      // For normal noise, total * smallest_shift / noise² is a log-likelihood ratio, which takes at
+      // least e^b steady readings on average to reach b (Lorden, 1971). There are two sides, hence
+      // the 2. The bound is loose, which leaves room for the error in a learned baseline.
+      bound = noise * noise / @smallest_shift * (2.0 * F64(count)).ln()
+
+      // After a warm-up with little or no noise, the bound alone would make an alarm of any one
+      // reading that's off by more than half the smallest shift.
+      max(bound, @smallest_shift)
+    }
+  }
 }
 
 // A reading was NaN, infinite, or further from zero than max_magnitude.
@@ -50,6 +79,15 @@ pub data Baseline {
   level: F64,
   // Their sample standard deviation.
   noise: F64,
+  // A total that goes above this raises an alarm.
+  limit: F64,
+}
+
+fn Baseline.learned(warm_up: WarmUp, settings: Settings) -> Baseline {
+  require warm_up.count >= 2
+
+  noise = warm_up.noise()
+  Baseline { level: warm_up.mean, noise, limit: settings.limit_for(noise) }
 }
 
 type Phase = warming_up(WarmUp) | watching(Baseline)
@@ -60,6 +98,7 @@ pub type Detector {
   pub readonly position: Int,
   phase: Phase,
 }
+  claim @settings.problem() is none
 
 pub fn Detector.new(settings: Settings) -> Detector fails BadSetting {
   if settings.problem() is some(problem) { fail problem }
@@ -73,7 +112,7 @@ pub fn Detector.add(edit self, reading: F64?) fails BadReading {
     if edit @phase is :warming_up(warm_up) {
       warm_up.add(value)
       if warm_up.count == @settings.warm_up {
-        @phase = :watching(Baseline { level: warm_up.mean, noise: warm_up.noise() })
+        @phase = :watching(Baseline.learned(warm_up, @settings))
       }
     }
   }
