@@ -4,6 +4,7 @@
 pub module
 must only panic explicitly
 
+import ./src/side { Side }
 import ./src/warm_up { WarmUp }
 
 // The detector squares readings and divides them by the smallest shift. Within these bounds, that
@@ -90,7 +91,49 @@ fn Baseline.learned(warm_up: WarmUp, settings: Settings) -> Baseline {
   Baseline { level: warm_up.mean, noise, limit: settings.limit_for(noise) }
 }
 
-type Phase = warming_up(WarmUp) | watching(Baseline)
+pub type Direction = up | down
+
+pub data Alarm {
+  direction: Direction,
+  // The position where the shift likely began: the first reading after this side's total was last
+  // zero.
+  start: Int,
+  // The position of the reading that took the total over the limit.
+  position: Int,
+  // The baseline's level.
+  old_level: F64,
+  // The mean of the readings from start to position.
+  new_level: F64,
+}
+
+// The estimated size of the shift, which is negative for a downward one.
+pub fn Alarm.shift(self) -> F64 { @new_level - @old_level }
+
+// The evidence against one baseline.
+type Watch { baseline: Baseline, up: Side, down: Side }
+
+fn Watch.new(baseline: Baseline) -> Watch { Watch { baseline, up: Side.new(), down: Side.new() } }
+
+// The allowance is how much of each deviation is forgiven.
+fn Watch.add(edit self, value: F64, position: Int, allowance: F64) -> Alarm? {
+  old_level = @baseline.level
+  deviation = value - old_level
+  @up.add(deviation - allowance, position)
+  @down.add(-deviation - allowance, position)
+
+  // One reading can raise only one of the totals, so they can't both cross.
+  if @up.total > @baseline.limit {
+    new_level = old_level + (allowance + @up.mean_evidence())
+    Alarm { direction: :up, start: @up.start, position, old_level, new_level }
+  } else if @down.total > @baseline.limit {
+    new_level = old_level - (allowance + @down.mean_evidence())
+    Alarm { direction: :down, start: @down.start, position, old_level, new_level }
+  } else {
+    none
+  }
+}
+
+type Phase = warming_up(WarmUp) | watching(Watch)
 
 pub type Detector {
   pub readonly settings: Settings,
@@ -105,24 +148,44 @@ pub fn Detector.new(settings: Settings) -> Detector fails BadSetting {
   Detector { settings, position: 0, phase: :warming_up(WarmUp.new()) }
 }
 
-// Takes the next reading, or none if it's missing. A reading that's refused takes no position.
-pub fn Detector.add(edit self, reading: F64?) fails BadReading {
-  if reading is some(value) {
-    if not (value.abs() <= max_magnitude) { fail BadReading { position: @position } }
-    if edit @phase is :warming_up(warm_up) {
+// Takes the next reading, or none if it's missing, and returns the alarm that it raises, if any.
+// A reading that's refused takes no position.
+pub fn Detector.add(edit self, reading: F64?) -> Alarm? fails BadReading {
+  position = @position
+  if reading is some(value) and not (value.abs() <= max_magnitude) { fail BadReading { position } }
+  @position += 1
+  value = try reading
+
+  match edit @phase {
+    :warming_up(warm_up) => {
       warm_up.add(value)
       if warm_up.count == @settings.warm_up {
-        @phase = :watching(Baseline.learned(warm_up, @settings))
+        @phase = :watching(Watch.new(Baseline.learned(warm_up, @settings)))
       }
+
+      none
+    }
+    :watching(watch) => {
+      alarm = try watch.add(value, position, allowance: @settings.smallest_shift / 2.0)
+      watch = Watch.new(watch.baseline)
+      alarm
     }
   }
-
-  @position += 1
 }
 
 // Returns none during a warm-up.
 pub fn Detector.baseline(self) -> Baseline? {
-  if @phase is :watching(baseline) { baseline } else { none }
+  if @phase is :watching(watch) { watch.baseline } else { none }
+}
+
+// The evidence so far for a shift in that direction, to set beside the baseline's limit. It's zero
+// during a warm-up and just after an alarm.
+pub fn Detector.total(self, direction: Direction) -> F64 {
+  :watching(watch) = @phase else return 0.0
+  match direction {
+    :up => watch.up.total
+    :down => watch.down.total
+  }
 }
 
 // How many more readings the warm-up needs, which is 0 once it's over.

@@ -1,24 +1,24 @@
 test "the warm-up learns the mean and the noise of the readings that aren't missing" {
   var detector = Detector.new(Settings { smallest_shift: 1.0, warm_up: 3 })
-  detector.add(8.0)
-  detector.add(none)
-  detector.add(12.0)
+  _ = detector.add(8.0)
+  _ = detector.add(none)
+  _ = detector.add(12.0)
   expect detector.baseline() is none and detector.warm_up_left() == 1
 
-  detector.add(10.0)
+  _ = detector.add(10.0)
   expect detector.baseline()?.level == 10.0 and detector.baseline()?.noise == 2.0
   expect detector.warm_up_left() == 0 and detector.position == 4
 }
 
 test "small noise isn't lost on a large level" {
   var detector = Detector.new(Settings { smallest_shift: 1.0, warm_up: 3 })
-  for offset in [-2.0, 2.0, 0.0] { detector.add(1e15 + offset) }
+  for offset in [-2.0, 2.0, 0.0] { _ = detector.add(1e15 + offset) }
   expect detector.baseline()?.level == 1e15 and detector.baseline()?.noise == 2.0
 }
 
 fn limit_after(warm_up: [F64], smallest_shift: F64, limit: Limit) -> F64 {
   var detector = Detector.new(Settings { smallest_shift, warm_up: warm_up.size, limit })
-  for value in warm_up { detector.add(value) }
+  for value in warm_up { _ = detector.add(value) }
   detector.baseline()?.limit else panic("the warm-up is over")
 }
 
@@ -56,7 +56,7 @@ test "a bad setting is refused" {
 test "a bad reading is refused, and changes nothing" {
   var detector = Detector.new(Settings { smallest_shift: 1.0, warm_up: 2 })
   count = each(0..4)
-  for _ in 0..count { detector.add(10.0) }
+  for _ in 0..count { _ = detector.add(10.0) }
 
   before = copy detector
   bad = each(F64.nan(), F64.infinity(), -F64.infinity(), 1e101, -1e101)
@@ -69,4 +69,74 @@ test "a failure says what would be accepted" {
   expect "{BadSetting.warm_up}" == "warm_up must be at least 2, since one reading shows no noise"
   expect "{BadSetting.limit}" == "limit must be above 0, and a fixed one can't be over 1e+100"
   expect "{BadReading { position: 7 }}" == "reading 7 must be a number from -1e+100 to 1e+100"
+}
+
+// Its baseline is 10, it forgives 1 of each deviation, and its limit is 4. Its next position is 2.
+fn watching_ten() -> Detector {
+  var detector = Detector.new(Settings { smallest_shift: 2.0, warm_up: 2, limit: :fixed(4.0) })
+  for value in [9.0, 11.0] { _ = detector.add(value) }
+  detector
+}
+
+fn alarms_of(edit detector: Detector, readings: [F64?]) -> List<Alarm> {
+  var alarms = List<Alarm>()
+  for reading in readings {
+    if detector.add(reading) is some(alarm) { alarms.push(alarm) }
+  }
+
+  alarms
+}
+
+test "a rise is dated from the first reading after the total was last zero" {
+  var detector = watching_ten()
+
+  // The upward total goes 2, 0, 2, 1, 3, 6.
+  alarms = alarms_of(edit detector, [13.0, 9.0, 13.0, 10.0, 13.0, 14.0])
+  expect alarms
+    == [Alarm { direction: :up, start: 4, position: 7, old_level: 10.0, new_level: 12.5 }]
+  expect alarms[0].shift() == 2.5
+  expect detector.total(:up) == 0.0
+}
+
+test "a fall is the mirror of a rise" {
+  var detector = watching_ten()
+  alarms = alarms_of(edit detector, [7.0, 11.0, 7.0, 10.0, 7.0, 6.0])
+  expect alarms
+    == [Alarm { direction: :down, start: 4, position: 7, old_level: 10.0, new_level: 7.5 }]
+  expect alarms[0].shift() == -2.5
+}
+
+test "a total that only reaches the limit hasn't crossed it" {
+  var detector = watching_ten()
+  expect detector.add(15.0) is none and detector.total(:up) == 4.0
+  expect detector.add(5.0) is none and detector.total(:down) == 4.0
+}
+
+test "a deviation of half the smallest shift is forgiven forever" {
+  var detector = watching_ten()
+  value = each(9.0, 11.0)
+  for _ in 0..1000 { expect detector.add(value) is none }
+  expect detector.total(:up) == 0.0 and detector.total(:down) == 0.0
+}
+
+test "a missing reading takes a position, but is no start and no part of the new level" {
+  var detector = watching_ten()
+  alarms = alarms_of(edit detector, [none, 13.0, none, none, 14.0])
+  expect alarms
+    == [Alarm { direction: :up, start: 3, position: 6, old_level: 10.0, new_level: 13.5 }]
+}
+
+test "no reading of the warm-up raises an alarm, or counts as evidence" {
+  var detector = Detector.new(Settings { smallest_shift: 2.0, warm_up: 4, limit: :fixed(4.0) })
+  expect alarms_of(edit detector, [0.0, 0.0, -1000.0, 1000.0]).is_empty()
+  expect detector.total(:up) == 0.0 and detector.total(:down) == 0.0
+}
+
+test "a very slow drift can't hide" {
+  var detector = watching_ten()
+  alarms = alarms_of(edit detector, List.filled_by(1200, i => some(10.0 + F64(i) / 1024.0)))
+  expect alarms[0].direction == :up and alarms[0].old_level == 10.0
+
+  // The 1,026th reading is the first that's more than 1 too high, and 1 + 2 + … + 91 > 4 * 1024.
+  expect alarms[0].start == 2 + 1025 and alarms[0].position == 2 + 1025 + 90
 }

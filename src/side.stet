@@ -1,0 +1,27 @@
+// One side's cumulative sum, and the run of readings that has kept it above zero.
+
+pub type Side {
+  pub readonly total: F64,
+  // The position of the first reading after the total was last zero. It means nothing while the
+  // total is zero.
+  pub readonly start: Int,
+  // How many readings have been added since the total was last zero.
+  pub readonly count: Int,
+}
+
+pub fn Side.new() -> Side { Side { total: 0.0, start: 0, count: 0 } }
+
+// Adds a reading's evidence, which is negative if it speaks against a shift.
+pub fn Side.add(edit self, evidence: F64, position: Int) {
+  total = @total + evidence
+  if total > 0.0 {
+    if @count == 0 { @start = position }
+    @total = total
+    @count += 1
+  } else {
+    self = Side.new()
+  }
+}
+
+// The total hasn't been raised back to zero during the run, so it's the sum of the run's evidence.
+pub fn Side.mean_evidence(self) -> F64 { @total / F64(@count) }
