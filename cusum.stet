@@ -18,6 +18,7 @@ pub data Settings {
   // How many readings the baseline is learned from. Missing ones don't count.
   warm_up: Int = 100,
   limit: Limit = :false_alarm_every(10_000),
+  after_alarm: AfterAlarm = :relearn,
 }
 
 // How to choose the limit that a total has to cross.
@@ -27,6 +28,12 @@ pub type Limit =
   | false_alarm_every(Int)
   // Use this one, in the units of the readings.
   | fixed(F64)
+
+pub type AfterAlarm =
+  // Start a new warm-up, so that the new level becomes normal and the shift is reported once.
+  | relearn
+  // Start both totals again from zero, so that the alarm repeats for as long as the shift lasts.
+  | keep_baseline
 
 pub type BadSetting = smallest_shift | warm_up | limit
 
@@ -167,11 +174,19 @@ pub fn Detector.add(edit self, reading: F64?) -> Alarm? fails BadReading {
     }
     :watching(watch) => {
       alarm = try watch.add(value, position, allowance: @settings.smallest_shift / 2.0)
-      watch = Watch.new(watch.baseline)
+      match @settings.after_alarm {
+        :relearn => @relearn()
+        :keep_baseline => watch = Watch.new(watch.baseline)
+      }
+
       alarm
     }
   }
 }
+
+// Forgets the baseline and the totals, and starts a new warm-up, as you might after a machine has
+// been adjusted. Positions carry on.
+pub fn Detector.relearn(edit self) { @phase = :warming_up(WarmUp.new()) }
 
 // Returns none during a warm-up.
 pub fn Detector.baseline(self) -> Baseline? {

@@ -72,8 +72,9 @@ test "a failure says what would be accepted" {
 }
 
 // Its baseline is 10, it forgives 1 of each deviation, and its limit is 4. Its next position is 2.
-fn watching_ten() -> Detector {
-  var detector = Detector.new(Settings { smallest_shift: 2.0, warm_up: 2, limit: :fixed(4.0) })
+fn watching_ten(after_alarm: AfterAlarm = :keep_baseline) -> Detector {
+  settings = Settings { smallest_shift: 2.0, warm_up: 2, limit: :fixed(4.0), after_alarm }
+  var detector = Detector.new(settings)
   for value in [9.0, 11.0] { _ = detector.add(value) }
   detector
 }
@@ -139,4 +140,31 @@ test "a very slow drift can't hide" {
 
   // The 1,026th reading is the first that's more than 1 too high, and 1 + 2 + … + 91 > 4 * 1024.
   expect alarms[0].start == 2 + 1025 and alarms[0].position == 2 + 1025 + 90
+}
+
+test "after relearning, a shift is reported once, and the next is measured from its level" {
+  var detector = watching_ten(:relearn)
+  expect alarms_of(edit detector, [14.0, 14.0, 14.0, 14.0, 14.0, 14.0, 10.0, 10.0]) == [
+    Alarm { direction: :up, start: 2, position: 3, old_level: 10.0, new_level: 14.0 },
+    Alarm { direction: :down, start: 8, position: 9, old_level: 14.0, new_level: 10.0 },
+  ]
+}
+
+test "against a kept baseline, the alarm repeats until the shift is over" {
+  var detector = watching_ten(:keep_baseline)
+  expect alarms_of(edit detector, [14.0, 14.0, 14.0, 14.0, 10.0, 10.0, 10.0]) == [
+    Alarm { direction: :up, start: 2, position: 3, old_level: 10.0, new_level: 14.0 },
+    Alarm { direction: :up, start: 4, position: 5, old_level: 10.0, new_level: 14.0 },
+  ]
+}
+
+test "relearn forgets everything but the position" {
+  var detector = watching_ten()
+  _ = detector.add(14.0)
+  detector.relearn()
+  expect detector.baseline() is none and detector.warm_up_left() == 2
+  expect detector.total(:up) == 0.0 and detector.position == 3
+
+  expect alarms_of(edit detector, [50.0, 52.0]).is_empty()
+  expect detector.baseline()?.level == 51.0
 }
