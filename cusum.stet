@@ -207,3 +207,37 @@ pub fn Detector.total(self, direction: Direction) -> F64 {
 pub fn Detector.warm_up_left(self) -> Int {
   if @phase is :warming_up(warm_up) { @settings.warm_up - warm_up.count } else { 0 }
 }
+
+// A series had no reading after its warm-up. An empty list of alarms would say that it was steady,
+// when none of it was watched.
+pub data TooShort { readings: Int, warm_up: Int }
+
+TooShort is Shown {
+  fn text(self) -> Text {
+    "the series has {@readings.with_noun("reading", "readings")}, and warm_up takes {@warm_up}"
+  }
+}
+
+// Runs a new detector over a whole series, and returns its alarms in order. Their positions are
+// indexes into the series.
+pub fn find_shifts(readings: [F64], settings: Settings) -> List<Alarm>
+    fails BadSetting | BadReading | TooShort {
+  alarms_in(readings, settings, value => some(value))
+}
+
+// The same, for a series in which some readings are missing.
+pub fn find_shifts_with_gaps(readings: [F64?], settings: Settings) -> List<Alarm>
+    fails BadSetting | BadReading | TooShort {
+  alarms_in(readings, settings, reading => reading)
+}
+
+fn alarms_in<T>(items: [T], settings: Settings, reading_of: fn(T) -> F64?) -> List<Alarm> {
+  var detector = Detector.new(settings), alarms = List<Alarm>()
+  for item in items {
+    if detector.add(reading_of(item)) is some(alarm) { alarms.push(alarm) }
+  }
+
+  readings = items.count(item => reading_of(item) is not none)
+  if readings <= settings.warm_up { fail TooShort { readings, warm_up: settings.warm_up } }
+  alarms
+}

@@ -168,3 +168,32 @@ test "relearn forgets everything but the position" {
   expect alarms_of(edit detector, [50.0, 52.0]).is_empty()
   expect detector.baseline()?.level == 51.0
 }
+
+test "a whole series can be searched at once" {
+  settings = Settings { smallest_shift: 2.0, warm_up: 2 }
+  expect find_shifts([10.0, 10.0, 10.0, 12.0, 12.0, 12.0, 12.0], settings)
+    == [Alarm { direction: :up, start: 3, position: 5, old_level: 10.0, new_level: 12.0 }]
+
+  expect find_shifts_with_gaps([10.0, none, 10.0, 8.0, none, 8.0, 8.0], settings)
+    == [Alarm { direction: :down, start: 3, position: 6, old_level: 10.0, new_level: 8.0 }]
+}
+
+test "a search fails at a bad setting, or at the first bad reading" {
+  expect find_shifts([], Settings { smallest_shift: 0.0 }) fails BadSetting.smallest_shift
+  expect find_shifts([1.0, F64.nan(), 1e200], Settings { smallest_shift: 1.0 }) fails BadReading {
+    position: 1,
+  }
+}
+
+test "a series that's all warm-up isn't called steady" {
+  settings = Settings { smallest_shift: 1.0, warm_up: 2 }
+  expect find_shifts([], settings) fails TooShort { readings: 0, warm_up: 2 }
+  expect find_shifts_with_gaps([1.0, 1.0, none], settings) fails TooShort {
+    readings: 2,
+    warm_up: 2,
+  }
+
+  expect find_shifts([1.0, 1.0, 1.0], settings).is_empty()
+  expect "{TooShort { readings: 80, warm_up: 100 }}"
+    == "the series has 80 readings, and warm_up takes 100"
+}
