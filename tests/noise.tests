@@ -1,0 +1,79 @@
+// Tries the default settings on seeded normal noise, and on extreme numbers.
+import cusum { AfterAlarm, Detector, Direction, Limit, Settings, find_shifts }
+import random
+
+const normal_level = 500.0
+const noise = 2.0
+
+fn noisy(edit rng: random.Rng, level: F64, count: Size) -> List<F64> {
+  List.filled_by(count, _ => level + noise * rng.normal())
+}
+
+test "steady readings raise no more false alarms than were asked for" {
+  var rng = random.new(1)
+  readings = noisy(edit rng, normal_level, 500_000)
+  settings = Settings { smallest_shift: noise * each(0.5, 1.0, 2.0) }
+  expect find_shifts(readings, settings).size <= readings.size / 10_000
+}
+
+test "a shift the size of the noise is found, dated and measured" {
+  var rng = random.new(2)
+  direction = each(Direction.all)
+  shift = if direction == :up { noise } else { -noise }
+
+  var delays = List<Int>(), start_errors = List<Int>(), sizes = List<F64>()
+  for _ in 0..201 {
+    readings = noisy(edit rng, normal_level, 120) + noisy(edit rng, normal_level + shift, 300)
+    alarm = find_shifts(readings, Settings { smallest_shift: noise })[0]
+    expect alarm.direction == direction
+    delays.push(alarm.position - 120)
+    start_errors.push((alarm.start - 120).abs())
+    sizes.push(alarm.shift() / shift)
+  }
+
+  // These are medians. The size errs high, since a run that happens to be high crosses first.
+  expect 14 <= delays.sorted()[100] <= 22
+  expect start_errors.sorted()[100] <= 3
+  expect 1.0 <= sizes.sorted()[100] <= 1.2
+}
+
+// Most of the floats that are generated are out of range, so these make up the difference.
+table Extreme   | value: F64 {
+  highest       | 1e100
+  lowest        | -1e100
+  one           | 1.0
+  just_over_one | 1.0000000000000002
+  tiny          | 5e-324
+  zero          | 0.0
+}
+
+type Step = extreme(Extreme) | other(F64) | miss
+
+test "no accepted reading leads to an infinity or a NaN" (
+  steps: List<Step>,
+  after_alarm: AfterAlarm,
+) {
+  smallest_shift = each(cusum.min_shift, 1.0, cusum.max_magnitude)
+  limit: Limit = each(:false_alarm_every(Int.max_value()), :fixed(5e-324))
+  var detector = Detector.new(Settings { smallest_shift, warm_up: 3, limit, after_alarm })
+
+  for step in steps {
+    reading: F64? = match step {
+      :extreme(extreme) => extreme.value
+      :other(value) => value
+      :miss => none
+    }
+
+    if reading is some(value) and (value.is_nan() or value.abs() > 1e100) {
+      expect detector.add(value) fails cusum.BadReading { .. }
+    } else if detector.add(reading) is some(alarm) {
+      expect alarm.new_level.is_finite() and alarm.shift().is_finite()
+      expect if alarm.direction == :up { alarm.shift() > 0.0 } else { alarm.shift() < 0.0 }
+    }
+
+    expect Direction.all.all(direction => detector.total(direction).is_finite())
+    if detector.baseline() is some(baseline) {
+      expect [baseline.level, baseline.noise, baseline.limit].all(number => number.is_finite())
+    }
+  }
+}
