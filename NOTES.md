@@ -9,6 +9,6 @@
 2. My baseline doesn't move while evidence accumulates, so a drift can't hide itself.
 3. I get an alarm exactly when the upward or the downward total crosses the limit.
 4. An alarm's start is exactly the first reading after that side's total was last zero.
-5. An alarm's new level is the mean of the readings since its start, and is on the side that it names.
+5. An alarm's new level is the mean of the readings since its start, and its shift points the way that it names.
 6. A missing reading adds no evidence, and takes none away.
 7. A reading that isn't a usable number is refused, and can't spoil the detector.

@@ -109,12 +109,12 @@ pub data Alarm {
   position: Int,
   // The baseline's level.
   old_level: F64,
-  // The mean of the readings from start to position.
-  new_level: F64,
+  // How far the level is estimated to have moved, which is negative for a downward shift.
+  shift: F64,
 }
 
-// The estimated size of the shift, which is negative for a downward one.
-pub fn Alarm.shift(self) -> F64 { @new_level - @old_level }
+// The estimated new level, which is the mean of the readings from start to position.
+pub fn Alarm.new_level(self) -> F64 { @old_level + @shift }
 
 // The evidence against one baseline.
 type Watch { baseline: Baseline, up: Side, down: Side }
@@ -130,11 +130,11 @@ fn Watch.add(edit self, value: F64, position: Int, allowance: F64) -> Alarm? {
 
   // One reading can raise only one of the totals, so they can't both cross.
   if @up.total > @baseline.limit {
-    new_level = old_level + (allowance + @up.mean_evidence())
-    Alarm { direction: :up, start: @up.start, position, old_level, new_level }
+    shift = allowance + @up.mean_evidence()
+    Alarm { direction: :up, start: @up.start, position, old_level, shift }
   } else if @down.total > @baseline.limit {
-    new_level = old_level - (allowance + @down.mean_evidence())
-    Alarm { direction: :down, start: @down.start, position, old_level, new_level }
+    shift = -(allowance + @down.mean_evidence())
+    Alarm { direction: :down, start: @down.start, position, old_level, shift }
   } else {
     none
   }

@@ -93,18 +93,16 @@ test "a rise is dated from the first reading after the total was last zero" {
 
   // The upward total goes 2, 0, 2, 1, 3, 6.
   alarms = alarms_of(edit detector, [13.0, 9.0, 13.0, 10.0, 13.0, 14.0])
-  expect alarms
-    == [Alarm { direction: :up, start: 4, position: 7, old_level: 10.0, new_level: 12.5 }]
-  expect alarms[0].shift() == 2.5
+  expect alarms == [Alarm { direction: :up, start: 4, position: 7, old_level: 10.0, shift: 2.5 }]
+  expect alarms[0].new_level() == 12.5
   expect detector.total(:up) == 0.0
 }
 
 test "a fall is the mirror of a rise" {
   var detector = watching_ten()
   alarms = alarms_of(edit detector, [7.0, 11.0, 7.0, 10.0, 7.0, 6.0])
-  expect alarms
-    == [Alarm { direction: :down, start: 4, position: 7, old_level: 10.0, new_level: 7.5 }]
-  expect alarms[0].shift() == -2.5
+  expect alarms == [Alarm { direction: :down, start: 4, position: 7, old_level: 10.0, shift: -2.5 }]
+  expect alarms[0].new_level() == 7.5
 }
 
 test "a total that only reaches the limit hasn't crossed it" {
@@ -123,8 +121,7 @@ test "a deviation of half the smallest shift is forgiven forever" {
 test "a missing reading takes a position, but is no start and no part of the new level" {
   var detector = watching_ten()
   alarms = alarms_of(edit detector, [none, 13.0, none, none, 14.0])
-  expect alarms
-    == [Alarm { direction: :up, start: 3, position: 6, old_level: 10.0, new_level: 13.5 }]
+  expect alarms == [Alarm { direction: :up, start: 3, position: 6, old_level: 10.0, shift: 3.5 }]
 }
 
 test "no reading of the warm-up raises an alarm, or counts as evidence" {
@@ -145,16 +142,16 @@ test "a very slow drift can't hide" {
 test "after relearning, a shift is reported once, and the next is measured from its level" {
   var detector = watching_ten(:relearn)
   expect alarms_of(edit detector, [14.0, 14.0, 14.0, 14.0, 14.0, 14.0, 10.0, 10.0]) == [
-    Alarm { direction: :up, start: 2, position: 3, old_level: 10.0, new_level: 14.0 },
-    Alarm { direction: :down, start: 8, position: 9, old_level: 14.0, new_level: 10.0 },
+    Alarm { direction: :up, start: 2, position: 3, old_level: 10.0, shift: 4.0 },
+    Alarm { direction: :down, start: 8, position: 9, old_level: 14.0, shift: -4.0 },
   ]
 }
 
 test "against a kept baseline, the alarm repeats until the shift is over" {
   var detector = watching_ten(:keep_baseline)
   expect alarms_of(edit detector, [14.0, 14.0, 14.0, 14.0, 10.0, 10.0, 10.0]) == [
-    Alarm { direction: :up, start: 2, position: 3, old_level: 10.0, new_level: 14.0 },
-    Alarm { direction: :up, start: 4, position: 5, old_level: 10.0, new_level: 14.0 },
+    Alarm { direction: :up, start: 2, position: 3, old_level: 10.0, shift: 4.0 },
+    Alarm { direction: :up, start: 4, position: 5, old_level: 10.0, shift: 4.0 },
   ]
 }
 
@@ -172,10 +169,10 @@ test "relearn forgets everything but the position" {
 test "a whole series can be searched at once" {
   settings = Settings { smallest_shift: 2.0, warm_up: 2 }
   expect find_shifts([10.0, 10.0, 10.0, 12.0, 12.0, 12.0, 12.0], settings)
-    == [Alarm { direction: :up, start: 3, position: 5, old_level: 10.0, new_level: 12.0 }]
+    == [Alarm { direction: :up, start: 3, position: 5, old_level: 10.0, shift: 2.0 }]
 
   expect find_shifts_with_gaps([10.0, none, 10.0, 8.0, none, 8.0, 8.0], settings)
-    == [Alarm { direction: :down, start: 3, position: 6, old_level: 10.0, new_level: 8.0 }]
+    == [Alarm { direction: :down, start: 3, position: 6, old_level: 10.0, shift: -2.0 }]
 }
 
 test "a search fails at a bad setting, or at the first bad reading" {
@@ -196,4 +193,13 @@ test "a series that's all warm-up isn't called steady" {
   expect find_shifts([1.0, 1.0, 1.0], settings).is_empty()
   expect "{TooShort { readings: 80, warm_up: 100 }}"
     == "the series has 80 readings, and warm_up takes 100"
+}
+
+test "a shift that's too small to show in the new level still has a size" {
+  // Floats near this level are 2 apart.
+  level = 1e16
+  settings = Settings { smallest_shift: 0.25, warm_up: 2, limit: :fixed(3.0) }
+  [alarm] = find_shifts([level, level, level + 2.0, level, level, level, level + 2.0], settings)
+    else panic("one alarm")
+  expect alarm.new_level() == level and alarm.shift.is_near(0.8, 1e-12)
 }

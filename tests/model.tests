@@ -90,7 +90,7 @@ fn add_to_both(edit detector: Detector, edit model: Model, reading: Int?) {
 
   if actual is some(alarm) and expected is some(wanted) {
     expect alarm.position == model.readings.size - 1 and old_level == alarm.old_level
-    expect alarm.new_level.is_near(wanted.new_level, 1e-12)
+    expect alarm.new_level().is_near(wanted.new_level, 1e-12)
   }
 }
 

@@ -28,7 +28,7 @@ test "a shift the size of the noise is found, dated and measured" {
     expect alarm.direction == direction
     delays.push(alarm.position - 120)
     start_errors.push((alarm.start - 120).abs())
-    sizes.push(alarm.shift() / shift)
+    sizes.push(alarm.shift / shift)
   }
 
   // These are medians. The size errs high, since a run that happens to be high crosses first.
@@ -67,8 +67,8 @@ test "no accepted reading leads to an infinity or a NaN" (
     if reading is some(value) and (value.is_nan() or value.abs() > 1e100) {
       expect detector.add(value) fails cusum.BadReading { .. }
     } else if detector.add(reading) is some(alarm) {
-      expect alarm.new_level.is_finite() and alarm.shift().is_finite()
-      expect if alarm.direction == :up { alarm.shift() > 0.0 } else { alarm.shift() < 0.0 }
+      expect alarm.new_level().is_finite() and alarm.shift.is_finite()
+      expect if alarm.direction == :up { alarm.shift > 0.0 } else { alarm.shift < 0.0 }
     }
 
     expect Direction.all.all(direction => detector.total(direction).is_finite())
