@@ -149,8 +149,14 @@ pub type Detector {
   phase: Phase,
 }
   claim @settings.problem() is none
+  claim if @phase is :warming_up(warm_up) { warm_up.count < @settings.warm_up }
 
 pub fn Detector.new(settings: Settings) -> Detector fails BadSetting {
+  claim fails == (settings.problem() is not none)
+  claim if succeeds {
+    identical(result.settings, settings) and result.position == 0 and result.is_starting_warm_up()
+  }
+
   if settings.problem() is some(problem) { fail problem }
   Detector { settings, position: 0, phase: :warming_up(WarmUp.new()) }
 }
@@ -158,6 +164,32 @@ pub fn Detector.new(settings: Settings) -> Detector fails BadSetting {
 // Takes the next reading, or none if it's missing, and returns the alarm that it raises, if any.
 // A reading that's refused takes no position.
 pub fn Detector.add(edit self, reading: F64?) -> Alarm? fails BadReading {
+  spec before = old self
+
+  // Only an unusable number is refused, and it changes nothing.
+  claim fails == (reading is some(value) and not (-1e100 <= value <= 1e100))
+  claim if fails { identical(self, before) } else { @position == before.position + 1 }
+  claim identical(@settings, before.settings)
+
+  // A missing reading only takes a position.
+  claim if reading is none {
+    succeeds and result is none and identical(@phase, before.phase)
+  }
+
+  // A warm-up raises no alarm, and each reading brings its end one nearer.
+  claim if succeeds and reading is not none and before.baseline() is none {
+    result is none and @warm_up_left() == before.warm_up_left() - 1
+  }
+
+  // The baseline is frozen until an alarm, and stays so afterward if the settings say to keep it.
+  claim if succeeds and before.baseline() is not none {
+    if result is not none and @settings.after_alarm == :relearn {
+      @is_starting_warm_up()
+    } else {
+      identical(@baseline(), before.baseline())
+    }
+  }
+
   position = @position
   if reading is some(value) and not (value.abs() <= max_magnitude) { fail BadReading { position } }
   @position += 1
@@ -186,7 +218,12 @@ pub fn Detector.add(edit self, reading: F64?) -> Alarm? fails BadReading {
 
 // Forgets the baseline and the totals, and starts a new warm-up, as you might after a machine has
 // been adjusted. Positions carry on.
-pub fn Detector.relearn(edit self) { @phase = :warming_up(WarmUp.new()) }
+pub fn Detector.relearn(edit self) {
+  claim @is_starting_warm_up()
+  claim @position == old @position and identical(@settings, old @settings)
+
+  @phase = :warming_up(WarmUp.new())
+}
 
 // Returns none during a warm-up.
 pub fn Detector.baseline(self) -> Baseline? {
@@ -205,6 +242,8 @@ pub fn Detector.total(self, direction: Direction) -> F64 {
 
 // How many more readings the warm-up needs, which is 0 once it's over.
 pub fn Detector.warm_up_left(self) -> Int {
+  claim result >= 0 and (result == 0) == (@baseline() is not none)
+
   if @phase is :warming_up(warm_up) { @settings.warm_up - warm_up.count } else { 0 }
 }
 
@@ -240,4 +279,10 @@ fn alarms_in<T>(items: [T], settings: Settings, reading_of: fn(T) -> F64?) -> Li
   readings = items.count(item => reading_of(item) is not none)
   if readings <= settings.warm_up { fail TooShort { readings, warm_up: settings.warm_up } }
   alarms
+}
+
+// The claims above are written in terms of these definitions, which are never compiled.
+
+pub spec fn Detector.is_starting_warm_up(self) -> Bool {
+  @baseline() is none and @warm_up_left() == @settings.warm_up
 }
