@@ -123,6 +123,12 @@ fn Watch.new(baseline: Baseline) -> Watch { Watch { baseline, up: Side.new(), do
 
 // The allowance is how much of each deviation is forgiven.
 fn Watch.add(edit self, value: F64, position: Int, allowance: F64) -> Alarm? {
+  proved require allowance >= 0.0, not (@baseline.limit < 0.0)
+
+  claim if result is some(alarm) {
+    if alarm.direction == :up { alarm.shift >= 0.0 } else { alarm.shift <= 0.0 }
+  }
+
   old_level = @baseline.level
   deviation = value - old_level
   @up.add(deviation - allowance, position)
@@ -150,6 +156,9 @@ pub type Detector {
 }
   claim @settings.problem() is none
   claim if @phase is :warming_up(warm_up) { warm_up.count < @settings.warm_up }
+  claim if @phase is :watching(watch) {
+    not (watch.up.total > watch.baseline.limit) and not (watch.down.total > watch.baseline.limit)
+  }
 
 pub fn Detector.new(settings: Settings) -> Detector fails BadSetting {
   claim fails == (settings.problem() is not none)
@@ -190,6 +199,37 @@ pub fn Detector.add(edit self, reading: F64?) -> Alarm? fails BadReading {
     }
   }
 
+  // An alarm is raised exactly when a total crosses the limit, and names that side.
+  claim if succeeds and reading is some(value) and before.baseline() is some(baseline) {
+    if result is some(alarm) {
+      before.total_with(value, alarm.direction) > baseline.limit
+        and alarm.start == before.run_start(alarm.direction)
+        and alarm.position == before.position
+        and identical(alarm.old_level, baseline.level)
+    } else {
+      every direction: Direction {
+        @total(direction) == before.total_with(value, direction)
+          and not (@total(direction) > baseline.limit)
+      }
+    }
+  }
+
+  // No evidence is used for two alarms.
+  claim if succeeds and result is not none { @total(:up) == 0.0 and @total(:down) == 0.0 }
+
+  // A run keeps its start for as long as its total stays above zero.
+  claim every direction: Direction {
+    if @total(direction) > 0.0 { @run_start(direction) == before.run_start(direction) }
+  }
+
+  // A reading never raises an alarm in one direction if it's on the other side of the baseline.
+  claim if succeeds and result is some(alarm) {
+    reading is some(value) and match alarm.direction {
+      :up => value > alarm.old_level and alarm.shift >= 0.0
+      :down => value < alarm.old_level and alarm.shift <= 0.0
+    }
+  }
+
   position = @position
   if reading is some(value) and not (value.abs() <= max_magnitude) { fail BadReading { position } }
   @position += 1
@@ -207,7 +247,7 @@ pub fn Detector.add(edit self, reading: F64?) -> Alarm? fails BadReading {
     :watching(watch) => {
       alarm = try watch.add(value, position, allowance: @settings.smallest_shift / 2.0)
       match @settings.after_alarm {
-        :relearn => @relearn()
+        :relearn => @phase = :warming_up(WarmUp.new())
         :keep_baseline => watch = Watch.new(watch.baseline)
       }
 
@@ -233,6 +273,9 @@ pub fn Detector.baseline(self) -> Baseline? {
 // The evidence so far for a shift in that direction, to set beside the baseline's limit. It's zero
 // during a warm-up and just after an alarm.
 pub fn Detector.total(self, direction: Direction) -> F64 {
+  claim result >= 0.0
+  claim if @baseline() is none { result == 0.0 }
+
   :watching(watch) = @phase else return 0.0
   match direction {
     :up => watch.up.total
@@ -285,4 +328,22 @@ fn alarms_in<T>(items: [T], settings: Settings, reading_of: fn(T) -> F64?) -> Li
 
 pub spec fn Detector.is_starting_warm_up(self) -> Bool {
   @baseline() is none and @warm_up_left() == @settings.warm_up
+}
+
+// A side's total with one more reading: its deviation is added, less half the smallest shift, and
+// the total stops at zero.
+pub spec fn Detector.total_with(self, value: F64, direction: Direction) -> F64 {
+  baseline = @baseline() else return 0.0
+  deviation = if direction == :up { value - baseline.level } else { -(value - baseline.level) }
+  total = @total(direction) + (deviation - @settings.smallest_shift / 2.0)
+  if total > 0.0 { total } else { 0.0 }
+}
+
+// Where a side's run began, or the next position if its total is zero.
+pub spec fn Detector.run_start(self, direction: Direction) -> Int {
+  if @total(direction) > 0.0 and @phase is :watching(watch) {
+    if direction == :up { watch.up.start } else { watch.down.start }
+  } else {
+    @position
+  }
 }

@@ -8,6 +8,7 @@ pub type Side {
   // How many readings have been added since the total was last zero.
   pub readonly count: Int,
 }
+  claim (@count == 0 and @total == 0.0) or (@count > 0 and @total > 0.0)
 
 pub fn Side.new() -> Side { Side { total: 0.0, start: 0, count: 0 } }
 
@@ -24,4 +25,10 @@ pub fn Side.add(edit self, evidence: F64, position: Int) {
 }
 
 // The total hasn't been raised back to zero during the run, so it's the sum of the run's evidence.
-pub fn Side.mean_evidence(self) -> F64 { @total / F64(@count) }
+pub fn Side.mean_evidence(self) -> F64 {
+  require @count > 0
+
+  claim result >= 0.0
+
+  @total / F64(@count)
+}
