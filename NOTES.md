@@ -12,3 +12,11 @@
 5. An alarm's new level is the mean of the readings since its start, and its shift points the way that it names.
 6. A missing reading adds no evidence, and takes none away.
 7. A reading that isn't a usable number is refused, and can't spoil the detector.
+
+## Other rules
+- The limit that's worked out is noise² ÷ smallest_shift × ln(2 × count), where noise is the warm-up's sample standard deviation. It's never less than smallest_shift, so a warm-up with no noise doesn't make the detector hair-trigger.
+- A total that's just at the limit hasn't crossed it.
+- Totals are F64s, and zero means exactly zero. Decimals that cancel on paper can leave a rounding error above zero, and then the run goes on.
+- A refused reading takes no position. To keep positions in step with your own list, add `none` in its place.
+- smallest_shift is from 1e-100 to 1e100, and a fixed limit is above 0 and at most 1e100. With the bound on readings, that keeps the arithmetic from overflowing. The count for `:false_alarm_every` is at least 1.
+- Neither the readings that raised an alarm nor the warm-up's own readings count toward what comes next: a new warm-up begins with the reading after the alarm, and the totals with the reading after the warm-up.

@@ -1,2 +1,74 @@
 # cusum
-A two-sided cumulative sum (CUSUM) detector. It learns a baseline, notices small lasting shifts, and estimates when each began and how large it is.
+A two-sided cumulative sum (CUSUM) detector. It learns a baseline, notices small lasting shifts that hide in the noise, and estimates when each began and how large it is.
+
+Add it to your program with `stet add PATH/TO/THIS/FOLDER local/cusum`, and then:
+
+```stet
+import local/cusum { Detector, Settings }
+
+fn main() {
+  // This warm-up is short to keep the example small. Real data wants a longer one.
+  var detector = Detector.new(Settings { smallest_shift: 2.0, warm_up: 4 })
+
+  weights: List<F64?> = [499.0, 501.0, 500.0, 500.0, 500.5, 502.0, none, 503.0, 502.5]
+  for weight in weights {
+    if detector.add(weight) is some(alarm) {
+      Console.print("{alarm.direction} to {alarm.new_level()} since reading {alarm.start}")
+    }
+  }
+}
+```
+
+This prints `up to 502.5 since reading 5`. demo/main.stet is a longer example, with real noise.
+
+## How it works
+The warm-up's mean becomes the baseline's level, which is then frozen. Each later reading's deviation is added to an upward total and subtracted from a downward one. Both forgive half the smallest shift on each reading, and neither goes below zero. When one goes above the limit, you get an `Alarm`:
+
+| Part | What it says |
+|-|-|
+| `direction` | `:up` or `:down` |
+| `start` | The position of the first reading after that side's total was last zero |
+| `position` | The position of the reading that raised the alarm |
+| `old_level` | The baseline's level |
+| `new_level()` | The mean of the readings from `start` to `position` |
+| `shift` | The new level less the old |
+
+Positions start at 0 and count missing readings, so they index your own list of times or serial numbers.
+
+| Call | What it does |
+|-|-|
+| `Detector.new(settings)` | Starts a warm-up, or fails with `BadSetting` |
+| `add(reading)` | Takes a number, or `none` for a missing one, and returns an alarm or `none`. It fails with `BadReading` for a NaN, or a number beyond ±1e100 |
+| `baseline()` | The level, the noise and the limit, or `none` during a warm-up |
+| `total(direction)` | The evidence so far, for a chart |
+| `warm_up_left()` | How many more readings the warm-up needs |
+| `relearn()` | Starts a new warm-up, as after a machine has been adjusted |
+| `find_shifts(readings, settings)` | Returns all the alarms for a list of numbers. It also fails with `TooShort` if the first warm-up takes them all |
+| `find_shifts_with_gaps(readings, settings)` | The same, for a list in which some are `none` |
+
+A detector stores no readings, and each one takes constant time.
+
+## Settings
+| Setting | Default | Meaning |
+|-|-|-|
+| `smallest_shift` | | The smallest change worth noticing, in the units of your readings |
+| `warm_up` | `100` | How many readings the baseline is learned from. At least 2 |
+| `limit` | `:false_alarm_every(10_000)` | Works out the limit from the warm-up's noise, aiming for at least that many steady readings between false alarms, on average. `:fixed(x)` sets it in the units of your readings |
+| `after_alarm` | `:relearn` | Starts a new warm-up, so that a shift is reported once. A further shift during that warm-up can go unreported. `:keep_baseline` only zeroes the totals, so the alarm repeats while the shift lasts |
+
+With the defaults, a shift as large as the noise's standard deviation is typically found in 18 readings, and dated to within 2.
+
+- **Give a small shift a long warm-up,** of about 100 × (noise ÷ smallest_shift)² steady readings. With fewer, the error in the baseline can look like a shift.
+- **The rate of false alarms assumes independent, normal noise.** Skewed readings, such as raw response times, or ones with a daily cycle, raise more. One wild reading can cross the limit by itself. Feed in logarithms or the medians of batches, or fix a higher limit.
+- **A shift's size tends to be overestimated,** typically by a tenth or a fifth, since a run that happens to be high crosses first. The next baseline is a better measure.
+
+## What's proved
+- No alarm is raised during a warm-up, which takes exactly `warm_up` readings that aren't missing.
+- The baseline changes only by `relearn()`, or at an alarm with `after_alarm: :relearn`.
+- After the warm-up, the totals follow the rule above, in floating point. An alarm is raised exactly when one goes above the limit, and names that side. Both are then zero.
+- An alarm's start is exactly the first reading after that side's total was last zero, whatever came before (proved.stet).
+- An alarm is raised only by a reading on the side of the baseline that it names, and its `shift` never has the opposite sign.
+- A missing reading raises no alarm, and changes nothing but the position.
+- A reading is refused exactly when it's NaN or beyond ±1e100, and then nothing changes.
+
+The rest is only tested: the values of the baseline's level, noise and limit, the size of the shift and the new level, that none of those overflows, the rate of false alarms, which settings are refused, and the two `find_shifts` calls. The tests use worked examples, an exact model (tests/model.tests) and seeded noise (tests/noise.tests).
