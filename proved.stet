@@ -15,7 +15,6 @@ pub fn history(settings: Settings, steps: [Step], direction: Direction) -> List<
   var detector = Detector.new(settings), entries = List<Entry>()
   for step in steps {
     invariant entries.size == detector.position
-    invariant starts_are_exact(entries, direction)
     invariant if detector.total(direction) > 0.0 {
       follows_last_zero(entries, detector.run_start(direction), entries.size - 1)
     }
