@@ -65,7 +65,7 @@ With the defaults, a shift as large as the noise's standard deviation is typical
 ## What's proved
 - No alarm is raised during a warm-up, which takes exactly `warm_up` readings that aren't missing.
 - The baseline changes only by `relearn()`, or at an alarm with `after_alarm: :relearn`.
-- After the warm-up, the totals follow the rule above, in floating point. An alarm is raised exactly when one goes above the limit, and names that side. Both are then zero.
+- After the warm-up, the totals start at zero and follow the rule above, in floating point. An alarm is raised exactly when one goes above the limit, and names that side. Both are then zero.
 - An alarm's start is exactly the first reading after that side's total was last zero, whatever came before (proved.stet).
 - An alarm is raised only by a reading on the side of the baseline that it names, and its `shift` never has the opposite sign.
 - A missing reading raises no alarm, and changes nothing but the position.

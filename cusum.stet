@@ -214,8 +214,10 @@ pub fn Detector.add(edit self, reading: F64?) -> Alarm? fails BadReading {
     }
   }
 
-  // No evidence is used for two alarms.
-  claim if succeeds and result is not none { @total(:up) == 0.0 and @total(:down) == 0.0 }
+  // No evidence is left over from an alarm, or from a warm-up, even its last reading.
+  claim if succeeds and (result is not none or before.baseline() is none) {
+    @total(:up) == 0.0 and @total(:down) == 0.0
+  }
 
   // A run keeps its start for as long as its total stays above zero.
   claim every direction: Direction {

@@ -12,9 +12,12 @@ pub fn history(settings: Settings, steps: [Step], direction: Direction) -> List<
   // The start is exactly the first reading after that side's total was last zero.
   claim if succeeds { starts_are_exact(result, direction) }
 
+  // Only a refused reading is left out.
+  claim if succeeds { result.size == steps.count(takes_a_position) }
+
   var detector = Detector.new(settings), entries = List<Entry>()
-  for step in steps {
-    invariant entries.size == detector.position
+  for at, step in steps {
+    invariant entries.size == detector.position == steps[..at].count(takes_a_position)
     invariant if detector.total(direction) > 0.0 {
       follows_last_zero(entries, detector.run_start(direction), entries.size - 1)
     }
@@ -30,6 +33,10 @@ pub fn history(settings: Settings, steps: [Step], direction: Direction) -> List<
   }
 
   entries
+}
+
+pub spec fn takes_a_position(step: Step) -> Bool {
+  step is :add(reading) and if reading is some(value) { -1e100 <= value <= 1e100 } else { true }
 }
 
 pub spec fn starts_are_exact(entries: [Entry], direction: Direction) -> Bool {
