@@ -154,14 +154,17 @@ pub type Detector {
   pub readonly position: Int,
   phase: Phase,
 }
-  claim @settings.problem() is none
+  claim @settings.are_good()
   claim if @phase is :warming_up(warm_up) { warm_up.count < @settings.warm_up }
   claim if @phase is :watching(watch) {
     not (watch.up.total > watch.baseline.limit) and not (watch.down.total > watch.baseline.limit)
   }
 
 pub fn Detector.new(settings: Settings) -> Detector fails BadSetting {
-  claim fails == (settings.problem() is not none)
+  // Good settings are always accepted, and a refusal names one that's at fault.
+  claim fails == not settings.are_good()
+  claim if fails setting { not settings.is_good(setting) }
+
   claim if succeeds {
     identical(result.settings, settings) and result.position == 0 and result.is_starting_warm_up()
   }
@@ -327,6 +330,22 @@ fn alarms_in<T>(items: [T], settings: Settings, reading_of: fn(T) -> F64?) -> Li
 }
 
 // The claims above are written in terms of these definitions, which are never compiled.
+
+// The ranges are written out, so that a slip in Settings.problem or a constant can't move them.
+pub spec fn Settings.is_good(self, setting: BadSetting) -> Bool {
+  match setting {
+    :smallest_shift => 1e-100 <= @smallest_shift <= 1e100
+    :warm_up => @warm_up >= 2
+    :limit => match @limit {
+      :false_alarm_every(count) => count >= 1
+      :fixed(limit) => 0.0 < limit <= 1e100
+    }
+  }
+}
+
+pub spec fn Settings.are_good(self) -> Bool {
+  @is_good(:smallest_shift) and @is_good(:warm_up) and @is_good(:limit)
+}
 
 pub spec fn Detector.is_starting_warm_up(self) -> Bool {
   @baseline() is none and @warm_up_left() == @settings.warm_up

@@ -42,15 +42,47 @@ test "the largest limit that can be asked for is finite" {
   expect limit_after(widest, min_shift, :false_alarm_every(Int.max_value())).is_finite()
 }
 
+test "the defaults are the ones that README.md gives" {
+  defaults = Settings { smallest_shift: 1.0 }
+  expect defaults.warm_up == 100 and defaults.limit == :false_alarm_every(10_000)
+  expect defaults.after_alarm == :relearn
+}
+
+test "good settings are accepted, to the ends of their ranges" {
+  settings = Settings {
+    smallest_shift: each(1e-100, 1.0, 1e100),
+    warm_up: each(2, 1001, 1_000_000, Int.max_value()),
+    limit: each(
+      :false_alarm_every(1),
+      :false_alarm_every(Int.max_value()),
+      :fixed(5e-324),
+      :fixed(1e100),
+    ),
+  }
+
+  detector = Detector.new(settings)
+  expect detector.settings == settings and detector.warm_up_left() == settings.warm_up
+}
+
 test "a bad limit is refused" {
-  limit: Limit = each(:false_alarm_every(0), :fixed(0.0), :fixed(1e101), :fixed(F64.nan()))
+  limit: Limit = each(
+    :false_alarm_every(0),
+    :false_alarm_every(-1),
+    :fixed(0.0),
+    :fixed(-1.0),
+    :fixed(1e101),
+    :fixed(F64.nan()),
+  )
   expect Detector.new(Settings { smallest_shift: 1.0, limit }) fails :limit
 }
 
 test "a bad setting is refused" {
   smallest_shift = each(0.0, -1.0, 1e-101, 1e101, F64.nan(), F64.infinity())
   expect Detector.new(Settings { smallest_shift }) fails :smallest_shift
-  expect Detector.new(Settings { smallest_shift: 1.0, warm_up: each(1, 0, -1) }) fails :warm_up
+  expect Detector.new(Settings {
+    smallest_shift: 1.0,
+    warm_up: each(1, 0, -1, Int.min_value()),
+  }) fails :warm_up
 }
 
 test "a bad reading is refused, and changes nothing" {

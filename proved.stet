@@ -12,7 +12,8 @@ pub fn history(settings: Settings, steps: [Step], direction: Direction) -> List<
   // The start is exactly the first reading after that side's total was last zero.
   claim if succeeds { starts_are_exact(result, direction) }
 
-  // Only a refused reading is left out.
+  // Only bad settings make this fail, and only a refused reading is left out.
+  claim succeeds == settings.are_good()
   claim if succeeds { result.size == steps.count(takes_a_position) }
 
   var detector = Detector.new(settings), entries = List<Entry>()
