@@ -4,6 +4,8 @@
 pub module
 must only panic explicitly
 
+part src/plain
+
 import ./src/side { Side }
 import ./src/warm_up { WarmUp }
 
@@ -309,12 +311,16 @@ TooShort is Shown {
 // indexes into the series.
 pub fn find_shifts(readings: [F64], settings: Settings) -> List<Alarm>
     fails BadSetting | BadReading | TooShort {
+  claim same as plain_find_shifts
+
   alarms_in(readings, settings, value => some(value))
 }
 
 // The same, for a series in which some readings are missing.
 pub fn find_shifts_with_gaps(readings: [F64?], settings: Settings) -> List<Alarm>
     fails BadSetting | BadReading | TooShort {
+  claim same as plain_find_shifts_with_gaps
+
   alarms_in(readings, settings, reading => reading)
 }
 

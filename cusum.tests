@@ -207,6 +207,19 @@ test "a whole series can be searched at once" {
     == [Alarm { direction: :down, start: 3, position: 6, old_level: 10.0, shift: -2.0 }]
 }
 
+test "a search returns every alarm, in order" {
+  settings = Settings { smallest_shift: 2.0, warm_up: 2, limit: :fixed(4.0) }
+  readings = [0.0, 0.0, 6.0, 6.0, 6.0, 0.0, 0.0, 0.0, -4.0, -4.0]
+  expected = [
+    Alarm { direction: :up, start: 2, position: 2, old_level: 0.0, shift: 6.0 },
+    Alarm { direction: :down, start: 5, position: 5, old_level: 6.0, shift: -6.0 },
+    Alarm { direction: :down, start: 8, position: 9, old_level: 0.0, shift: -4.0 },
+  ]
+
+  expect find_shifts(readings, settings) == expected
+  expect find_shifts_with_gaps(readings.map(value => some(value)) + [none], settings) == expected
+}
+
 test "a search fails at a bad setting, or at the first bad reading" {
   expect find_shifts([], Settings { smallest_shift: 0.0 }) fails BadSetting.smallest_shift
   expect find_shifts([1.0, F64.nan(), 1e200], Settings { smallest_shift: 1.0 }) fails BadReading {

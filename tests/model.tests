@@ -1,6 +1,7 @@
 // Compares the package with a slow model that's written from SPEC.md. The model keeps every reading
 // and every total, and works in exact integers.
-import cusum { AfterAlarm, Detector, Direction, Settings }
+import cusum { AfterAlarm, Alarm, Detector, Direction, Settings, TooShort }
+import random
 
 // With small whole readings and a warm-up of 2, every total is a multiple of a half. So floats are
 // exact too, and totals often land just on zero or on the limit.
@@ -8,7 +9,7 @@ type Reading = Int where -6 <= it <= 6
 type Small = Int where 1 <= it <= 8
 type Step = read(Reading) | miss | relearn
 
-data Expected { direction: Direction, start: Int, new_level: F64 }
+data Expected { direction: Direction, start: Int, position: Int, old_level: F64, new_level: F64 }
 
 // The lists have an item for each position, and the totals count halves.
 type Model {
@@ -41,10 +42,21 @@ fn Model.add(edit self, reading: Int?) -> Expected? {
   totals = if direction == :up { @ups } else { @downs }
   start = 1 + (totals.find_last_where(total => total == 0) else panic("a warm-up's totals are 0"))
   run = @readings[start..].filter_map(each => each)
+  old_level = F64(@warm_up.sum()) / 2.0
+  new_level = F64(run.sum()) / F64(run.size)
 
   @zero_totals()
   if @after_alarm == :relearn { @warm_up.clear() }
-  Expected { direction, start, new_level: F64(run.sum()) / F64(run.size) }
+  Expected { direction, start, position: @readings.size - 1, old_level, new_level }
+}
+
+fn Model.settings(self) -> Settings {
+  Settings {
+    smallest_shift: F64(@smallest_shift),
+    warm_up: 2,
+    limit: :fixed(F64(@limit)),
+    after_alarm: @after_alarm,
+  }
 }
 
 fn Model.zero_totals(edit self) {
@@ -55,13 +67,7 @@ fn Model.zero_totals(edit self) {
 
 fn compare(steps: [Step], smallest_shift: Int, limit: Int, after_alarm: AfterAlarm) {
   var model = Model { smallest_shift, limit, after_alarm }
-  var detector = Detector.new(Settings {
-    smallest_shift: F64(smallest_shift),
-    warm_up: 2,
-    limit: :fixed(F64(limit)),
-    after_alarm,
-  })
-
+  var detector = Detector.new(model.settings())
   for step in steps {
     match step {
       :read(value) => add_to_both(edit detector, edit model, value)
@@ -83,15 +89,51 @@ fn compare(steps: [Step], smallest_shift: Int, limit: Int, after_alarm: AfterAla
 }
 
 fn add_to_both(edit detector: Detector, edit model: Model, reading: Int?) {
-  old_level = detector.baseline()?.level
   actual = detector.add(reading.map(value => F64(value)))
   expected = model.add(reading)
-  expect actual?.direction == expected?.direction and actual?.start == expected?.start
+  expect (actual is none) == (expected is none)
+  if actual is some(alarm) and expected is some(wanted) { expect_alarm(alarm, wanted) }
+}
 
-  if actual is some(alarm) and expected is some(wanted) {
-    expect alarm.position == model.readings.size - 1 and old_level == alarm.old_level
-    expect alarm.new_level().is_near(wanted.new_level, 1e-12)
+fn expect_alarm(alarm: Alarm, wanted: Expected) {
+  expect alarm.direction == wanted.direction and alarm.start == wanted.start
+  expect alarm.position == wanted.position and alarm.old_level == wanted.old_level
+  expect alarm.new_level().is_near(wanted.new_level, 1e-12)
+}
+
+fn expect_alarms(alarms: [Alarm], wanted: [Expected]) {
+  expect alarms.size == wanted.size
+  for i, alarm in alarms { expect_alarm(alarm, wanted[i]) }
+}
+
+// Searches the series with its gaps, and again without them. Returns how many alarms it has.
+fn compare_searches(readings: [Reading?], take model: Model) -> Int {
+  settings = model.settings()
+  present = readings.filter_map(reading => reading)
+  with_gaps = readings.map(reading => reading.map(value => F64(value)))
+  without_gaps = present.map(value => F64(value))
+  if present.size <= 2 {
+    expect cusum.find_shifts_with_gaps(with_gaps, settings) fails TooShort {
+      readings: present.size,
+      warm_up: 2,
+    }
+
+    expect cusum.find_shifts(without_gaps, settings) fails TooShort {
+      readings: present.size,
+      warm_up: 2,
+    }
+
+    return 0
   }
+
+  var gapless_model = copy model
+  wanted = readings.filter_map(reading => model.add(reading))
+  expect_alarms(cusum.find_shifts_with_gaps(with_gaps, settings), wanted)
+  expect_alarms(
+    cusum.find_shifts(without_gaps, settings),
+    present.filter_map(value => gapless_model.add(value)),
+  )
+  wanted.size
 }
 
 test "the detector agrees with the model" (
@@ -110,4 +152,21 @@ test "they agree on every short series of a few values" {
     steps = List.filled_by(6, digit => choices[code / 5.pow(digit) % 5])
     compare([:read(0)] + steps, smallest_shift: 2, limit: 2, after_alarm)
   }
+}
+
+test "a search finds the model's alarms" (
+  readings: List<Reading?>,
+  smallest_shift: Small,
+  limit: Small,
+  after_alarm: AfterAlarm,
+) {
+  _ = compare_searches(readings, Model { smallest_shift, limit, after_alarm })
+}
+
+test "a search of a long series finds all of the model's alarms" {
+  var rng = random.new(1)
+  readings =
+    List.filled_by(20_000, _ => if rng.chance(0.1) { none } else { Reading.of(rng.below(13) - 6) })
+  model = Model { smallest_shift: 2, limit: 5, after_alarm: each(AfterAlarm.all) }
+  expect compare_searches(readings, model) > 1000
 }

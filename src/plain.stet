@@ -1,0 +1,56 @@
+// What the two whole-series calls have to return. They're proved against these plain versions, so
+// don't share code between the two: one slip would then change both.
+part of cusum
+
+// Every alarm that a new detector raises when it's given the readings one by one.
+fn plain_find_shifts_with_gaps(readings: [F64?], settings: Settings) -> List<Alarm>
+    fails BadSetting | BadReading | TooShort {
+  // A series that can be searched is never refused, and no other gets a list of alarms.
+  claim succeeds
+    == (settings.are_good()
+      and readings.all(is_usable)
+      and readings.count(reading => reading is not none) > settings.warm_up)
+
+  // An alarm can be looked up in the series, and no reading is blamed for two alarms.
+  claim if succeeds { are_apart(result, readings) }
+
+  var detector = Detector.new(settings), alarms = List<Alarm>()
+  for at, reading in readings {
+    invariant detector.position == at
+    invariant are_apart(alarms, readings)
+    invariant every alarm in alarms { alarm.position < at }
+    invariant every direction: Direction {
+      start = detector.run_start(direction)
+      if detector.total(direction) > 0.0 {
+        0 <= start < at
+          and readings[start] is not none
+          and every alarm in alarms { alarm.position < start }
+      }
+    }
+
+    if detector.add(reading) is some(alarm) { alarms.push(alarm) }
+  }
+
+  count = readings.count(reading => reading is not none)
+  if count <= settings.warm_up { fail TooShort { readings: count, warm_up: settings.warm_up } }
+  alarms
+}
+
+fn plain_find_shifts(readings: [F64], settings: Settings) -> List<Alarm>
+    fails BadSetting | BadReading | TooShort {
+  plain_find_shifts_with_gaps(readings.map(value => some(value)), settings)
+}
+
+spec fn is_usable(reading: F64?) -> Bool {
+  if reading is some(value) { -1e100 <= value <= 1e100 } else { true }
+}
+
+// Each alarm's run begins and ends at a reading that isn't missing, and comes after the last one's.
+spec fn are_apart(alarms: [Alarm], readings: [F64?]) -> Bool {
+  every i, alarm in alarms {
+    0 <= alarm.start <= alarm.position < readings.size
+      and readings[alarm.start] is not none
+      and readings[alarm.position] is not none
+      and (i == 0 or alarms[i - 1].position < alarm.start)
+  }
+}
