@@ -116,7 +116,11 @@ pub data Alarm {
 }
 
 // The estimated new level, which is the mean of the readings from start to position.
-pub fn Alarm.new_level(self) -> F64 { @old_level + @shift }
+pub fn Alarm.new_level(self) -> F64 {
+  claim identical(result, @old_level + @shift)
+
+  @old_level + @shift
+}
 
 // The evidence against one baseline.
 type Watch { baseline: Baseline, up: Side, down: Side }
@@ -213,7 +217,7 @@ pub fn Detector.add(edit self, reading: F64?) -> Alarm? fails BadReading {
         and identical(alarm.old_level, baseline.level)
     } else {
       every direction: Direction {
-        @total(direction) == before.total_with(value, direction)
+        identical(@total(direction), before.total_with(value, direction))
           and not (@total(direction) > baseline.limit)
       }
     }
@@ -227,6 +231,20 @@ pub fn Detector.add(edit self, reading: F64?) -> Alarm? fails BadReading {
   // A run keeps its start for as long as its total stays above zero.
   claim every direction: Direction {
     if @total(direction) > 0.0 { @run_start(direction) == before.run_start(direction) }
+  }
+
+  // A run counts each of its readings, however long it gets.
+  claim if succeeds and reading is not none {
+    every direction: Direction {
+      if @total(direction) > 0.0 { @run_length(direction) == before.run_length(direction) + 1 }
+    }
+  }
+
+  // A shift is what was forgiven, plus the total shared among all the readings of the run.
+  claim if succeeds and reading is some(value) and result is some(alarm) {
+    size = @settings.smallest_shift / 2.0
+      + before.total_with(value, alarm.direction) / F64(before.run_length(alarm.direction) + 1)
+    identical(alarm.shift, if alarm.direction == :up { size } else { -size })
   }
 
   // A reading never raises an alarm in one direction if it's on the other side of the baseline.
@@ -280,7 +298,7 @@ pub fn Detector.baseline(self) -> Baseline? {
 // The evidence so far for a shift in that direction, to set beside the baseline's limit. It's zero
 // during a warm-up and just after an alarm.
 pub fn Detector.total(self, direction: Direction) -> F64 {
-  claim result >= 0.0
+  claim result > 0.0 or identical(result, 0.0)
   claim if @baseline() is none { result == 0.0 }
 
   :watching(watch) = @phase else return 0.0
@@ -373,4 +391,10 @@ pub spec fn Detector.run_start(self, direction: Direction) -> Int {
   } else {
     @position
   }
+}
+
+// How many readings a side's run has had, not counting missing ones.
+pub spec fn Detector.run_length(self, direction: Direction) -> Int {
+  :watching(watch) = @phase else return 0
+  if direction == :up { watch.up.count } else { watch.down.count }
 }

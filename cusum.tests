@@ -171,6 +171,26 @@ test "a very slow drift can't hide" {
   expect alarms[0].start == 2 + 1025 and alarms[0].position == 2 + 1025 + 90
 }
 
+test "the new level of a long run is the mean of all its readings" {
+  pairs = each(101, 1000, 500_000)
+  (direction, sign) = each((Direction.up, 1.0), (Direction.down, -1.0))
+
+  // Each pair of readings adds 2 to the total, which crosses the limit at the very last one.
+  settings = Settings { smallest_shift: 2.0, warm_up: 2, limit: :fixed(2.0 * F64(pairs) - 0.25) }
+  var detector = Detector.new(settings)
+  for _ in 0..2 { _ = detector.add(-5000.0) }
+
+  var alarms = List<Alarm>()
+  for _ in 0..pairs {
+    alarms += alarms_of(edit detector, [-5000.0 + sign * 1.5, none, -5000.0 + sign * 2.5])
+  }
+
+  expect alarms == [
+    Alarm { direction, start: 2, position: 1 + 3 * pairs, old_level: -5000.0, shift: sign * 2.0 },
+  ]
+  expect alarms[0].new_level() == -5000.0 + sign * 2.0
+}
+
 test "after relearning, a shift is reported once, and the next is measured from its level" {
   var detector = watching_ten(:relearn)
   expect alarms_of(edit detector, [14.0, 14.0, 14.0, 14.0, 14.0, 14.0, 10.0, 10.0]) == [

@@ -5,12 +5,15 @@ import ./cusum { Alarm, Detector, Direction, Settings }
 pub type Step = add(F64?) | relearn
 
 // What a caller could write down for one position.
-pub data Entry { total_before: F64, is_missing: Bool, alarm: Alarm? }
+pub data Entry { total_before: F64, reading: F64?, alarm: Alarm? }
 
 // Takes any steps with a new detector, and records one side's total just before each reading.
 pub fn history(settings: Settings, steps: [Step], direction: Direction) -> List<Entry> {
   // The start is exactly the first reading after that side's total was last zero.
   claim if succeeds { starts_are_exact(result, direction) }
+
+  // The shift is the mean deviation of all the readings since the start, and of no others.
+  claim if succeeds { shifts_are_means(result, settings, direction) }
 
   // Only bad settings make this fail, and only a refused reading is left out.
   claim succeeds == settings.are_good()
@@ -23,11 +26,54 @@ pub fn history(settings: Settings, steps: [Step], direction: Direction) -> List<
       follows_last_zero(entries, detector.run_start(direction), entries.size - 1)
     }
 
+    invariant identical(detector.settings, settings)
+    invariant if detector.total(direction) > 0.0 and detector.baseline() is some(baseline) {
+      run = entries[detector.run_start(direction)..]
+      detector.run_length(direction) == reading_count(run)
+        and identical(
+          detector.total(direction),
+          evidence(run, baseline.level, settings.smallest_shift / 2.0, direction),
+        )
+    }
+
+    invariant shifts_are_means(entries, settings, direction)
+
     match step {
       :add(reading) => {
         total_before = detector.total(direction)
+        spec start = detector.run_start(direction)
+        spec earlier = entries
+        spec before = detector
         alarm = detector.add(reading) catch _ { continue }
-        entries.push(Entry { total_before, is_missing: reading is none, alarm })
+        entries.push(Entry { total_before, reading, alarm })
+        spec run = entries[start..]
+        prove identical(run[..run.size - 1], earlier[start..])
+        prove every from in 0..earlier.size {
+          every to in from..earlier.size { identical(entries[from..=to], earlier[from..=to]) }
+        }
+
+        prove if before.baseline() is some(baseline) {
+          identical(
+            total_before,
+            evidence(earlier[start..], baseline.level, settings.smallest_shift / 2.0, direction),
+          )
+        }
+
+        prove before.run_length(direction) == reading_count(earlier[start..])
+        prove reading_count(run)
+          == before.run_length(direction) + if reading is none { 0 } else { 1 }
+        prove if before.baseline() is some(baseline)
+            and reading is some(value)
+            and before.total_with(value, direction) > 0.0 {
+          identical(
+            before.total_with(value, direction),
+            evidence(run, baseline.level, settings.smallest_shift / 2.0, direction),
+          )
+        }
+
+        prove if alarm is some(raised) and raised.direction == direction {
+          is_mean_deviation(raised, run, settings.smallest_shift / 2.0)
+        }
       }
       :relearn => detector.relearn()
     }
@@ -51,7 +97,35 @@ pub spec fn starts_are_exact(entries: [Entry], direction: Direction) -> Bool {
 // There's a reading at start, which found the total at zero, and no later one up to last did.
 pub spec fn follows_last_zero(entries: [Entry], start: Int, last: Int) -> Bool {
   0 <= start <= last < entries.size
-    and not entries[start].is_missing
+    and entries[start].reading is not none
     and entries[start].total_before == 0.0
     and every i in start + 1..=last { entries[i].total_before > 0.0 }
+}
+
+pub spec fn shifts_are_means(entries: [Entry], settings: Settings, direction: Direction) -> Bool {
+  every position, entry in entries {
+    if entry.alarm is some(alarm) and alarm.direction == direction {
+      0 <= alarm.start <= position
+        and is_mean_deviation(alarm, entries[alarm.start..=position], settings.smallest_shift / 2.0)
+    }
+  }
+}
+
+// The allowance comes off each deviation before they're added up, and goes back on their mean. That
+// changes nothing but the rounding.
+pub spec fn is_mean_deviation(alarm: Alarm, run: [Entry], allowance: F64) -> Bool {
+  size =
+    allowance + evidence(run, alarm.old_level, allowance, alarm.direction) / F64(reading_count(run))
+  identical(alarm.shift, if alarm.direction == :up { size } else { -size })
+}
+
+pub spec fn reading_count(run: [Entry]) -> Int { run.count(entry => entry.reading is not none) }
+
+// The sum of each reading's deviation in that direction, less the allowance.
+pub spec fn evidence(run: [Entry], level: F64, allowance: F64, direction: Direction) -> F64 {
+  last = run.last() else return 0.0
+  earlier = evidence(run[..run.size - 1], level, allowance, direction)
+  value = last.reading else return earlier
+  deviation = if direction == :up { value - level } else { -(value - level) }
+  earlier + (deviation - allowance)
 }

@@ -8,7 +8,7 @@ pub type Side {
   // How many readings have been added since the total was last zero.
   pub readonly count: Int,
 }
-  claim (@count == 0 and @total == 0.0) or (@count > 0 and @total > 0.0)
+  claim (@count == 0 and identical(@total, 0.0)) or (@count > 0 and @total > 0.0)
 
 pub fn Side.new() -> Side { Side { total: 0.0, start: 0, count: 0 } }
 

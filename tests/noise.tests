@@ -37,6 +37,34 @@ test "a shift the size of the noise is found, dated and measured" {
   expect 1.0 <= sizes.sorted()[100] <= 1.2
 }
 
+test "every new level is the mean of the readings since its start, at any scale" {
+  var rng = random.new(3)
+  scale = each(1e-90, 0.001, 1.0, -1e6, 1e90)
+
+  // The level wanders, and the limit is high, so the runs are long and of many lengths.
+  readings = List.filled_by(
+    100_000,
+    i => scale * (normal_level + (F64(i) / 3000.0).sin() + noise * rng.normal()),
+  )
+  settings = Settings {
+    smallest_shift: 0.25 * scale.abs(),
+    limit: :fixed(300.0 * scale.abs()),
+    after_alarm: each(AfterAlarm.all),
+  }
+
+  alarms = find_shifts(readings, settings)
+  expect Direction.all.all(
+    direction => alarms.any(
+      alarm => alarm.direction == direction and alarm.position - alarm.start > 1000
+    )
+  )
+
+  for alarm in alarms {
+    run = readings[alarm.start..=alarm.position]
+    expect alarm.new_level().is_near(run.sum() / F64(run.size), 1e-10 * scale.abs())
+  }
+}
+
 // Most of the floats that are generated are out of range, so these make up the difference.
 table Extreme   | value: F64 {
   highest       | 1e100
