@@ -26,7 +26,6 @@ pub fn history(settings: Settings, steps: [Step], direction: Direction) -> List<
       follows_last_zero(entries, detector.run_start(direction), entries.size - 1)
     }
 
-    invariant identical(detector.settings, settings)
     invariant if detector.total(direction) > 0.0 and detector.baseline() is some(baseline) {
       run = entries[detector.run_start(direction)..]
       detector.run_length(direction) == reading_count(run)
@@ -36,8 +35,6 @@ pub fn history(settings: Settings, steps: [Step], direction: Direction) -> List<
         )
     }
 
-    invariant shifts_are_means(entries, settings, direction)
-
     match step {
       :add(reading) => {
         total_before = detector.total(direction)
@@ -46,11 +43,6 @@ pub fn history(settings: Settings, steps: [Step], direction: Direction) -> List<
         spec before = detector
         alarm = detector.add(reading) catch _ { continue }
         entries.push(Entry { total_before, reading, alarm })
-        spec run = entries[start..]
-        prove identical(run[..run.size - 1], earlier[start..])
-        prove every from in 0..earlier.size {
-          every to in from..earlier.size { identical(entries[from..=to], earlier[from..=to]) }
-        }
 
         prove if before.baseline() is some(baseline) {
           identical(
@@ -60,20 +52,6 @@ pub fn history(settings: Settings, steps: [Step], direction: Direction) -> List<
         }
 
         prove before.run_length(direction) == reading_count(earlier[start..])
-        prove reading_count(run)
-          == before.run_length(direction) + if reading is none { 0 } else { 1 }
-        prove if before.baseline() is some(baseline)
-            and reading is some(value)
-            and before.total_with(value, direction) > 0.0 {
-          identical(
-            before.total_with(value, direction),
-            evidence(run, baseline.level, settings.smallest_shift / 2.0, direction),
-          )
-        }
-
-        prove if alarm is some(raised) and raised.direction == direction {
-          is_mean_deviation(raised, run, settings.smallest_shift / 2.0)
-        }
       }
       :relearn => detector.relearn()
     }

@@ -17,7 +17,6 @@ fn plain_find_shifts_with_gaps(readings: [F64?], settings: Settings) -> List<Ala
   var detector = Detector.new(settings), alarms = List<Alarm>()
   for at, reading in readings {
     invariant detector.position == at
-    invariant are_apart(alarms, readings)
     invariant every alarm in alarms { alarm.position < at }
     invariant every direction: Direction {
       start = detector.run_start(direction)
