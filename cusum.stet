@@ -162,6 +162,7 @@ pub type Detector {
 }
   claim @settings.are_good()
   claim if @phase is :warming_up(warm_up) { warm_up.count < @settings.warm_up }
+  claim if @phase is :watching(watch) { @settings.gives_limit(watch.baseline) }
   claim if @phase is :watching(watch) {
     not (watch.up.total > watch.baseline.limit) and not (watch.down.total > watch.baseline.limit)
   }
@@ -292,6 +293,9 @@ pub fn Detector.relearn(edit self) {
 
 // Returns none during a warm-up.
 pub fn Detector.baseline(self) -> Baseline? {
+  // The limit is the one that the settings ask for.
+  claim if result is some(baseline) { @settings.gives_limit(baseline) }
+
   if @phase is :watching(watch) { watch.baseline } else { none }
 }
 
@@ -369,6 +373,16 @@ pub spec fn Settings.is_good(self, setting: BadSetting) -> Bool {
 
 pub spec fn Settings.are_good(self) -> Bool {
   @is_good(:smallest_shift) and @is_good(:warm_up) and @is_good(:limit)
+}
+
+pub spec fn Settings.gives_limit(self, baseline: Baseline) -> Bool {
+  match @limit {
+    :fixed(limit) => identical(baseline.limit, limit)
+    :false_alarm_every(count) => {
+      bound = baseline.noise * baseline.noise / @smallest_shift * (2.0 * F64(count)).ln()
+      identical(baseline.limit, max(bound, @smallest_shift))
+    }
+  }
 }
 
 pub spec fn Detector.is_starting_warm_up(self) -> Bool {

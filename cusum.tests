@@ -27,14 +27,19 @@ test "the limit grows with the noise, and with the wait between false alarms" {
   expect limit_after([8.0, 10.0, 12.0], 2.0, :false_alarm_every(10_000)).is_near(19.806975, 1e-6)
   expect limit_after([6.0, 10.0, 14.0], 2.0, :false_alarm_every(10_000)).is_near(79.227900, 1e-6)
   expect limit_after([8.0, 10.0, 12.0], 2.0, :false_alarm_every(50)).is_near(9.210340, 1e-6)
+  expect limit_after([6.0, 10.0, 14.0], 2.0, :false_alarm_every(1)).is_near(5.545177, 1e-6)
+  expect limit_after([-100.0, 0.0, 100.0], 2.0, :false_alarm_every(1_000_000_000))
+    .is_near(107_082.065088, 1e-6)
 }
 
-test "after a warm-up with no noise, the limit is the smallest shift" {
+test "after a warm-up with little or no noise, the limit is the smallest shift" {
   expect limit_after([0.1, 0.1, 0.1], 2.0, :false_alarm_every(10_000)) == 2.0
+  expect limit_after([0.1, 0.2, 0.3], 2.0, :false_alarm_every(10_000)) == 2.0
 }
 
 test "a fixed limit is used as it's given" {
-  expect limit_after([8.0, 10.0, 12.0], 2.0, :fixed(0.5)) == 0.5
+  limit = each(5e-324, 0.5, 1e100)
+  expect limit_after([8.0, 10.0, 12.0], 2.0, :fixed(limit)) == limit
 }
 
 test "the largest limit that can be asked for is finite" {
