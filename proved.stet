@@ -35,6 +35,9 @@ pub fn history(settings: Settings, steps: [Step], direction: Direction) -> List<
         )
     }
 
+    // A new entry leaves the earlier alarms' runs as they were. The search is slow without this.
+    invariant shifts_are_means(entries, settings, direction)
+
     match step {
       :add(reading) => {
         total_before = detector.total(direction)
@@ -44,6 +47,7 @@ pub fn history(settings: Settings, steps: [Step], direction: Direction) -> List<
         alarm = detector.add(reading) catch _ { continue }
         entries.push(Entry { total_before, reading, alarm })
 
+        // The totals agree with the entries before this one, even if the run starts only here.
         prove if before.baseline() is some(baseline) {
           identical(
             total_before,

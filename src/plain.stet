@@ -18,6 +18,9 @@ fn plain_find_shifts_with_gaps(readings: [F64?], settings: Settings) -> List<Ala
   for at, reading in readings {
     invariant detector.position == at
     invariant every alarm in alarms { alarm.position < at }
+
+    // A run that's under way began after the last alarm, so an alarm for it keeps them apart.
+    invariant are_apart(alarms, readings)
     invariant every direction: Direction {
       start = detector.run_start(direction)
       if detector.total(direction) > 0.0 {
