@@ -412,3 +412,14 @@ pub spec fn Detector.run_length(self, direction: Direction) -> Int {
   :watching(watch) = @phase else return 0
   if direction == :up { watch.up.count } else { watch.down.count }
 }
+
+// The warm-up that's under way, or the one that gave the baseline, has this mean and this sum of
+// squared deviations.
+pub spec fn Detector.has_learned(self, mean: F64, squared_deviations: F64) -> Bool {
+  match @phase {
+    :warming_up(warm_up) =>
+      identical(warm_up.mean, mean) and identical(warm_up.squared_deviations, squared_deviations)
+    :watching(watch) => identical(watch.baseline.level, mean)
+      and identical(watch.baseline.noise, (squared_deviations / F64(@settings.warm_up - 1)).sqrt())
+  }
+}

@@ -1,6 +1,6 @@
 // Laws about many calls, each stated on a function that makes them. The package's users can't
 // import this file.
-import ./cusum { Alarm, Detector, Direction, Settings }
+import ./cusum { Alarm, Baseline, Detector, Direction, Settings }
 
 pub type Step = add(F64?) | relearn
 
@@ -110,4 +110,51 @@ pub spec fn evidence(run: [Entry], level: F64, allowance: F64, direction: Direct
   value = last.reading else return earlier
   deviation = if direction == :up { value - level } else { -(value - level) }
   earlier + (deviation - allowance)
+}
+
+// Gives a detector the readings of one warm-up, whether that's its first or a later one.
+pub fn learned_from(edit detector: Detector, readings: [F64?]) -> Baseline? {
+  proved require detector.is_starting_warm_up()
+  proved require readings.count(reading => reading is not none) == detector.settings.warm_up
+
+  claim succeeds == readings.all(reading => takes_a_position(:add(reading)))
+
+  // The baseline comes from all of those readings, each with the same weight, and from no others.
+  claim if succeeds {
+    result is some(baseline)
+      and identical(baseline.level, running_mean(readings))
+      and identical(
+        baseline.noise,
+        (squared_deviations(readings) / F64(old detector.settings.warm_up - 1)).sqrt(),
+      )
+  }
+
+  for at, reading in readings {
+    invariant detector.warm_up_left()
+      == detector.settings.warm_up - readings[..at].count(reading => reading is not none)
+    invariant detector.has_learned(running_mean(readings[..at]), squared_deviations(readings[..at]))
+
+    _ = detector.add(reading)
+  }
+
+  detector.baseline()
+}
+
+// Welford's recurrences, which are exact but for rounding.
+pub spec fn running_mean(readings: [F64?]) -> F64 {
+  require readings.size <= Int.max_value()
+
+  last = readings.last() else return 0.0
+  earlier = running_mean(readings[..readings.size - 1])
+  value = last else return earlier
+  earlier + (value - earlier) / F64(readings.count(reading => reading is not none))
+}
+
+pub spec fn squared_deviations(readings: [F64?]) -> F64 {
+  require readings.size <= Int.max_value()
+
+  last = readings.last() else return 0.0
+  earlier = readings[..readings.size - 1]
+  value = last else return squared_deviations(earlier)
+  squared_deviations(earlier) + (value - running_mean(earlier)) * (value - running_mean(readings))
 }

@@ -1,8 +1,14 @@
 // Learns the level and the noise of some readings without storing them.
 
 // This is Welford's method. A plain sum of squares would lose small noise on a large level.
-pub type WarmUp { pub readonly count: Int, pub readonly mean: F64, squared_deviations: F64 }
-  where count >= 0
+pub type WarmUp {
+  pub readonly count: Int,
+  pub readonly mean: F64,
+  pub readonly squared_deviations: F64,
+} where count >= 0
+  claim if @count == 0 {
+    identical(@mean, 0.0) and identical(@squared_deviations, 0.0)
+  }
 
 pub fn WarmUp.new() -> WarmUp { WarmUp { count: 0, mean: 0.0, squared_deviations: 0.0 } }
 

@@ -9,6 +9,30 @@ fn noisy(edit rng: random.Rng, level: F64, count: Size) -> List<F64> {
   List.filled_by(count, _ => level + noise * rng.normal())
 }
 
+test "a warm-up of any length learns the mean and the noise of all its readings, at any scale" {
+  var rng = random.new(4)
+  count = each(2, 5, 100, 1001, 100_000)
+  scale = each(1e-90, 1.0, -1e6, 1e90)
+
+  // The level climbs, so a mean that favored the early or the late readings would be off.
+  readings = List.filled_by(count, i => scale * (F64(i) / F64(count) + rng.normal()))
+  mean = readings.sum() / F64(count)
+  deviation = (readings.sum(value => (value - mean) * (value - mean)) / F64(count - 1)).sqrt()
+
+  // An abandoned warm-up has to leave nothing behind.
+  var detector = Detector.new(Settings { smallest_shift: 1.0, warm_up: count })
+  _ = detector.add(1e100)
+  detector.relearn()
+  for value in readings {
+    expect detector.baseline() is none
+    expect detector.add(none) is none and detector.add(value) is none
+  }
+
+  baseline = detector.baseline() else panic("the warm-up is over")
+  expect baseline.level.is_near(mean, 1e-12 * scale.abs())
+  expect baseline.noise.is_near(deviation, 1e-12 * scale.abs())
+}
+
 test "steady readings raise no more false alarms than were asked for" {
   var rng = random.new(1)
   readings = noisy(edit rng, normal_level, 500_000)
