@@ -2,6 +2,8 @@
 // import this file.
 import ./cusum { Alarm, Baseline, Detector, Direction, Settings }
 
+part proofs/rounding
+
 pub type Step = add(F64?) | relearn
 
 // What a caller could write down for one position.
@@ -15,6 +17,9 @@ pub fn history(settings: Settings, steps: [Step], direction: Direction) -> List<
   // The shift is the mean deviation of all the readings since the start, and of no others.
   claim if succeeds { shifts_are_means(result, settings, direction) }
 
+  // So the new level is what a user would get by adding up those readings and dividing.
+  claim if succeeds { new_levels_are_means(result, settings, direction) }
+
   // Only bad settings make this fail, and only a refused reading is left out.
   claim succeeds == settings.are_good()
   claim if succeeds { result.size == steps.count(takes_a_position) }
@@ -27,7 +32,7 @@ pub fn history(settings: Settings, steps: [Step], direction: Direction) -> List<
     }
 
     invariant if detector.total(direction) > 0.0 and detector.baseline() is some(baseline) {
-      run = entries[detector.run_start(direction)..]
+      run = readings_of(entries)[detector.run_start(direction)..]
       detector.run_length(direction) == reading_count(run)
         and identical(
           detector.total(direction),
@@ -42,10 +47,12 @@ pub fn history(settings: Settings, steps: [Step], direction: Direction) -> List<
       :add(reading) => {
         total_before = detector.total(direction)
         spec start = detector.run_start(direction)
-        spec earlier = entries
+        spec earlier = readings_of(entries)
         spec before = detector
         alarm = detector.add(reading) catch _ { continue }
         entries.push(Entry { total_before, reading, alarm })
+
+        prove identical(readings_of(entries), earlier + [reading])
 
         // The totals agree with the entries before this one, even if the run starts only here.
         prove if before.baseline() is some(baseline) {
@@ -58,6 +65,16 @@ pub fn history(settings: Settings, steps: [Step], direction: Direction) -> List<
         prove before.run_length(direction) == reading_count(earlier[start..])
       }
       :relearn => detector.relearn()
+    }
+  }
+
+  prove every position, entry in entries {
+    if entry.alarm is some(alarm) and alarm.direction == direction {
+      is_near_mean(alarm, readings_of(entries)[alarm.start..=position], settings)
+    }
+  } by {
+    if entry.alarm is some(alarm) and alarm.direction == direction {
+      new_level_is_the_mean(alarm, readings_of(entries)[alarm.start..=position], settings)
     }
   }
 
@@ -88,26 +105,53 @@ pub spec fn shifts_are_means(entries: [Entry], settings: Settings, direction: Di
   every position, entry in entries {
     if entry.alarm is some(alarm) and alarm.direction == direction {
       0 <= alarm.start <= position
-        and is_mean_deviation(alarm, entries[alarm.start..=position], settings.smallest_shift / 2.0)
+        and is_mean_deviation(
+          alarm,
+          readings_of(entries)[alarm.start..=position],
+          settings.smallest_shift / 2.0,
+        )
     }
+  }
+}
+
+pub spec fn new_levels_are_means(
+  entries: [Entry],
+  settings: Settings,
+  direction: Direction,
+) -> Bool {
+  every position, entry in entries {
+    if entry.alarm is some(alarm) and alarm.direction == direction {
+      0 <= alarm.start <= position
+        and is_near_mean(alarm, readings_of(entries)[alarm.start..=position], settings)
+    }
+  }
+}
+
+pub spec fn is_near_mean(alarm: Alarm, run: [F64?], settings: Settings) -> Bool {
+  if are_modest(run) and alarm.old_level.abs() <= 1e6 and settings.smallest_shift <= 1e6 {
+    (alarm.new_level() - plain_mean(run)).abs() <= 0.001
   }
 }
 
 // The allowance comes off each deviation before they're added up, and goes back on their mean. That
 // changes nothing but the rounding.
-pub spec fn is_mean_deviation(alarm: Alarm, run: [Entry], allowance: F64) -> Bool {
+pub spec fn is_mean_deviation(alarm: Alarm, run: [F64?], allowance: F64) -> Bool {
   size =
     allowance + evidence(run, alarm.old_level, allowance, alarm.direction) / F64(reading_count(run))
   identical(alarm.shift, if alarm.direction == :up { size } else { -size })
 }
 
-pub spec fn reading_count(run: [Entry]) -> Int { run.count(entry => entry.reading is not none) }
+pub spec fn readings_of(entries: [Entry]) -> [F64?] { entries.map(entry => entry.reading) }
+
+pub spec fn reading_count(readings: [F64?]) -> Int {
+  readings.count(reading => reading is not none)
+}
 
 // The sum of each reading's deviation in that direction, less the allowance.
-pub spec fn evidence(run: [Entry], level: F64, allowance: F64, direction: Direction) -> F64 {
+pub spec fn evidence(run: [F64?], level: F64, allowance: F64, direction: Direction) -> F64 {
   last = run.last() else return 0.0
   earlier = evidence(run[..run.size - 1], level, allowance, direction)
-  value = last.reading else return earlier
+  value = last else return earlier
   deviation = if direction == :up { value - level } else { -(value - level) }
   earlier + (deviation - allowance)
 }
@@ -115,7 +159,7 @@ pub spec fn evidence(run: [Entry], level: F64, allowance: F64, direction: Direct
 // Gives a detector the readings of one warm-up, whether that's its first or a later one.
 pub fn learned_from(edit detector: Detector, readings: [F64?]) -> Baseline? {
   proved require detector.is_starting_warm_up()
-  proved require readings.count(reading => reading is not none) == detector.settings.warm_up
+  proved require reading_count(readings) == detector.settings.warm_up
 
   claim succeeds == readings.all(reading => takes_a_position(:add(reading)))
 
@@ -129,9 +173,14 @@ pub fn learned_from(edit detector: Detector, readings: [F64?]) -> Baseline? {
       )
   }
 
+  // So its level is what a user would get by adding them up and dividing.
+  claim if succeeds and result is some(baseline) and are_modest(readings) {
+    (baseline.level - plain_mean(readings)).abs() <= 0.001
+  }
+
+  proof if are_modest(readings) { level_is_the_mean(readings) }
   for at, reading in readings {
-    invariant detector.warm_up_left()
-      == detector.settings.warm_up - readings[..at].count(reading => reading is not none)
+    invariant detector.warm_up_left() == detector.settings.warm_up - reading_count(readings[..at])
     invariant detector.has_learned(running_mean(readings[..at]), squared_deviations(readings[..at]))
 
     _ = detector.add(reading)
@@ -147,7 +196,7 @@ pub spec fn running_mean(readings: [F64?]) -> F64 {
   last = readings.last() else return 0.0
   earlier = running_mean(readings[..readings.size - 1])
   value = last else return earlier
-  earlier + (value - earlier) / F64(readings.count(reading => reading is not none))
+  earlier + (value - earlier) / F64(reading_count(readings))
 }
 
 pub spec fn squared_deviations(readings: [F64?]) -> F64 {
@@ -157,4 +206,23 @@ pub spec fn squared_deviations(readings: [F64?]) -> F64 {
   earlier = readings[..readings.size - 1]
   value = last else return squared_deviations(earlier)
   squared_deviations(earlier) + (value - running_mean(earlier)) * (value - running_mean(readings))
+}
+
+// The prover needs a range for each number in order to follow its rounding.
+pub spec fn are_modest(readings: [F64?]) -> Bool {
+  readings.size <= 100_000 and every reading in readings {
+    if reading is some(value) { value.abs() <= 1e6 }
+  }
+}
+
+pub spec fn plain_mean(readings: [F64?]) -> F64 {
+  require are_modest(readings)
+
+  plain_sum(readings) / F64(reading_count(readings))
+}
+
+pub spec fn plain_sum(readings: [F64?]) -> F64 {
+  last = readings.last() else return 0.0
+  earlier = plain_sum(readings[..readings.size - 1])
+  if last is some(value) { earlier + value } else { earlier }
 }

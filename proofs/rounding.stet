@@ -1,0 +1,121 @@
+// Why the detector's running sums come to an ordinary mean. Each reading adds a bounded rounding
+// error, so the error of a sum grows with the count, and that of a mean doesn't.
+part of proved
+
+proof fn level_is_the_mean(readings: [F64?]) {
+  require are_modest(readings), reading_count(readings) > 0
+
+  claim (running_mean(readings) - plain_mean(readings)).abs() <= 0.001
+
+  running_mean_follows_the_sum(readings)
+}
+
+proof fn new_level_is_the_mean(alarm: Alarm, run: [F64?], settings: Settings) {
+  require settings.are_good(), run.size > 0 and run[0] is not none
+  require is_mean_deviation(alarm, run, settings.smallest_shift / 2.0)
+
+  claim is_near_mean(alarm, run, settings)
+
+  if are_modest(run) and alarm.old_level.abs() <= 1e6 and settings.smallest_shift <= 1e6 {
+    prove reading_count(run) > 0
+    evidence_follows_the_sum(run, alarm.old_level, settings.smallest_shift / 2.0, alarm.direction)
+  }
+}
+
+proof fn running_mean_follows_the_sum(readings: [F64?]) {
+  require are_modest(readings)
+
+  spec count = F64(reading_count(readings))
+  claim plain_sum(readings).abs() <= count * 1.1e6
+  claim running_mean(readings).abs() <= 1.2e6
+  claim (count * running_mean(readings) - plain_sum(readings)).abs() <= count * 0.0005
+
+  if readings.last() is some(last) {
+    earlier = readings[..readings.size - 1]
+    running_mean_follows_the_sum(earlier)
+    if last is some(value) {
+      mean_step(running_mean(earlier), plain_sum(earlier), reading_count(earlier), value)
+    }
+  }
+}
+
+proof fn mean_step(mean: F64, sum: F64, count: Int, value: F64) {
+  require 0 <= count < 100_000, value.abs() <= 1e6
+  require sum.abs() <= F64(count) * 1.1e6, mean.abs() <= 1.2e6
+  require (F64(count) * mean - sum).abs() <= F64(count) * 0.0005
+
+  spec next = mean + (value - mean) / F64(count + 1)
+  claim (sum + value).abs() <= F64(count + 1) * 1.1e6
+  claim (F64(count + 1) * next - (sum + value)).abs() <= F64(count + 1) * 0.0005
+  claim next.abs() <= 1.2e6
+}
+
+proof fn evidence_follows_the_sum(run: [F64?], level: F64, allowance: F64, direction: Direction) {
+  require are_modest(run), level.abs() <= 1e6, 0.0 <= allowance <= 1e6
+
+  claim follows(
+    evidence(run, level, allowance, direction),
+    plain_sum(run),
+    reading_count(run),
+    level,
+    allowance,
+    direction,
+  )
+
+  if run.last() is some(last) {
+    earlier = run[..run.size - 1]
+    evidence_follows_the_sum(earlier, level, allowance, direction)
+    if last is some(value) {
+      evidence_step(
+        evidence(earlier, level, allowance, direction),
+        plain_sum(earlier),
+        reading_count(earlier),
+        value,
+        level,
+        allowance,
+        direction,
+      )
+    }
+  }
+}
+
+// The total, with the level and the allowance put back for each reading, is near the plain sum.
+spec fn follows(
+  total: F64,
+  sum: F64,
+  count: Int,
+  level: F64,
+  allowance: F64,
+  direction: Direction,
+) -> Bool {
+  0 <= count <= 100_000
+    and total.abs() <= F64(count) * 3.1e6
+    and sum.abs() <= F64(count) * 1.1e6
+    and match direction {
+      :up => (F64(count) * (level + allowance) + total - sum).abs() <= F64(count) * 0.0005
+      :down => (F64(count) * (level - allowance) - total - sum).abs() <= F64(count) * 0.0005
+    }
+}
+
+proof fn evidence_step(
+  total: F64,
+  sum: F64,
+  count: Int,
+  value: F64,
+  level: F64,
+  allowance: F64,
+  direction: Direction,
+) {
+  require count < 100_000, value.abs() <= 1e6, level.abs() <= 1e6, 0.0 <= allowance <= 1e6
+  require follows(total, sum, count, level, allowance, direction)
+
+  spec deviation = if direction == :up { value - level } else { -(value - level) }
+  claim follows(
+    total + (deviation - allowance),
+    sum + value,
+    count + 1,
+    level,
+    allowance,
+    direction,
+  )
+}
