@@ -188,6 +188,7 @@ pub fn Detector.add(edit self, reading: F64?) -> Alarm? fails BadReading {
   // Only an unusable number is refused, and it changes nothing.
   claim fails == (reading is some(value) and not (-1e100 <= value <= 1e100))
   claim if fails { identical(self, before) } else { @position == before.position + 1 }
+  claim if fails refusal { refusal.position == before.position }
   claim identical(@settings, before.settings)
 
   // A missing reading only takes a position.

@@ -92,13 +92,21 @@ test "a bad setting is refused" {
 
 test "a bad reading is refused, and changes nothing" {
   var detector = Detector.new(Settings { smallest_shift: 1.0, warm_up: 2 })
-  count = each(0..4)
+  count = each(0, 1, 2, 3, 1000)
   for _ in 0..count { _ = detector.add(10.0) }
 
   before = copy detector
   bad = each(F64.nan(), F64.infinity(), -F64.infinity(), 1e101, -1e101)
   expect detector.add(bad) fails BadReading { position: count }
   expect detector == before
+}
+
+test "the very ends of the range are accepted, and the next numbers aren't" {
+  var detector = Detector.new(Settings { smallest_shift: 1.0, warm_up: 2 })
+  edge = each(1e100, -1e100)
+  expect detector.add(F64.from_bits(edge.bits() + 1)) fails BadReading { position: 0 }
+  expect alarms_of(edit detector, [edge, edge]).is_empty()
+  expect detector.baseline()?.level == edge
 }
 
 test "a failure says what would be accepted" {

@@ -129,3 +129,23 @@ test "no accepted reading leads to an infinity or a NaN" (
     }
   }
 }
+
+// A noise of NaN, as from the root of a sum that rounded below zero, would make a limit that no
+// total ever crosses.
+test "a warm-up of nearly equal readings doesn't leave the detector deaf" (seed: u32) {
+  var rng = random.new(seed)
+  level = each(1e-80, 0.1, -3.0, 1e16, 1e99)
+  warm_up = each(2, 3, 500)
+  readings = List.filled_by(warm_up, _ => F64.from_bits(level.bits() + u64(rng.below(3))))
+  alarms =
+    find_shifts(readings + [level * 2.0], Settings { smallest_shift: level.abs() / 10.0, warm_up })
+  expect alarms.size == 1 and alarms[0].start == warm_up
+  expect alarms[0].new_level().is_near(level * 2.0, 1e-15 * level.abs())
+}
+
+test "a fall from a far larger level is measured to the old level's precision" {
+  old_level = each(1e6, 1e12, 1e18, 1e100)
+  [alarm] = find_shifts([old_level, old_level, 0.3], Settings { smallest_shift: 1.0, warm_up: 2 })
+    else panic("one alarm")
+  expect alarm.direction == :down and alarm.new_level().is_near(0.3, 1e-15 * old_level)
+}
