@@ -231,6 +231,13 @@ test "relearn forgets everything but the position" {
   expect detector.baseline()?.level == 51.0
 }
 
+test "the example in README.md finds the shift that it says" {
+  var detector = Detector.new(Settings { smallest_shift: 2.0, warm_up: 4 })
+  alarms = alarms_of(edit detector, [499.0, 501.0, 500.0, 500.0, 500.5, 502.0, none, 503.0, 502.5])
+  expect alarms.map(alarm => "{alarm.direction} to {alarm.new_level()} since reading {alarm.start}")
+    == ["up to 502.5 since reading 5"]
+}
+
 test "a whole series can be searched at once" {
   settings = Settings { smallest_shift: 2.0, warm_up: 2 }
   expect find_shifts([10.0, 10.0, 10.0, 12.0, 12.0, 12.0, 12.0], settings)

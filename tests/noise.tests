@@ -40,6 +40,32 @@ test "steady readings raise no more false alarms than were asked for" {
   expect find_shifts(readings, settings).size <= readings.size / 10_000
 }
 
+test "other rates of false alarms are kept to, and the limit isn't so high that there are none" {
+  var rng = random.new(5)
+  readings = noisy(edit rng, normal_level, 200_000)
+  count = each(10, 100, 1000)
+  settings = Settings {
+    smallest_shift: noise * each(1.0, 2.0),
+    warm_up: 2000,
+    limit: :false_alarm_every(count),
+    after_alarm: :keep_baseline,
+  }
+
+  allowed = readings.size / count
+  expect allowed / 50 <= find_shifts(readings, settings).size <= allowed
+}
+
+test "a quarter of the noise is found with the long warm-up that README.md advises" {
+  var rng = random.new(6)
+  direction = each(Direction.all)
+  shift = if direction == :up { noise / 4.0 } else { -noise / 4.0 }
+  for _ in 0..50 {
+    readings = noisy(edit rng, normal_level, 2000) + noisy(edit rng, normal_level + shift, 2000)
+    alarm = find_shifts(readings, Settings { smallest_shift: noise / 4.0, warm_up: 1600 })[0]
+    expect alarm.direction == direction and alarm.position >= 2000
+  }
+}
+
 test "a shift the size of the noise is found, dated and measured" {
   var rng = random.new(2)
   direction = each(Direction.all)
@@ -57,7 +83,7 @@ test "a shift the size of the noise is found, dated and measured" {
 
   // These are medians. The size errs high, since a run that happens to be high crosses first.
   expect 14 <= delays.sorted()[100] <= 22
-  expect start_errors.sorted()[100] <= 3
+  expect start_errors.sorted()[100] <= 2
   expect 1.0 <= sizes.sorted()[100] <= 1.2
 }
 
