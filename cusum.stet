@@ -161,7 +161,11 @@ pub type Detector {
   phase: Phase,
 }
   claim @settings.are_good()
+  claim @position >= 0
   claim if @phase is :warming_up(warm_up) { warm_up.count < @settings.warm_up }
+  claim if @phase is :watching(watch) {
+    watch.up.count <= @position and watch.down.count <= @position
+  }
   claim if @phase is :watching(watch) { @settings.gives_limit(watch.baseline) }
   claim if @phase is :watching(watch) {
     not (watch.up.total > watch.baseline.limit) and not (watch.down.total > watch.baseline.limit)

@@ -156,6 +156,16 @@ pub spec fn evidence(run: [F64?], level: F64, allowance: F64, direction: Directi
   earlier + (deviation - allowance)
 }
 
+// The other claims are about calls that return, so a reading that made the detector panic would
+// break none of them.
+pub fn add_any_reading(edit detector: Detector, reading: F64?) {
+  proved require detector.position < Int.max_value()
+
+  claim never panics
+
+  _ = detector.add(reading) catch _ { return }
+}
+
 // Gives a detector the readings of one warm-up, whether that's its first or a later one.
 pub fn learned_from(edit detector: Detector, readings: [F64?]) -> Baseline? {
   proved require detector.is_starting_warm_up()
