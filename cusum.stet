@@ -173,6 +173,7 @@ pub type Detector {
 
 pub fn Detector.new(settings: Settings) -> Detector fails BadSetting {
   // Good settings are always accepted, and a refusal names one that's at fault.
+  claim never panics
   claim fails == not settings.are_good()
   claim if fails setting { not settings.is_good(setting) }
 
