@@ -63,12 +63,30 @@ With the defaults, a shift as large as the noise's standard deviation is typical
 - **A shift's size tends to be overestimated,** typically by a tenth or a fifth, since a run that happens to be high crosses first. The next baseline is a better measure.
 
 ## What's proved
+These hold for any settings and any readings. Arithmetic is in floating point.
+
+- `Detector.new` accepts exactly the settings that are in range (NOTES.md), and a refusal names one that isn't.
 - No alarm is raised during a warm-up, which takes exactly `warm_up` readings that aren't missing.
+- The baseline's level and noise come from all of that warm-up's readings and no others, by Welford's method. Its limit is the fixed one, or else the one that the formula in NOTES.md gives.
 - The baseline changes only by `relearn()`, or at an alarm with `after_alarm: :relearn`.
-- After the warm-up, the totals start at zero and follow the rule above, in floating point. An alarm is raised exactly when one goes above the limit, and names that side. Both are then zero.
-- An alarm's start is exactly the first reading after that side's total was last zero, whatever came before (proved.stet).
+- After the warm-up, the totals start at zero and follow the rule above. An alarm is raised exactly when one goes above the limit, and names that side. Both are then zero.
+- An alarm's start is exactly the first reading after that side's total was last zero, whatever came before.
+- An alarm's shift is averaged over all the readings since its start and no others, however long the run is.
 - An alarm is raised only by a reading on the side of the baseline that it names, and its `shift` never has the opposite sign.
 - A missing reading raises no alarm, and changes nothing but the position.
-- A reading is refused exactly when it's NaN or beyond ±1e100, and then nothing changes.
+- A reading is refused exactly when it's NaN or beyond ±1e100, and then nothing changes. No reading makes `add` panic.
+- The two `find_shifts` calls return every alarm that a new detector raises for the series, in order. Each run begins and ends at a reading that isn't missing, and no two overlap. They fail only for a bad setting, a bad reading or a series that's all warm-up, and always for those.
 
-The rest is only tested: the values of the baseline's level, noise and limit, the size of the shift and the new level, that none of those overflows, the rate of false alarms, which settings are refused, and the two `find_shifts` calls. The tests use worked examples, an exact model (tests/model.tests) and seeded noise (tests/noise.tests).
+The claims about one call are in cusum.stet, those about many in proved.stet, and those about a whole series in src/plain.stet.
+
+### Where the proofs stop
+- **Rounding is bounded only for modest numbers.** The baseline's level and an alarm's `new_level()` are proved to be within 0.001 of their readings' sum divided by their count. That's for a warm-up or a run of up to 100,000 positions, where the readings, the old level and `smallest_shift` are within a million of zero. Beyond that, and for the noise, the steps of the calculation are proved, and its accuracy is only tested.
+- **Positions are Ints.** A detector that has taken 2⁶³ − 1 readings panics at the next. That's checked at run time.
+
+### What's only tested
+- That the noise is the sample standard deviation, and that the levels are accurate for tiny and huge readings.
+- That no total, level, noise, limit or shift overflows or becomes NaN, and that a shift is never zero. The prover can't follow numbers as large as 1e100, or as small as 1e-100.
+- The rate of false alarms, how soon and how well a shift is found, and the advice on long warm-ups.
+- The default settings, the failures' messages, and which failure a `find_shifts` call gives.
+
+The tests use worked examples (cusum.tests), an exact model (tests/model.tests), and seeded noise and extreme numbers (tests/noise.tests).
