@@ -163,6 +163,18 @@ test "a deviation of half the smallest shift is forgiven forever" {
   expect detector.total(:up) == 0.0 and detector.total(:down) == 0.0
 }
 
+test "a total that's zero in the user's decimals starts no run" {
+  // As floats, 500.1 - 500.0 is a little more than the 0.1 that's forgiven.
+  weights = List.filled(100, 500.0) + List.filled(1000, 500.1) + [500.4]
+  [alarm] = find_shifts(weights, Settings { smallest_shift: 0.2 }) else panic("one alarm")
+  expect alarm.start == 1100 and alarm.new_level() == 500.4
+}
+
+test "a total that only reaches the limit in the user's decimals hasn't crossed it" {
+  settings = Settings { smallest_shift: 0.2, warm_up: 2, limit: :fixed(0.2) }
+  expect find_shifts([500.0, 500.0, each(500.3, 499.7)], settings).is_empty()
+}
+
 test "a missing reading takes a position, but is no start and no part of the new level" {
   var detector = watching_ten()
   alarms = alarms_of(edit detector, [none, 13.0, none, none, 14.0])
