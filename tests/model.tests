@@ -170,3 +170,33 @@ test "a search of a long series finds all of the model's alarms" {
   model = Model { smallest_shift: 2, limit: 5, after_alarm: each(AfterAlarm.all) }
   expect compare_searches(readings, model) > 1000
 }
+
+// A level of up to seven digits, counted in the last decimal place.
+type Level = Int where -9_999_999 <= it <= 9_999_999
+type Places = Int where 1 <= it <= 12
+
+// Few decimals are exact as floats, so here a total that's just on zero or on the limit is off by a
+// rounding error. That mustn't change an alarm.
+test "readings with decimal places raise the model's alarms" (
+  readings: List<Reading?>,
+  level: Level,
+  places: Places,
+  smallest_shift: Small,
+  limit: Small,
+  after_alarm: AfterAlarm,
+) {
+  var model = Model { smallest_shift, limit, after_alarm }
+  var detector = Detector.new(Settings {
+    ..model.settings(),
+    smallest_shift: F64.from_decimal(smallest_shift, -places),
+    limit: :fixed(F64.from_decimal(limit, -places)),
+  })
+
+  for reading in readings {
+    actual = detector.add(reading.map(value => F64.from_decimal(level + value, -places)))
+    expected = model.add(reading)
+    expect actual?.direction == expected?.direction and actual?.start == expected?.start
+    expect (detector.total(:up) == 0.0) == (model.ups.last() == 0)
+    expect (detector.total(:down) == 0.0) == (model.downs.last() == 0)
+  }
+}
