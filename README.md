@@ -33,6 +33,8 @@ The warm-up's mean becomes the baseline's level, which is then frozen. Each late
 | `new_level()` | The mean of the readings from `start` to `position` |
 | `shift` | The new level less the old |
 
+A total that's within a millionth of `smallest_shift` of zero is zero, and one that's as near the limit hasn't crossed it. That margin is for rounding: as floats, 500.1 − 500.0 is a little more than 0.1.
+
 Positions start at 0 and count missing readings, so they index your own list of times or serial numbers.
 
 | Call | What it does |
@@ -69,7 +71,7 @@ These hold for any settings and any readings. Arithmetic is in floating point.
 - No alarm is raised during a warm-up, which takes exactly `warm_up` readings that aren't missing.
 - The baseline's level and noise come from all of that warm-up's readings and no others, by Welford's method. Its limit is the fixed one, or else the one that the formula in NOTES.md gives.
 - The baseline changes only by `relearn()`, or at an alarm with `after_alarm: :relearn`.
-- After the warm-up, the totals start at zero and follow the rule above. An alarm is raised exactly when one goes above the limit, and names that side. Both are then zero.
+- After the warm-up, the totals start at zero and follow the rule above. An alarm is raised exactly when one goes above the limit by more than the margin, and names that side. Both are then zero.
 - An alarm's start is exactly the first reading after that side's total was last zero, whatever came before.
 - An alarm's shift is averaged over all the readings since its start and no others, however long the run is.
 - An alarm is raised only by a reading on the side of the baseline that it names, and its `shift` never has the opposite sign.
@@ -85,6 +87,7 @@ The claims about one call are in cusum.stet, those about many in proved.stet, an
 
 ### What's only tested
 - That the noise is the sample standard deviation, and that the levels are accurate for tiny and huge readings.
+- That the margin is enough for decimal readings, of up to seven digits, to raise the alarms that exact arithmetic would.
 - That no total, level, noise, limit or shift overflows or becomes NaN, and that a shift is never zero. The prover can't follow numbers as large as 1e100, or as small as 1e-100.
 - The rate of false alarms, how soon and how well a shift is found, and the advice on long warm-ups.
 - The default settings, the failures' messages, and which failure a `find_shifts` call gives.

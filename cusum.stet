@@ -127,24 +127,30 @@ type Watch { baseline: Baseline, up: Side, down: Side }
 
 fn Watch.new(baseline: Baseline) -> Watch { Watch { baseline, up: Side.new(), down: Side.new() } }
 
-// The allowance is how much of each deviation is forgiven.
-fn Watch.add(edit self, value: F64, position: Int, allowance: F64) -> Alarm? {
-  proved require allowance >= 0.0, not (@baseline.limit < 0.0)
+fn Watch.add(edit self, value: F64, position: Int, smallest_shift: F64) -> Alarm? {
+  proved require smallest_shift > 0.0, not (@baseline.limit < 0.0)
 
   claim if result is some(alarm) {
     if alarm.direction == :up { alarm.shift >= 0.0 } else { alarm.shift <= 0.0 }
   }
 
+  // This much of each deviation is forgiven.
+  allowance = smallest_shift / 2.0
+
+  // Few decimals are exact as floats, so a total that's just on zero or on the limit can come out a
+  // little above it. Without a margin, that would keep a run going, or raise an alarm.
+  margin = smallest_shift / 1e6
+
   old_level = @baseline.level
   deviation = value - old_level
-  @up.add(deviation - allowance, position)
-  @down.add(-deviation - allowance, position)
+  @up.add(deviation - allowance, position, margin)
+  @down.add(-deviation - allowance, position, margin)
 
   // One reading can raise only one of the totals, so they can't both cross.
-  if @up.total > @baseline.limit {
+  if @up.total > @baseline.limit + margin {
     shift = allowance + @up.mean_evidence()
     Alarm { direction: :up, start: @up.start, position, old_level, shift }
-  } else if @down.total > @baseline.limit {
+  } else if @down.total > @baseline.limit + margin {
     shift = -(allowance + @down.mean_evidence())
     Alarm { direction: :down, start: @down.start, position, old_level, shift }
   } else {
@@ -168,7 +174,8 @@ pub type Detector {
   }
   claim if @phase is :watching(watch) { @settings.gives_limit(watch.baseline) }
   claim if @phase is :watching(watch) {
-    not (watch.up.total > watch.baseline.limit) and not (watch.down.total > watch.baseline.limit)
+    not @settings.crosses(watch.up.total, watch.baseline.limit)
+      and not @settings.crosses(watch.down.total, watch.baseline.limit)
   }
 
 pub fn Detector.new(settings: Settings) -> Detector fails BadSetting {
@@ -218,14 +225,14 @@ pub fn Detector.add(edit self, reading: F64?) -> Alarm? fails BadReading {
   // An alarm is raised exactly when a total crosses the limit, and names that side.
   claim if succeeds and reading is some(value) and before.baseline() is some(baseline) {
     if result is some(alarm) {
-      before.total_with(value, alarm.direction) > baseline.limit
+      @settings.crosses(before.total_with(value, alarm.direction), baseline.limit)
         and alarm.start == before.run_start(alarm.direction)
         and alarm.position == before.position
         and identical(alarm.old_level, baseline.level)
     } else {
       every direction: Direction {
         identical(@total(direction), before.total_with(value, direction))
-          and not (@total(direction) > baseline.limit)
+          and not @settings.crosses(@total(direction), baseline.limit)
       }
     }
   }
@@ -277,7 +284,7 @@ pub fn Detector.add(edit self, reading: F64?) -> Alarm? fails BadReading {
       none
     }
     :watching(watch) => {
-      alarm = try watch.add(value, position, allowance: @settings.smallest_shift / 2.0)
+      alarm = try watch.add(value, position, @settings.smallest_shift)
       match @settings.after_alarm {
         :relearn => @phase = :warming_up(WarmUp.new())
         :keep_baseline => watch = Watch.new(watch.baseline)
@@ -391,17 +398,21 @@ pub spec fn Settings.gives_limit(self, baseline: Baseline) -> Bool {
   }
 }
 
+pub spec fn Settings.crosses(self, total: F64, limit: F64) -> Bool {
+  total > limit + @smallest_shift / 1e6
+}
+
 pub spec fn Detector.is_starting_warm_up(self) -> Bool {
   @baseline() is none and @warm_up_left() == @settings.warm_up
 }
 
 // A side's total with one more reading: its deviation is added, less half the smallest shift, and
-// the total stops at zero.
+// the total is zero unless that leaves more than a millionth of the smallest shift.
 pub spec fn Detector.total_with(self, value: F64, direction: Direction) -> F64 {
   baseline = @baseline() else return 0.0
   deviation = if direction == :up { value - baseline.level } else { -(value - baseline.level) }
   total = @total(direction) + (deviation - @settings.smallest_shift / 2.0)
-  if total > 0.0 { total } else { 0.0 }
+  if total > @settings.smallest_shift / 1e6 { total } else { 0.0 }
 }
 
 // Where a side's run began, or the next position if its total is zero.

@@ -175,6 +175,16 @@ test "a total that only reaches the limit in the user's decimals hasn't crossed 
   expect find_shifts([500.0, 500.0, each(500.3, 499.7)], settings).is_empty()
 }
 
+test "only a millionth of the smallest shift is taken for rounding" {
+  (direction, sign) = each((Direction.up, 1.0), (Direction.down, -1.0))
+  (excess, is_evidence) = each((1.9e-6, false), (2.1e-6, true))
+
+  var near_zero = watching_ten(), near_limit = watching_ten()
+  _ = near_zero.add(10.0 + sign * (1.0 + excess))
+  expect (near_zero.total(direction) > 0.0) == is_evidence
+  expect (near_limit.add(10.0 + sign * (5.0 + excess)) is not none) == is_evidence
+}
+
 test "a missing reading takes a position, but is no start and no part of the new level" {
   var detector = watching_ten()
   alarms = alarms_of(edit detector, [none, 13.0, none, none, 14.0])

@@ -12,10 +12,13 @@ pub type Side {
 
 pub fn Side.new() -> Side { Side { total: 0.0, start: 0, count: 0 } }
 
-// Adds a reading's evidence, which is negative if it speaks against a shift.
-pub fn Side.add(edit self, evidence: F64, position: Int) {
+// Adds a reading's evidence, which is negative if it speaks against a shift. A total that's within
+// the margin of zero becomes zero.
+pub fn Side.add(edit self, evidence: F64, position: Int, margin: F64) {
+  proved require margin >= 0.0
+
   total = @total + evidence
-  if total > 0.0 {
+  if total > margin {
     if @count == 0 { @start = position }
     @total = total
     @count += 1
