@@ -16,6 +16,16 @@ test "small noise isn't lost on a large level" {
   expect detector.baseline()?.level == 1e15 and detector.baseline()?.noise == 2.0
 }
 
+test "the later readings of a warm-up aren't lost on a large level" {
+  (level, half) = each((1e15, 50), (1e12, 50_000))
+  var detector = Detector.new(Settings { smallest_shift: 1.0, warm_up: 2 * half })
+  for value in List.filled(half, level) + List.filled(half, level + 2.0) { _ = detector.add(value) }
+
+  baseline = detector.baseline() else panic("the warm-up is over")
+  expect baseline.level == level + 1.0
+  expect baseline.noise.is_near((F64(2 * half) / F64(2 * half - 1)).sqrt(), 1e-12)
+}
+
 fn limit_after(warm_up: [F64], smallest_shift: F64, limit: Limit) -> F64 {
   var detector = Detector.new(Settings { smallest_shift, warm_up: warm_up.size, limit })
   for value in warm_up { _ = detector.add(value) }
