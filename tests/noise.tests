@@ -33,6 +33,29 @@ test "a warm-up of any length learns the mean and the noise of all its readings,
   expect baseline.noise.is_near(deviation, 1e-12 * scale.abs())
 }
 
+// Floats hold every whole number up to 2^53, so adding 2^power to a small one loses nothing.
+type Power = Int where 0 <= it <= 52
+type WarmUpLength = Int where 2 <= it <= 2000
+
+test "raising every reading raises the baseline's level by as much, and leaves its noise alone" (
+  seed: u32,
+  power: Power,
+  count: WarmUpLength,
+) {
+  var rng = random.new(seed)
+  readings = List.filled_by(count, _ => F64(rng.below(13) - 6))
+  mean = readings.sum() / F64(count)
+  deviation = (readings.sum(value => (value - mean) * (value - mean)) / F64(count - 1)).sqrt()
+
+  raise = each(1.0, -1.0).ldexp(power)
+  var detector = Detector.new(Settings { smallest_shift: 1.0, warm_up: count })
+  for value in readings { _ = detector.add(raise + value) }
+
+  baseline = detector.baseline() else panic("the warm-up is over")
+  expect (baseline.level - raise).is_near(mean, F64.epsilon() * raise.abs() + 1e-12)
+  expect baseline.noise.is_near(deviation, 1e-12)
+}
+
 test "steady readings raise no more false alarms than were asked for" {
   var rng = random.new(1)
   readings = noisy(edit rng, normal_level, 500_000)
