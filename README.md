@@ -69,7 +69,7 @@ These hold for any settings and any readings. Arithmetic is in floating point.
 
 - `Detector.new` accepts exactly the settings that are in range (NOTES.md), and a refusal names one that isn't.
 - No alarm is raised during a warm-up, which takes exactly `warm_up` readings that aren't missing.
-- The baseline's level and noise come from all of that warm-up's readings and no others, by Welford's method. Its limit is the fixed one, or else the one that the formula in NOTES.md gives.
+- The baseline's level and noise come from all of that warm-up's readings and no others. Its limit is the fixed one, or else the one that the formula in NOTES.md gives.
 - The baseline changes only by `relearn()`, or at an alarm with `after_alarm: :relearn`.
 - After the warm-up, the totals start at zero and follow the rule above. An alarm is raised exactly when one goes above the limit by more than the margin, and names that side. Both are then zero.
 - An alarm's start is exactly the first reading after that side's total was last zero, whatever came before.

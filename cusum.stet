@@ -94,10 +94,10 @@ pub data Baseline {
 }
 
 fn Baseline.learned(warm_up: WarmUp, settings: Settings) -> Baseline {
-  require warm_up.count >= 2
+  require warm_up.count() >= 2
 
   noise = warm_up.noise()
-  Baseline { level: warm_up.mean, noise, limit: settings.limit_for(noise) }
+  Baseline { level: warm_up.mean.level(), noise, limit: settings.limit_for(noise) }
 }
 
 pub type Direction = up | down
@@ -168,7 +168,7 @@ pub type Detector {
 }
   claim @settings.are_good()
   claim @position >= 0
-  claim if @phase is :warming_up(warm_up) { warm_up.count < @settings.warm_up }
+  claim if @phase is :warming_up(warm_up) { warm_up.count() < @settings.warm_up }
   claim if @phase is :watching(watch) {
     watch.up.count <= @position and watch.down.count <= @position
   }
@@ -277,7 +277,7 @@ pub fn Detector.add(edit self, reading: F64?) -> Alarm? fails BadReading {
   match edit @phase {
     :warming_up(warm_up) => {
       warm_up.add(value)
-      if warm_up.count == @settings.warm_up {
+      if warm_up.count() == @settings.warm_up {
         @phase = :watching(Watch.new(Baseline.learned(warm_up, @settings)))
       }
 
@@ -329,7 +329,7 @@ pub fn Detector.total(self, direction: Direction) -> F64 {
 pub fn Detector.warm_up_left(self) -> Int {
   claim result >= 0 and (result == 0) == (@baseline() is not none)
 
-  if @phase is :warming_up(warm_up) { @settings.warm_up - warm_up.count } else { 0 }
+  if @phase is :warming_up(warm_up) { @settings.warm_up - warm_up.count() } else { 0 }
 }
 
 // A series had no reading after its warm-up. An empty list of alarms would say that it was steady,
@@ -430,13 +430,14 @@ pub spec fn Detector.run_length(self, direction: Direction) -> Int {
   if direction == :up { watch.up.count } else { watch.down.count }
 }
 
-// The warm-up that's under way, or the one that gave the baseline, has this mean and this sum of
-// squared deviations.
-pub spec fn Detector.has_learned(self, mean: F64, squared_deviations: F64) -> Bool {
+// The warm-up that's under way, or the one that gave the baseline, has this first reading, this sum
+// of offsets from it, and this sum of squared deviations.
+pub spec fn Detector.has_learned(self, first: F64, offsets: F64, squared_deviations: F64) -> Bool {
   match @phase {
-    :warming_up(warm_up) =>
-      identical(warm_up.mean, mean) and identical(warm_up.squared_deviations, squared_deviations)
-    :watching(watch) => identical(watch.baseline.level, mean)
+    :warming_up(warm_up) => identical(warm_up.mean.first, first)
+      and identical(warm_up.mean.offsets, offsets)
+      and identical(warm_up.squared_deviations, squared_deviations)
+    :watching(watch) => identical(watch.baseline.level, first + offsets / F64(@settings.warm_up))
       and identical(watch.baseline.noise, (squared_deviations / F64(@settings.warm_up - 1)).sqrt())
   }
 }

@@ -176,7 +176,7 @@ pub fn learned_from(edit detector: Detector, readings: [F64?]) -> Baseline? {
   // The baseline comes from all of those readings, each with the same weight, and from no others.
   claim if succeeds {
     result is some(baseline)
-      and identical(baseline.level, running_mean(readings))
+      and identical(baseline.level, mean_of(readings))
       and identical(
         baseline.noise,
         (squared_deviations(readings) / F64(old detector.settings.warm_up - 1)).sqrt(),
@@ -188,10 +188,14 @@ pub fn learned_from(edit detector: Detector, readings: [F64?]) -> Baseline? {
     (baseline.level - plain_mean(readings)).abs() <= 0.001
   }
 
-  proof if are_modest(readings) { level_is_the_mean(readings) }
+  proof if are_modest(readings) { mean_is_near_plain_mean(readings) }
   for at, reading in readings {
     invariant detector.warm_up_left() == detector.settings.warm_up - reading_count(readings[..at])
-    invariant detector.has_learned(running_mean(readings[..at]), squared_deviations(readings[..at]))
+    invariant detector.has_learned(
+      first_of(readings[..at]),
+      offsets(readings[..at]),
+      squared_deviations(readings[..at]),
+    )
 
     _ = detector.add(reading)
   }
@@ -199,23 +203,39 @@ pub fn learned_from(edit detector: Detector, readings: [F64?]) -> Baseline? {
   detector.baseline()
 }
 
-// Welford's recurrences, which are exact but for rounding.
-pub spec fn running_mean(readings: [F64?]) -> F64 {
+// This is exact but for rounding.
+pub spec fn mean_of(readings: [F64?]) -> F64 {
   require readings.size <= Int.max_value()
 
-  last = readings.last() else return 0.0
-  earlier = running_mean(readings[..readings.size - 1])
-  value = last else return earlier
-  earlier + (value - earlier) / F64(reading_count(readings))
+  first_of(readings) + offsets(readings) / F64(reading_count(readings))
 }
 
+// The first reading that isn't missing, or 0 if there's none.
+pub spec fn first_of(readings: [F64?]) -> F64 {
+  last = readings.last() else return 0.0
+  earlier = readings[..readings.size - 1]
+  if last is some(value) and reading_count(earlier) == 0 { value } else { first_of(earlier) }
+}
+
+// The sum of how far each reading is above the first.
+pub spec fn offsets(readings: [F64?]) -> F64 {
+  last = readings.last() else return 0.0
+  earlier = offsets(readings[..readings.size - 1])
+  if last is some(value) { earlier + (value - first_of(readings)) } else { earlier }
+}
+
+// Welford's recurrence, which is exact but for rounding.
 pub spec fn squared_deviations(readings: [F64?]) -> F64 {
   require readings.size <= Int.max_value()
 
   last = readings.last() else return 0.0
   earlier = readings[..readings.size - 1]
   value = last else return squared_deviations(earlier)
-  squared_deviations(earlier) + (value - running_mean(earlier)) * (value - running_mean(readings))
+  if reading_count(earlier) == 0 { return 0.0 }
+
+  count = F64(reading_count(earlier))
+  deviation = value - first_of(earlier) - offsets(earlier) / count
+  squared_deviations(earlier) + deviation * deviation * count / (count + 1.0)
 }
 
 // The prover needs a range for each number in order to follow its rounding.

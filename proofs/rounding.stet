@@ -2,12 +2,12 @@
 // error, so the error of a sum grows with the count, and that of a mean doesn't.
 part of proved
 
-proof fn level_is_the_mean(readings: [F64?]) {
+proof fn mean_is_near_plain_mean(readings: [F64?]) {
   require are_modest(readings), reading_count(readings) > 0
 
-  claim (running_mean(readings) - plain_mean(readings)).abs() <= 0.001
+  claim (mean_of(readings) - plain_mean(readings)).abs() <= 0.001
 
-  running_mean_follows_the_sum(readings)
+  offsets_follow_the_sum(readings)
 }
 
 proof fn new_level_is_the_mean(alarm: Alarm, run: [F64?], settings: Settings) {
@@ -22,32 +22,39 @@ proof fn new_level_is_the_mean(alarm: Alarm, run: [F64?], settings: Settings) {
   }
 }
 
-proof fn running_mean_follows_the_sum(readings: [F64?]) {
+proof fn offsets_follow_the_sum(readings: [F64?]) {
   require are_modest(readings)
 
-  spec count = F64(reading_count(readings))
-  claim plain_sum(readings).abs() <= count * 1.1e6
-  claim running_mean(readings).abs() <= 1.2e6
-  claim (count * running_mean(readings) - plain_sum(readings)).abs() <= count * 0.0005
+  claim agree(first_of(readings), offsets(readings), plain_sum(readings), reading_count(readings))
 
   if readings.last() is some(last) {
     earlier = readings[..readings.size - 1]
-    running_mean_follows_the_sum(earlier)
+    offsets_follow_the_sum(earlier)
     if last is some(value) {
-      mean_step(running_mean(earlier), plain_sum(earlier), reading_count(earlier), value)
+      offsets_step(
+        first_of(readings),
+        offsets(earlier),
+        plain_sum(earlier),
+        reading_count(earlier),
+        value,
+      )
     }
   }
 }
 
-proof fn mean_step(mean: F64, sum: F64, count: Int, value: F64) {
-  require 0 <= count < 100_000, value.abs() <= 1e6
-  require sum.abs() <= F64(count) * 1.1e6, mean.abs() <= 1.2e6
-  require (F64(count) * mean - sum).abs() <= F64(count) * 0.0005
+// The sum of the offsets, with the first reading put back for each, is near the plain sum.
+spec fn agree(first: F64, offset_sum: F64, sum: F64, count: Int) -> Bool {
+  0 <= count <= 100_000
+    and first.abs() <= 1e6
+    and offset_sum.abs() <= F64(count) * 2.1e6
+    and sum.abs() <= F64(count) * 1.1e6
+    and (F64(count) * first + offset_sum - sum).abs() <= F64(count) * 0.0005
+}
 
-  spec next = mean + (value - mean) / F64(count + 1)
-  claim (sum + value).abs() <= F64(count + 1) * 1.1e6
-  claim (F64(count + 1) * next - (sum + value)).abs() <= F64(count + 1) * 0.0005
-  claim next.abs() <= 1.2e6
+proof fn offsets_step(first: F64, offset_sum: F64, sum: F64, count: Int, value: F64) {
+  require count < 100_000, value.abs() <= 1e6, agree(first, offset_sum, sum, count)
+
+  claim agree(first, offset_sum + (value - first), sum + value, count + 1)
 }
 
 proof fn evidence_follows_the_sum(run: [F64?], level: F64, allowance: F64, direction: Direction) {
