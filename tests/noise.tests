@@ -192,9 +192,10 @@ test "a warm-up of nearly equal readings doesn't leave the detector deaf" (seed:
   expect alarms[0].new_level().is_near(level * 2.0, 1e-15 * level.abs())
 }
 
-test "a fall from a far larger level is measured to the old level's precision" {
-  old_level = each(1e6, 1e12, 1e18, 1e100)
+// Many instruments report an overload as 9.9e37.
+test "a fall from a far larger level is measured to the new level's precision" {
+  old_level = each(9.9e37, 1e6, 1e12, 1e18, 1e100)
   [alarm] = find_shifts([old_level, old_level, 0.3], Settings { smallest_shift: 1.0, warm_up: 2 })
     else panic("one alarm")
-  expect alarm.direction == :down and alarm.new_level().is_near(0.3, 1e-15 * old_level)
+  expect alarm.direction == :down and alarm.new_level() == 0.3
 }
