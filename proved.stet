@@ -18,7 +18,7 @@ pub fn history(settings: Settings, steps: [Step], direction: Direction) -> List<
   claim if succeeds { shifts_are_means(result, settings, direction) }
 
   // So the new level is what a user would get by adding up those readings and dividing.
-  claim if succeeds { new_levels_are_means(result, settings, direction) }
+  claim if succeeds { new_levels_are_means(result, direction) }
 
   // Only bad settings make this fail, and only a refused reading is left out.
   claim succeeds == settings.are_good()
@@ -70,7 +70,7 @@ pub fn history(settings: Settings, steps: [Step], direction: Direction) -> List<
 
   prove every position, entry in entries {
     if entry.alarm is some(alarm) and alarm.direction == direction {
-      is_near_mean(alarm, readings_of(entries)[alarm.start..=position], settings)
+      is_near_mean(alarm, readings_of(entries)[alarm.start..=position])
     }
   } by {
     if entry.alarm is some(alarm) and alarm.direction == direction {
@@ -114,23 +114,17 @@ pub spec fn shifts_are_means(entries: [Entry], settings: Settings, direction: Di
   }
 }
 
-pub spec fn new_levels_are_means(
-  entries: [Entry],
-  settings: Settings,
-  direction: Direction,
-) -> Bool {
+pub spec fn new_levels_are_means(entries: [Entry], direction: Direction) -> Bool {
   every position, entry in entries {
     if entry.alarm is some(alarm) and alarm.direction == direction {
       0 <= alarm.start <= position
-        and is_near_mean(alarm, readings_of(entries)[alarm.start..=position], settings)
+        and is_near_mean(alarm, readings_of(entries)[alarm.start..=position])
     }
   }
 }
 
-pub spec fn is_near_mean(alarm: Alarm, run: [F64?], settings: Settings) -> Bool {
-  if are_modest(run) and alarm.old_level.abs() <= 1e6 and settings.smallest_shift <= 1e6 {
-    (alarm.new_level() - plain_mean(run)).abs() <= 0.001
-  }
+pub spec fn is_near_mean(alarm: Alarm, run: [F64?]) -> Bool {
+  if are_modest(run) { (alarm.new_level() - plain_mean(run)).abs() <= 0.001 }
 }
 
 // The allowance comes off each deviation before they're added up, and goes back on their mean. That

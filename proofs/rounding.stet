@@ -14,7 +14,7 @@ proof fn new_level_is_the_mean(alarm: Alarm, run: [F64?], settings: Settings) {
   require settings.are_good(), run.size > 0 and run[0] is not none
   require is_mean_deviation(alarm, run, settings.smallest_shift / 2.0)
 
-  claim is_near_mean(alarm, run, settings)
+  claim is_near_mean(alarm, run)
 
   if are_modest(run) and alarm.old_level.abs() <= 1e6 and settings.smallest_shift <= 1e6 {
     prove reading_count(run) > 0

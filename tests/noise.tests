@@ -199,3 +199,23 @@ test "a fall from a far larger level is measured to the new level's precision" {
     else panic("one alarm")
   expect alarm.direction == :down and alarm.new_level() == 0.3
 }
+
+type Exponent = Int where -95 <= it <= 95
+
+test "a new level is as precise as its own readings, whatever the old level was" (
+  seed: u32,
+  old_exponent: Exponent,
+  new_exponent: Exponent,
+) {
+  var rng = random.new(seed)
+  old_level = F64.from_decimal(each(3, -3), old_exponent)
+  scale = F64.from_decimal(1, new_exponent)
+  readings = List.filled(2, old_level) + List.filled_by(100, _ => scale * (1.0 + rng.float()))
+
+  // It takes several readings to cross this limit.
+  gap = (scale - old_level).abs()
+  settings = Settings { smallest_shift: gap / 10.0, warm_up: 2, limit: :fixed(10.0 * gap) }
+  alarm = find_shifts(readings, settings)[0]
+  run = readings[alarm.start..=alarm.position]
+  expect alarm.new_level().is_near(run.sum() / F64(run.size), 1e-14 * scale)
+}
