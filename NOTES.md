@@ -19,7 +19,6 @@
 - The limit that's worked out is noise² ÷ smallest_shift × ln(2 × count), where noise is the warm-up's sample standard deviation. It's never less than smallest_shift, so a warm-up with no noise doesn't make the detector hair-trigger.
 - A total that's just at the limit hasn't crossed it.
 - The margin for rounding (README.md) is enough while level ÷ smallest_shift × the run's length is under about a billion. Past that, decimals that cancel on paper can leave a total above zero, and then the run goes on.
-- The new level is the old level plus the shift, so it's no more precise than the old level, which has about 16 digits. After a fall from 1e18 to 0.3, it's given as 0.
 - A refused reading takes no position. To keep positions in step with your own list, add `none` in its place.
 - smallest_shift is from 1e-100 to 1e100, and a fixed limit is above 0 and at most 1e100. With the bound on readings, that keeps the arithmetic from overflowing. The count for `:false_alarm_every` is at least 1, and warm_up is at least 2. Neither has an upper limit.
 - Neither the readings that raised an alarm nor the warm-up's own readings count toward what comes next: a new warm-up begins with the reading after the alarm, and the totals with the reading after the warm-up.

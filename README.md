@@ -30,7 +30,7 @@ The warm-up's mean becomes the baseline's level, which is then frozen. Each late
 | `start` | The position of the first reading after that side's total was last zero |
 | `position` | The position of the reading that raised the alarm |
 | `old_level` | The baseline's level |
-| `new_level()` | The mean of the readings from `start` to `position` |
+| `new_level()`, or `mean` | The mean of the readings from `start` to `position` |
 | `shift` | The new level less the old |
 
 A total that's within a millionth of `smallest_shift` of zero is zero, and one that's as near the limit hasn't crossed it. That margin is for rounding: as floats, 500.1 − 500.0 is a little more than 0.1.
@@ -82,7 +82,7 @@ These hold for any settings and any readings. Arithmetic is in floating point.
 The claims about one call are in cusum.stet, those about many in proved.stet, and those about a whole series in src/plain.stet.
 
 ### Where the proofs stop
-- **Rounding is bounded only for modest numbers.** The baseline's level and an alarm's `new_level()` are proved to be within 0.001 of their readings' sum divided by their count. That's for a warm-up or a run of up to 100,000 positions, where the readings, the old level and `smallest_shift` are within a million of zero. Beyond that, and for the noise, the steps of the calculation are proved, and its accuracy is only tested.
+- **Rounding is bounded only for modest numbers.** The baseline's level and an alarm's `new_level()` are proved to be within 0.001 of their readings' sum divided by their count. That's for a warm-up or a run of up to 100,000 positions, whose readings are within a million of zero. The same goes for `old_level + shift`, if the old level and `smallest_shift` are that small too. Beyond that, and for the noise, the steps of the calculation are proved, and its accuracy is only tested.
 - **Positions are Ints.** A detector that has taken 2⁶³ − 1 readings panics at the next. That's checked at run time.
 
 ### What's only tested

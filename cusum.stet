@@ -113,13 +113,16 @@ pub data Alarm {
   old_level: F64,
   // How far the level is estimated to have moved, which is negative for a downward shift.
   shift: F64,
+  // The mean of the readings from start to position. It's old_level + shift but for rounding, which
+  // in that sum would lose a small level after a large one.
+  mean: F64,
 }
 
 // The estimated new level, which is the mean of the readings from start to position.
 pub fn Alarm.new_level(self) -> F64 {
-  claim identical(result, @old_level + @shift)
+  claim identical(result, @mean)
 
-  @old_level + @shift
+  @mean
 }
 
 // The evidence against one baseline.
@@ -143,16 +146,23 @@ fn Watch.add(edit self, value: F64, position: Int, smallest_shift: F64) -> Alarm
 
   old_level = @baseline.level
   deviation = value - old_level
-  @up.add(deviation - allowance, position, margin)
-  @down.add(-deviation - allowance, position, margin)
+  @up.add(value, deviation - allowance, position, margin)
+  @down.add(value, -deviation - allowance, position, margin)
 
   // One reading can raise only one of the totals, so they can't both cross.
   if @up.total > @baseline.limit + margin {
     shift = allowance + @up.mean_evidence()
-    Alarm { direction: :up, start: @up.start, position, old_level, shift }
+    Alarm { direction: :up, start: @up.start, position, old_level, shift, mean: @up.run.level() }
   } else if @down.total > @baseline.limit + margin {
     shift = -(allowance + @down.mean_evidence())
-    Alarm { direction: :down, start: @down.start, position, old_level, shift }
+    Alarm {
+      direction: :down,
+      start: @down.start,
+      position,
+      old_level,
+      shift,
+      mean: @down.run.level(),
+    }
   } else {
     none
   }
@@ -170,7 +180,7 @@ pub type Detector {
   claim @position >= 0
   claim if @phase is :warming_up(warm_up) { warm_up.count() < @settings.warm_up }
   claim if @phase is :watching(watch) {
-    watch.up.count <= @position and watch.down.count <= @position
+    watch.up.run.count <= @position and watch.down.run.count <= @position
   }
   claim if @phase is :watching(watch) { @settings.gives_limit(watch.baseline) }
   claim if @phase is :watching(watch) {
@@ -427,7 +437,14 @@ pub spec fn Detector.run_start(self, direction: Direction) -> Int {
 // How many readings a side's run has had, not counting missing ones.
 pub spec fn Detector.run_length(self, direction: Direction) -> Int {
   :watching(watch) = @phase else return 0
-  if direction == :up { watch.up.count } else { watch.down.count }
+  if direction == :up { watch.up.run.count } else { watch.down.run.count }
+}
+
+// A side's run has this first reading, and this sum of offsets from it.
+pub spec fn Detector.has_run(self, direction: Direction, first: F64, offsets: F64) -> Bool {
+  :watching(watch) = @phase else return false
+  run = if direction == :up { watch.up.run } else { watch.down.run }
+  identical(run.first, first) and identical(run.offsets, offsets)
 }
 
 // The warm-up that's under way, or the one that gave the baseline, has this first reading, this sum

@@ -148,7 +148,8 @@ test "a rise is dated from the first reading after the total was last zero" {
 
   // The upward total goes 2, 0, 2, 1, 3, 6.
   alarms = alarms_of(edit detector, [13.0, 9.0, 13.0, 10.0, 13.0, 14.0])
-  expect alarms == [Alarm { direction: :up, start: 4, position: 7, old_level: 10.0, shift: 2.5 }]
+  expect alarms
+    == [Alarm { direction: :up, start: 4, position: 7, old_level: 10.0, shift: 2.5, mean: 12.5 }]
   expect alarms[0].new_level() == 12.5
   expect detector.total(:up) == 0.0
 }
@@ -156,7 +157,8 @@ test "a rise is dated from the first reading after the total was last zero" {
 test "a fall is the mirror of a rise" {
   var detector = watching_ten()
   alarms = alarms_of(edit detector, [7.0, 11.0, 7.0, 10.0, 7.0, 6.0])
-  expect alarms == [Alarm { direction: :down, start: 4, position: 7, old_level: 10.0, shift: -2.5 }]
+  expect alarms
+    == [Alarm { direction: :down, start: 4, position: 7, old_level: 10.0, shift: -2.5, mean: 7.5 }]
   expect alarms[0].new_level() == 7.5
 }
 
@@ -198,7 +200,8 @@ test "only a millionth of the smallest shift is taken for rounding" {
 test "a missing reading takes a position, but is no start and no part of the new level" {
   var detector = watching_ten()
   alarms = alarms_of(edit detector, [none, 13.0, none, none, 14.0])
-  expect alarms == [Alarm { direction: :up, start: 3, position: 6, old_level: 10.0, shift: 3.5 }]
+  expect alarms
+    == [Alarm { direction: :up, start: 3, position: 6, old_level: 10.0, shift: 3.5, mean: 13.5 }]
 }
 
 test "no reading of the warm-up raises an alarm, or counts as evidence" {
@@ -231,7 +234,14 @@ test "the new level of a long run is the mean of all its readings" {
   }
 
   expect alarms == [
-    Alarm { direction, start: 2, position: 1 + 3 * pairs, old_level: -5000.0, shift: sign * 2.0 },
+    Alarm {
+      direction,
+      start: 2,
+      position: 1 + 3 * pairs,
+      old_level: -5000.0,
+      shift: sign * 2.0,
+      mean: -5000.0 + sign * 2.0,
+    },
   ]
   expect alarms[0].new_level() == -5000.0 + sign * 2.0
 }
@@ -239,16 +249,16 @@ test "the new level of a long run is the mean of all its readings" {
 test "after relearning, a shift is reported once, and the next is measured from its level" {
   var detector = watching_ten(:relearn)
   expect alarms_of(edit detector, [14.0, 14.0, 14.0, 14.0, 14.0, 14.0, 10.0, 10.0]) == [
-    Alarm { direction: :up, start: 2, position: 3, old_level: 10.0, shift: 4.0 },
-    Alarm { direction: :down, start: 8, position: 9, old_level: 14.0, shift: -4.0 },
+    Alarm { direction: :up, start: 2, position: 3, old_level: 10.0, shift: 4.0, mean: 14.0 },
+    Alarm { direction: :down, start: 8, position: 9, old_level: 14.0, shift: -4.0, mean: 10.0 },
   ]
 }
 
 test "against a kept baseline, the alarm repeats until the shift is over" {
   var detector = watching_ten(:keep_baseline)
   expect alarms_of(edit detector, [14.0, 14.0, 14.0, 14.0, 10.0, 10.0, 10.0]) == [
-    Alarm { direction: :up, start: 2, position: 3, old_level: 10.0, shift: 4.0 },
-    Alarm { direction: :up, start: 4, position: 5, old_level: 10.0, shift: 4.0 },
+    Alarm { direction: :up, start: 2, position: 3, old_level: 10.0, shift: 4.0, mean: 14.0 },
+    Alarm { direction: :up, start: 4, position: 5, old_level: 10.0, shift: 4.0, mean: 14.0 },
   ]
 }
 
@@ -273,19 +283,19 @@ test "the example in README.md finds the shift that it says" {
 test "a whole series can be searched at once" {
   settings = Settings { smallest_shift: 2.0, warm_up: 2 }
   expect find_shifts([10.0, 10.0, 10.0, 12.0, 12.0, 12.0, 12.0], settings)
-    == [Alarm { direction: :up, start: 3, position: 5, old_level: 10.0, shift: 2.0 }]
+    == [Alarm { direction: :up, start: 3, position: 5, old_level: 10.0, shift: 2.0, mean: 12.0 }]
 
   expect find_shifts_with_gaps([10.0, none, 10.0, 8.0, none, 8.0, 8.0], settings)
-    == [Alarm { direction: :down, start: 3, position: 6, old_level: 10.0, shift: -2.0 }]
+    == [Alarm { direction: :down, start: 3, position: 6, old_level: 10.0, shift: -2.0, mean: 8.0 }]
 }
 
 test "a search returns every alarm, in order" {
   settings = Settings { smallest_shift: 2.0, warm_up: 2, limit: :fixed(4.0) }
   readings = [0.0, 0.0, 6.0, 6.0, 6.0, 0.0, 0.0, 0.0, -4.0, -4.0]
   expected = [
-    Alarm { direction: :up, start: 2, position: 2, old_level: 0.0, shift: 6.0 },
-    Alarm { direction: :down, start: 5, position: 5, old_level: 6.0, shift: -6.0 },
-    Alarm { direction: :down, start: 8, position: 9, old_level: 0.0, shift: -4.0 },
+    Alarm { direction: :up, start: 2, position: 2, old_level: 0.0, shift: 6.0, mean: 6.0 },
+    Alarm { direction: :down, start: 5, position: 5, old_level: 6.0, shift: -6.0, mean: 0.0 },
+    Alarm { direction: :down, start: 8, position: 9, old_level: 0.0, shift: -4.0, mean: -4.0 },
   ]
 
   expect find_shifts(readings, settings) == expected

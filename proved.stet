@@ -14,11 +14,11 @@ pub fn history(settings: Settings, steps: [Step], direction: Direction) -> List<
   // The start is exactly the first reading after that side's total was last zero.
   claim if succeeds { starts_are_exact(result, direction) }
 
-  // The shift is the mean deviation of all the readings since the start, and of no others.
-  claim if succeeds { shifts_are_means(result, settings, direction) }
+  // The shift and the new level are means over all the readings since the start, and no others.
+  claim if succeeds { estimates_are_means(result, settings, direction) }
 
-  // So the new level is what a user would get by adding up those readings and dividing.
-  claim if succeeds { new_levels_are_means(result, direction) }
+  // So they're what a user would get by adding up those readings and dividing.
+  claim if succeeds { estimates_are_accurate(result, settings, direction) }
 
   // Only bad settings make this fail, and only a refused reading is left out.
   claim succeeds == settings.are_good()
@@ -34,6 +34,7 @@ pub fn history(settings: Settings, steps: [Step], direction: Direction) -> List<
     invariant if detector.total(direction) > 0.0 and detector.baseline() is some(baseline) {
       run = readings_of(entries)[detector.run_start(direction)..]
       detector.run_length(direction) == reading_count(run)
+        and detector.has_run(direction, first_of(run), offsets(run))
         and identical(
           detector.total(direction),
           evidence(run, baseline.level, settings.smallest_shift / 2.0, direction),
@@ -41,7 +42,7 @@ pub fn history(settings: Settings, steps: [Step], direction: Direction) -> List<
     }
 
     // A new entry leaves the earlier alarms' runs as they were. The search is slow without this.
-    invariant shifts_are_means(entries, settings, direction)
+    invariant estimates_are_means(entries, settings, direction)
 
     match step {
       :add(reading) => {
@@ -56,10 +57,11 @@ pub fn history(settings: Settings, steps: [Step], direction: Direction) -> List<
 
         // The totals agree with the entries before this one, even if the run starts only here.
         prove if before.baseline() is some(baseline) {
-          identical(
-            total_before,
-            evidence(earlier[start..], baseline.level, settings.smallest_shift / 2.0, direction),
-          )
+          before.has_run(direction, first_of(earlier[start..]), offsets(earlier[start..]))
+            and identical(
+              total_before,
+              evidence(earlier[start..], baseline.level, settings.smallest_shift / 2.0, direction),
+            )
         }
 
         prove before.run_length(direction) == reading_count(earlier[start..])
@@ -70,11 +72,11 @@ pub fn history(settings: Settings, steps: [Step], direction: Direction) -> List<
 
   prove every position, entry in entries {
     if entry.alarm is some(alarm) and alarm.direction == direction {
-      is_near_mean(alarm, readings_of(entries)[alarm.start..=position])
+      is_near_mean(alarm, readings_of(entries)[alarm.start..=position], settings)
     }
   } by {
     if entry.alarm is some(alarm) and alarm.direction == direction {
-      new_level_is_the_mean(alarm, readings_of(entries)[alarm.start..=position], settings)
+      alarm_is_near_plain_mean(alarm, readings_of(entries)[alarm.start..=position], settings)
     }
   }
 
@@ -101,10 +103,15 @@ pub spec fn follows_last_zero(entries: [Entry], start: Int, last: Int) -> Bool {
     and every i in start + 1..=last { entries[i].total_before > 0.0 }
 }
 
-pub spec fn shifts_are_means(entries: [Entry], settings: Settings, direction: Direction) -> Bool {
+pub spec fn estimates_are_means(
+  entries: [Entry],
+  settings: Settings,
+  direction: Direction,
+) -> Bool {
   every position, entry in entries {
     if entry.alarm is some(alarm) and alarm.direction == direction {
       0 <= alarm.start <= position
+        and identical(alarm.new_level(), mean_of(readings_of(entries)[alarm.start..=position]))
         and is_mean_deviation(
           alarm,
           readings_of(entries)[alarm.start..=position],
@@ -114,17 +121,26 @@ pub spec fn shifts_are_means(entries: [Entry], settings: Settings, direction: Di
   }
 }
 
-pub spec fn new_levels_are_means(entries: [Entry], direction: Direction) -> Bool {
+pub spec fn estimates_are_accurate(
+  entries: [Entry],
+  settings: Settings,
+  direction: Direction,
+) -> Bool {
   every position, entry in entries {
     if entry.alarm is some(alarm) and alarm.direction == direction {
       0 <= alarm.start <= position
-        and is_near_mean(alarm, readings_of(entries)[alarm.start..=position])
+        and is_near_mean(alarm, readings_of(entries)[alarm.start..=position], settings)
     }
   }
 }
 
-pub spec fn is_near_mean(alarm: Alarm, run: [F64?]) -> Bool {
-  if are_modest(run) { (alarm.new_level() - plain_mean(run)).abs() <= 0.001 }
+pub spec fn is_near_mean(alarm: Alarm, run: [F64?], settings: Settings) -> Bool {
+  if are_modest(run) {
+    (alarm.new_level() - plain_mean(run)).abs() <= 0.001
+      and if alarm.old_level.abs() <= 1e6 and settings.smallest_shift <= 1e6 {
+        (alarm.old_level + alarm.shift - plain_mean(run)).abs() <= 0.001
+      }
+  }
 }
 
 // The allowance comes off each deviation before they're added up, and goes back on their mean. That

@@ -10,14 +10,17 @@ proof fn mean_is_near_plain_mean(readings: [F64?]) {
   offsets_follow_the_sum(readings)
 }
 
-proof fn new_level_is_the_mean(alarm: Alarm, run: [F64?], settings: Settings) {
+proof fn alarm_is_near_plain_mean(alarm: Alarm, run: [F64?], settings: Settings) {
   require settings.are_good(), run.size > 0 and run[0] is not none
   require is_mean_deviation(alarm, run, settings.smallest_shift / 2.0)
+  require identical(alarm.new_level(), mean_of(run))
 
-  claim is_near_mean(alarm, run)
+  claim is_near_mean(alarm, run, settings)
 
+  prove reading_count(run) > 0
+
+  if are_modest(run) { mean_is_near_plain_mean(run) }
   if are_modest(run) and alarm.old_level.abs() <= 1e6 and settings.smallest_shift <= 1e6 {
-    prove reading_count(run) > 0
     evidence_follows_the_sum(run, alarm.old_level, settings.smallest_shift / 2.0, alarm.direction)
   }
 }

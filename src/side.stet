@@ -1,27 +1,28 @@
 // One side's cumulative sum, and the run of readings that has kept it above zero.
+import ./mean { Mean }
 
 pub type Side {
   pub readonly total: F64,
   // The position of the first reading after the total was last zero. It means nothing while the
   // total is zero.
   pub readonly start: Int,
-  // How many readings have been added since the total was last zero.
-  pub readonly count: Int,
+  // The readings that have been added since the total was last zero.
+  pub readonly run: Mean,
 }
-  claim (@count == 0 and identical(@total, 0.0)) or (@count > 0 and @total > 0.0)
+  claim (@run.count == 0 and identical(@total, 0.0)) or (@run.count > 0 and @total > 0.0)
 
-pub fn Side.new() -> Side { Side { total: 0.0, start: 0, count: 0 } }
+pub fn Side.new() -> Side { Side { total: 0.0, start: 0, run: Mean.new() } }
 
 // Adds a reading's evidence, which is negative if it speaks against a shift. A total that's within
 // the margin of zero becomes zero.
-pub fn Side.add(edit self, evidence: F64, position: Int, margin: F64) {
+pub fn Side.add(edit self, value: F64, evidence: F64, position: Int, margin: F64) {
   proved require margin >= 0.0
 
   total = @total + evidence
   if total > margin {
-    if @count == 0 { @start = position }
+    if @run.count == 0 { @start = position }
     @total = total
-    @count += 1
+    @run.add(value)
   } else {
     self = Side.new()
   }
@@ -29,9 +30,9 @@ pub fn Side.add(edit self, evidence: F64, position: Int, margin: F64) {
 
 // The total hasn't been raised back to zero during the run, so it's the sum of the run's evidence.
 pub fn Side.mean_evidence(self) -> F64 {
-  require @count > 0
+  require @run.count > 0
 
   claim result >= 0.0
 
-  @total / F64(@count)
+  @total / F64(@run.count)
 }
