@@ -77,7 +77,7 @@ These hold for any settings and any readings. Arithmetic is in floating point.
 - An alarm is raised only by a reading on the side of the baseline that it names, and its `shift` never has the opposite sign.
 - A missing reading raises no alarm, and changes nothing but the position.
 - A reading is refused exactly when it's NaN or beyond ±1e100, and then nothing changes. No reading makes `add` panic.
-- The two `find_shifts` calls return every alarm that a new detector raises for the series, in order. Each run begins and ends at a reading that isn't missing, and no two overlap. They fail only for a bad setting, a bad reading or a series that's all warm-up, and always for those.
+- The two `find_shifts` calls return every alarm that a new detector raises for the series, in order. Each run begins and ends at a reading that isn't missing, and no two overlap. They never panic or hang. They fail for a bad setting, or else at the first bad reading, or else for a series that's all warm-up, and for nothing else.
 
 The claims about one call are in cusum.stet, those about many in proved.stet, and those about a whole series in src/plain.stet.
 
@@ -90,6 +90,6 @@ The claims about one call are in cusum.stet, those about many in proved.stet, an
 - That the margin is enough for decimal readings, of up to seven digits, to raise the alarms that exact arithmetic would.
 - That no total, level, noise, limit or shift overflows or becomes NaN, and that a shift is never zero. The prover can't follow numbers as large as 1e100, or as small as 1e-100.
 - The rate of false alarms, how soon and how well a shift is found, and the advice on long warm-ups.
-- The default settings, the failures' messages, and which failure a `find_shifts` call gives.
+- The default settings, and the failures' messages.
 
 The tests use worked examples (cusum.tests), an exact model (tests/model.tests), and seeded noise and extreme numbers (tests/noise.tests).

@@ -5,11 +5,31 @@ part of cusum
 // Every alarm that a new detector raises when it's given the readings one by one.
 fn plain_find_shifts_with_gaps(readings: [F64?], settings: Settings) -> List<Alarm>
     fails BadSetting | BadReading | TooShort {
+  // The other claims, and the comparison with the real calls, only cover calls that return.
+  claim never panics
+  claim terminates
+
   // A series that can be searched is never refused, and no other gets a list of alarms.
   claim succeeds
     == (settings.are_good()
       and readings.all(is_usable)
       and readings.count(reading => reading is not none) > settings.warm_up)
+
+  // A failure points at what's wrong: a bad setting, or else the first bad reading, or else the
+  // size.
+  claim if fails problem {
+    match problem {
+      BadSetting(setting) => not settings.is_good(setting)
+      BadReading(bad) => settings.are_good()
+        and 0 <= bad.position < readings.size
+        and readings[..bad.position].all(is_usable)
+        and not is_usable(readings[bad.position])
+      TooShort(short) => settings.are_good()
+        and readings.all(is_usable)
+        and short.readings == readings.count(reading => reading is not none)
+        and short.warm_up == settings.warm_up
+    }
+  }
 
   // An alarm can be looked up in the series, and no reading is blamed for two alarms.
   claim if succeeds { are_apart(result, readings) }
