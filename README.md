@@ -74,7 +74,7 @@ These hold for any settings and any readings. Arithmetic is in floating point.
 - After the warm-up, the totals start at zero and follow the rule above. An alarm is raised exactly when one goes above the limit by more than the margin, and names that side. Both are then zero.
 - An alarm's start is exactly the first reading after that side's total was last zero, whatever came before.
 - An alarm's shift is averaged over all the readings since its start and no others, however long the run is.
-- An alarm is raised only by a reading on the side of the baseline that it names, and its `shift` never has the opposite sign.
+- An alarm is raised only by a reading on the side of the baseline that it names, and its `shift` is never zero or of the opposite sign.
 - A missing reading raises no alarm, and changes nothing but the position.
 - A reading is refused exactly when it's NaN or beyond ±1e100, and then nothing changes. No reading makes `add` panic.
 - The two `find_shifts` calls return every alarm that a new detector raises for the series, in order. Each run begins and ends at a reading that isn't missing, and no two overlap. They never panic or hang. They fail for a bad setting, or else at the first bad reading, or else for a series that's all warm-up, and for nothing else.
@@ -88,7 +88,7 @@ The claims about one call are in cusum.stet, those about many in proved.stet, an
 ### What's only tested
 - That the noise is the sample standard deviation, and that the levels are accurate for tiny and huge readings.
 - That the margin is enough for decimal readings, of up to seven digits, to raise the alarms that exact arithmetic would.
-- That no total, level, noise, limit or shift overflows or becomes NaN, and that a shift is never zero. The prover can't follow numbers as large as 1e100, or as small as 1e-100.
+- That no total, level, noise, limit or shift overflows or becomes NaN. The prover can't follow the rounding of numbers as large as 1e100.
 - The rate of false alarms, how soon and how well a shift is found, and the advice on long warm-ups.
 - The default settings, and the failures' messages.
 

@@ -131,14 +131,15 @@ type Watch { baseline: Baseline, up: Side, down: Side }
 fn Watch.new(baseline: Baseline) -> Watch { Watch { baseline, up: Side.new(), down: Side.new() } }
 
 fn Watch.add(edit self, value: F64, position: Int, smallest_shift: F64) -> Alarm? {
-  proved require smallest_shift > 0.0, not (@baseline.limit < 0.0)
+  proved require smallest_shift >= min_shift, not (@baseline.limit < 0.0)
 
   claim if result is some(alarm) {
-    if alarm.direction == :up { alarm.shift >= 0.0 } else { alarm.shift <= 0.0 }
+    if alarm.direction == :up { alarm.shift > 0.0 } else { alarm.shift < 0.0 }
   }
 
   // This much of each deviation is forgiven.
   allowance = smallest_shift / 2.0
+  proof halving_keeps_order(min_shift, smallest_shift)
 
   // Few decimals are exact as floats, so a total that's just on zero or on the limit can come out a
   // little above it. Without a margin, that would keep a run going, or raise an alarm.
@@ -274,8 +275,8 @@ pub fn Detector.add(edit self, reading: F64?) -> Alarm? fails BadReading {
   // A reading never raises an alarm in one direction if it's on the other side of the baseline.
   claim if succeeds and result is some(alarm) {
     reading is some(value) and match alarm.direction {
-      :up => value > alarm.old_level and alarm.shift >= 0.0
-      :down => value < alarm.old_level and alarm.shift <= 0.0
+      :up => value > alarm.old_level and alarm.shift > 0.0
+      :down => value < alarm.old_level and alarm.shift < 0.0
     }
   }
 
@@ -457,4 +458,11 @@ pub spec fn Detector.has_learned(self, first: F64, offsets: F64, squared_deviati
     :watching(watch) => identical(watch.baseline.level, first + offsets / F64(@settings.warm_up))
       and identical(watch.baseline.noise, (squared_deviations / F64(@settings.warm_up - 1)).sqrt())
   }
+}
+
+// The prover can't follow rounding near 1e-100, but this shows it that half a shift isn't zero.
+proof fn halving_keeps_order(low: F64, high: F64) {
+  require low <= high
+
+  claim low / 2.0 <= high / 2.0
 }
