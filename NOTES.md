@@ -2,7 +2,7 @@
 
 ## Open questions
 - **What happens after an alarm?** SPEC.md doesn't say. By default a new warm-up learns the new level, so that each shift is reported once. The cost is that a further shift during that warm-up is learned as normal. A setting keeps the old baseline instead, and then the alarm repeats for as long as the shift lasts.
-- **Where does the limit come from?** The user supplies only the smallest shift, so by default the limit is worked out from the noise that the warm-up saw. A setting can fix it instead.
+- **Where does the limit come from?** The user supplies only the smallest shift, so by default the limit is worked out from the noise that the warm-up saw. A setting can fix it instead. The formula takes the baseline as exact, so after a short warm-up `:keep_baseline` gives more false alarms than were asked for (README.md). Should the limit be raised to allow for that? Shifts would then be found later.
 
 ## Rules that always hold
 1. I get no alarm during warm-up, and the warm-up ends after exactly as many readings as I asked for.

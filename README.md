@@ -60,7 +60,8 @@ A detector stores no readings, and each one takes constant time.
 
 With the defaults, a shift as large as the noise's standard deviation is typically found in 18 readings, and dated to within 2.
 
-- **Give a small shift a long warm-up,** of about 100 × (noise ÷ smallest_shift)² steady readings. With fewer, the error in the baseline can look like a shift.
+- **Give a small shift a long warm-up,** of about 100 × (noise ÷ smallest_shift)² steady readings, and at least 100. With fewer, the error in the baseline can look like a shift.
+- **With `:keep_baseline`, make it four times as long,** since a false alarm doesn't replace an unlucky baseline. With the default warm-up, and a smallest shift of a quarter of the noise, there are about five times as many false alarms as were asked for.
 - **The rate of false alarms assumes independent, normal noise.** Skewed readings, such as raw response times, or ones with a daily cycle, raise more. One wild reading can cross the limit by itself. Feed in logarithms or the medians of batches, or fix a higher limit.
 - **A shift's size tends to be overestimated,** typically by a tenth or a fifth, since a run that happens to be high crosses first. The next baseline is a better measure.
 

@@ -64,7 +64,7 @@ fn Settings.limit_for(self, noise: F64) -> F64 {
     :false_alarm_every(count) => {
       // For normal noise, total * smallest_shift / noise² is a log-likelihood ratio, which takes at
       // least e^b steady readings on average to reach b (Lorden, 1971). There are two sides, hence
-      // the 2. The bound is loose, which leaves room for the error in a learned baseline.
+      // the 2. The bound is loose, which leaves room for some of the error in a learned baseline.
       bound = noise * noise / @smallest_shift * (2.0 * F64(count)).ln()
 
       // After a warm-up with little or no noise, the bound alone would make an alarm of any one

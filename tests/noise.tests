@@ -78,6 +78,20 @@ test "other rates of false alarms are kept to, and the limit isn't so high that 
   expect allowed / 50 <= find_shifts(readings, settings).size <= allowed
 }
 
+// The rate depends on the luck of the one warm-up, so this takes the average of many detectors.
+test "a kept baseline keeps to the rate of false alarms with the warm-up that README.md advises" {
+  set_time_limit(120s)
+
+  var rng = random.new(7), false_alarms = 0
+  (fraction, warm_up) = each((0.5, 1600), (1.0, 400), (2.0, 400))
+  settings = Settings { smallest_shift: noise * fraction, warm_up, after_alarm: :keep_baseline }
+  for _ in 0..100 {
+    false_alarms += find_shifts(noisy(edit rng, normal_level, warm_up + 10_000), settings).size
+  }
+
+  expect false_alarms <= 100
+}
+
 test "a quarter of the noise is found with the long warm-up that README.md advises" {
   var rng = random.new(6)
   direction = each(Direction.all)
