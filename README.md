@@ -62,6 +62,7 @@ With the defaults, a shift as large as the noise's standard deviation is typical
 
 - **Give a small shift a long warm-up,** of about 100 × (noise ÷ smallest_shift)² steady readings, and at least 100. With fewer, the error in the baseline can look like a shift.
 - **With `:keep_baseline`, make it four times as long,** since a false alarm doesn't replace an unlucky baseline. With the default warm-up, and a smallest shift of a quarter of the noise, there are about five times as many false alarms as were asked for.
+- **Keep wild readings out of a warm-up.** They're learned as noise, and raise the limit until the next warm-up. With the defaults, one that's off by 20 times the noise makes a shift take ten times as long to find, and one that's off by 100 times can hide it for good. A short burst does the same, since its first reading raises an alarm and the rest fall in the new warm-up. So look at `baseline()` after each warm-up, and call `relearn()` if its noise is too high.
 - **The rate of false alarms assumes independent, normal noise.** Skewed readings, such as raw response times, or ones with a daily cycle, raise more. One wild reading can cross the limit by itself. Feed in logarithms or the medians of batches, or fix a higher limit.
 - **A shift's size tends to be overestimated,** typically by a tenth or a fifth, since a run that happens to be high crosses first. The next baseline is a better measure.
 
@@ -90,7 +91,7 @@ The claims about one call are in cusum.stet, those about many in proved.stet, an
 - That the noise is the sample standard deviation, and that the levels are accurate for tiny and huge readings.
 - That the margin is enough for decimal readings, of up to seven digits, to raise the alarms that exact arithmetic would.
 - That no total, level, noise, limit or shift overflows or becomes NaN. The prover can't follow the rounding of numbers as large as 1e100.
-- The rate of false alarms, how soon and how well a shift is found, and the advice on long warm-ups.
+- The rate of false alarms, how soon and how well a shift is found, and the advice on warm-ups.
 - The default settings, and the failures' messages.
 
 The tests use worked examples (cusum.tests), an exact model (tests/model.tests), and seeded noise and extreme numbers (tests/noise.tests).

@@ -103,6 +103,18 @@ test "a quarter of the noise is found with the long warm-up that README.md advis
   }
 }
 
+test "a wild reading in a warm-up shows in the baseline's noise, and relearning gets rid of it" {
+  var rng = random.new(8)
+  var detector = Detector.new(Settings { smallest_shift: noise })
+  _ = detector.add(normal_level + 100.0 * noise)
+  for value in noisy(edit rng, normal_level, 99) { _ = detector.add(value) }
+  expect detector.baseline() is some(baseline) and baseline.noise > 9.0 * noise
+
+  detector.relearn()
+  readings = noisy(edit rng, normal_level, 100) + noisy(edit rng, normal_level + noise, 100)
+  expect readings.filter_map(value => detector.add(value)?.direction) == [:up]
+}
+
 test "a shift the size of the noise is found, dated and measured" {
   var rng = random.new(2)
   direction = each(Direction.all)
