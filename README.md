@@ -75,7 +75,7 @@ These hold for any settings and any readings. Arithmetic is in floating point.
 - The baseline changes only by `relearn()`, or at an alarm with `after_alarm: :relearn`.
 - After the warm-up, the totals start at zero and follow the rule above. An alarm is raised exactly when one goes above the limit by more than the margin, and names that side. Both are then zero.
 - An alarm's start is exactly the first reading after that side's total was last zero, whatever came before.
-- An alarm's shift is averaged over all the readings since its start and no others, however long the run is.
+- An alarm's shift and new level are averaged over all the readings since its start and no others, however long the run is.
 - An alarm is raised only by a reading on the side of the baseline that it names, and its `shift` is never zero or of the opposite sign.
 - A missing reading raises no alarm, and changes nothing but the position.
 - A reading is refused exactly when it's NaN or beyond ±1e100, and then nothing changes. No reading makes `add` panic.
@@ -84,7 +84,7 @@ These hold for any settings and any readings. Arithmetic is in floating point.
 The claims about one call are in cusum.stet, those about many in proved.stet, and those about a whole series in src/plain.stet.
 
 ### Where the proofs stop
-- **Rounding is bounded only for modest numbers.** The baseline's level and an alarm's `new_level()` are proved to be within 0.001 of their readings' sum divided by their count. That's for a warm-up or a run of up to 100,000 positions, whose readings are within a million of zero. The same goes for `old_level + shift`, if the old level and `smallest_shift` are that small too. Beyond that, and for the noise, the steps of the calculation are proved, and its accuracy is only tested.
+- **Rounding is bounded only for modest numbers.** The baseline's level and an alarm's `new_level()` are proved to be within 0.001 of their readings' sum divided by their count. That's for a warm-up or a run of up to 100,000 positions, whose readings are within a million of zero. The same goes for `old_level + shift`, if the old level and `smallest_shift` are that small too. The bound says little if the readings are themselves as small as 0.001. For other numbers, and for the noise, the steps of the calculation are proved, and its accuracy is only tested.
 - **Positions are Ints.** A detector that has taken 2⁶³ − 1 readings panics at the next. That's checked at run time.
 
 ### What's only tested

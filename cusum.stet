@@ -358,6 +358,8 @@ TooShort is Shown {
 pub fn find_shifts(readings: [F64], settings: Settings) -> List<Alarm>
     fails BadSetting | BadReading | TooShort {
   claim same as plain_find_shifts
+  claim never panics
+  claim terminates
 
   alarms_in(readings, settings, value => some(value))
 }
@@ -366,6 +368,8 @@ pub fn find_shifts(readings: [F64], settings: Settings) -> List<Alarm>
 pub fn find_shifts_with_gaps(readings: [F64?], settings: Settings) -> List<Alarm>
     fails BadSetting | BadReading | TooShort {
   claim same as plain_find_shifts_with_gaps
+  claim never panics
+  claim terminates
 
   alarms_in(readings, settings, reading => reading)
 }
