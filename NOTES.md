@@ -1,20 +1,24 @@
 # Notes
 
 ## Open questions
-- **Should a warm-up leave out wild readings?** SPEC.md doesn't say, so every reading counts. One wild reading, or the tail of a burst that has just raised an alarm, can then leave the detector deaf to small shifts, with no warning (README.md). The alternative is a median or a trimmed mean, which would have to store the warm-up's readings, and would put the level too low for skewed ones such as response times.
-- **What happens after an alarm?** SPEC.md doesn't say. By default a new warm-up learns the new level, so that each shift is reported once. The cost is that a further shift during that warm-up is learned as normal. A setting keeps the old baseline instead, and then the alarm repeats for as long as the shift lasts.
-- **Where does the limit come from?** The user supplies only the smallest shift, so by default the limit is worked out from the noise that the warm-up saw. A setting can fix it instead. The formula takes the baseline as exact, so after a short warm-up `:keep_baseline` gives more false alarms than were asked for (README.md). Should the limit be raised to allow for that? Shifts would then be found later.
+- **Should a wild reading on the other side end a real jump?** The ticket on wild readings says that it ends the burst, but also that a reading that's set aside must give the alarms that a missing one would (rule 10). They clash on 530, 530, 530, 0, 530, 530, 530, with a level of 500 and a longest burst of 2: if the 0 ended the jump, the next two readings would be held, and their alarms lost or late. Rule 10 wins, so the 0 is set aside and the jump goes on.
+- **Is rule 10 about all the readings that are set aside, or each by itself?** It's taken to mean all of them together. In 530, 530, 470, 530, 500, the first four are set aside, though the 530s would be a real jump if only the 470 were missing. The ticket's case 5 requires that, since it has the 470 set the first two aside at once.
 
 ## Rules that always hold
 1. I get no alarm during warm-up, and the warm-up ends after exactly as many readings as I asked for.
 2. My baseline doesn't move while evidence accumulates, so a drift can't hide itself.
 3. I get an alarm exactly when the upward or the downward total crosses the limit.
-4. An alarm's start is exactly the first reading after that side's total was last zero.
-5. An alarm's new level is the mean of the readings since its start, and its shift points the way that it names.
+4. An alarm's start is exactly the first counted reading after that side's total was last zero.
+5. An alarm's new level is the mean of the counted readings since its start, and its shift points the way that it names.
 6. A missing reading adds no evidence, and takes none away.
 7. A reading that isn't a usable number is refused, and can't spoil the detector.
-8. A search of a whole series gives me every alarm that I'd get by adding its readings one by one.
+8. A search of a whole series gives me every alarm that I'd get by adding its readings one by one. If it lists what's set aside, that's every position that those steps set aside, and then any that are still held.
 9. Settings that are in range are never refused.
+10. After a warm-up, the readings that are set aside give me exactly the alarms that I'd get if they had been missing.
+11. Every number that's accepted after a warm-up is counted once, listed once as set aside, or still held.
+12. A lasting jump is never set aside: after a warm-up, a burst that's longer than the longest to ignore counts in full.
+13. Unless I give the setting for wild readings, every reading counts.
+14. A detector doesn't grow with the stream. It stores at most a warm-up's readings, or those that are held.
 
 ## Other rules
 - The limit that's worked out is noise² ÷ smallest_shift × ln(2 × count), where noise is the warm-up's sample standard deviation. It's never less than smallest_shift, so a warm-up with no noise doesn't make the detector hair-trigger.
@@ -24,3 +28,6 @@
 - A refused reading takes no position. To keep positions in step with your own list, add `none` in its place.
 - smallest_shift is from 1e-100 to 1e100, and a fixed limit is above 0 and at most 1e100. With the bound on readings, that keeps the arithmetic from overflowing. The count for `:false_alarm_every` is at least 1, and warm_up is at least 2. Neither has an upper limit.
 - Neither the readings that raised an alarm nor the warm-up's own readings count toward what comes next: a new warm-up begins with the reading after the alarm, and the totals with the reading after the warm-up.
+- The distance for wild readings is from smallest_shift to 1e100. The longest burst is at least 1, and has no upper limit.
+- A missing reading is a step that sets nothing aside, so it empties the list of what the last step set aside. A refused one leaves that list as it was.
+- A series isn't too short if it has a number after its first warm-up, even one that's set aside.
