@@ -21,6 +21,8 @@ pub data Settings {
   warm_up: Int = 100,
   limit: Limit = :false_alarm_every(10_000),
   after_alarm: AfterAlarm = :relearn,
+  // Which readings to set aside. If it's none, every reading counts.
+  wild: Wild? = none,
 }
 
 // How to choose the limit that a total has to cross.
@@ -37,7 +39,15 @@ pub type AfterAlarm =
   // Start both totals again from zero, so that the alarm repeats for as long as the shift lasts.
   | keep_baseline
 
-pub type BadSetting = smallest_shift | warm_up | limit
+pub data Wild {
+  // A reading is far from a number if it's more than this from it, in the units of the readings.
+  distance: F64,
+  // Up to this many far readings in a row, on one side of the baseline, are set aside. More are a
+  // real jump.
+  longest_burst: Int = 3,
+}
+
+pub type BadSetting = smallest_shift | warm_up | limit | distance | longest_burst
 
 BadSetting is Shown {
   fn text(self) -> Text {
@@ -45,6 +55,8 @@ BadSetting is Shown {
       :smallest_shift => "smallest_shift must be from {min_shift} to {max_magnitude}"
       :warm_up => "warm_up must be at least 2, since one reading shows no noise"
       :limit => "limit must be above 0, and a fixed one can't be over {max_magnitude}"
+      :distance => "wild.distance must be from smallest_shift to {max_magnitude}"
+      :longest_burst => "wild.longest_burst must be at least 1"
     }
   }
 }
@@ -53,9 +65,13 @@ fn Settings.problem(self) -> BadSetting? {
   if not (min_shift <= @smallest_shift <= max_magnitude) { return :smallest_shift }
   if @warm_up < 2 { return :warm_up }
   match @limit {
-    :false_alarm_every(count) => if count > 0 { none } else { :limit }
-    :fixed(limit) => if 0.0 < limit <= max_magnitude { none } else { :limit }
+    :false_alarm_every(count) => if count < 1 { return :limit }
+    :fixed(limit) => if not (0.0 < limit <= max_magnitude) { return :limit }
   }
+
+  wild = try @wild
+  if not (@smallest_shift <= wild.distance <= max_magnitude) { return :distance }
+  if wild.longest_burst < 1 { :longest_burst } else { none }
 }
 
 fn Settings.limit_for(self, noise: F64) -> F64 {
@@ -396,11 +412,17 @@ pub spec fn Settings.is_good(self, setting: BadSetting) -> Bool {
       :false_alarm_every(count) => count >= 1
       :fixed(limit) => 0.0 < limit <= 1e100
     }
+    :distance => if @wild is some(wild) { @smallest_shift <= wild.distance <= 1e100 } else { true }
+    :longest_burst => if @wild is some(wild) { wild.longest_burst >= 1 } else { true }
   }
 }
 
 pub spec fn Settings.are_good(self) -> Bool {
-  @is_good(:smallest_shift) and @is_good(:warm_up) and @is_good(:limit)
+  @is_good(:smallest_shift)
+    and @is_good(:warm_up)
+    and @is_good(:limit)
+    and @is_good(:distance)
+    and @is_good(:longest_burst)
 }
 
 pub spec fn Settings.gives_limit(self, baseline: Baseline) -> Bool {
