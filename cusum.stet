@@ -4,7 +4,7 @@
 pub module
 must only panic explicitly
 
-part src/plain
+part src/plain, src/wild
 
 import ./src/side { Side }
 import ./src/warm_up { WarmUp }
@@ -90,6 +90,11 @@ fn Settings.limit_for(self, noise: F64) -> F64 {
   }
 }
 
+// Few decimals are exact as floats, so a number that's just on zero, the limit or the distance can
+// come out a little above it. Without a margin, that would keep a run going, raise an alarm, or
+// make a reading far.
+fn margin_for(smallest_shift: F64) -> F64 { smallest_shift / 1e6 }
+
 // A reading was NaN, infinite, or further from zero than max_magnitude.
 pub data BadReading { position: Int }
 
@@ -101,7 +106,7 @@ BadReading is Shown {
 
 // What a warm-up learned.
 pub data Baseline {
-  // The mean of its readings.
+  // The mean of its readings, but for any that it set aside.
   level: F64,
   // Their sample standard deviation.
   noise: F64,
@@ -157,10 +162,7 @@ fn Watch.add(edit self, value: F64, position: Int, smallest_shift: F64) -> Alarm
   allowance = smallest_shift / 2.0
   proof halving_keeps_order(min_shift, smallest_shift)
 
-  // Few decimals are exact as floats, so a total that's just on zero or on the limit can come out a
-  // little above it. Without a margin, that would keep a run going, or raise an alarm.
-  margin = smallest_shift / 1e6
-
+  margin = margin_for(smallest_shift)
   old_level = @baseline.level
   deviation = value - old_level
   @up.add(value, deviation - allowance, position, margin)
@@ -185,17 +187,26 @@ fn Watch.add(edit self, value: F64, position: Int, smallest_shift: F64) -> Alarm
   }
 }
 
-type Phase = warming_up(WarmUp) | watching(Watch)
+// A warm-up's list stays empty without the setting for wild readings.
+type Phase = warming_up(WarmUp, List<Reading>) | watching(Watch)
+
+fn Phase.new() -> Phase { :warming_up(WarmUp.new(), []) }
 
 pub type Detector {
   pub readonly settings: Settings,
   // The position that the next reading will have. Positions start at 0, and count missing readings.
   pub readonly position: Int,
   phase: Phase,
+  // The positions that the last step set aside, in order. A step is a reading that's accepted, even
+  // a missing one, or a call of relearn.
+  pub readonly set_aside: List<Int>,
 }
   claim @settings.are_good()
   claim @position >= 0
-  claim if @phase is :warming_up(warm_up) { warm_up.count() < @settings.warm_up }
+  claim if @phase is :warming_up(warm_up, stored) {
+    warm_up.count() < @settings.warm_up
+      and stored.size == if @settings.wild is none { 0 } else { warm_up.count() }
+  }
   claim if @phase is :watching(watch) {
     watch.up.run.count <= @position and watch.down.run.count <= @position
   }
@@ -216,7 +227,7 @@ pub fn Detector.new(settings: Settings) -> Detector fails BadSetting {
   }
 
   if settings.problem() is some(problem) { fail problem }
-  Detector { settings, position: 0, phase: :warming_up(WarmUp.new()) }
+  Detector { settings, position: 0, phase: Phase.new(), set_aside: [] }
 }
 
 // Takes the next reading, or none if it's missing, and returns the alarm that it raises, if any.
@@ -299,12 +310,15 @@ pub fn Detector.add(edit self, reading: F64?) -> Alarm? fails BadReading {
   position = @position
   if reading is some(value) and not (value.abs() <= max_magnitude) { fail BadReading { position } }
   @position += 1
+  @set_aside.clear()
   value = try reading
 
   match edit @phase {
-    :warming_up(warm_up) => {
+    :warming_up(warm_up, stored) => {
       warm_up.add(value)
+      if @settings.wild is not none { stored.push(Reading { position, value }) }
       if warm_up.count() == @settings.warm_up {
+        if @settings.wild is not none { @set_aside = sift(edit warm_up, stored, @settings) }
         @phase = :watching(Watch.new(Baseline.learned(warm_up, @settings)))
       }
 
@@ -313,7 +327,7 @@ pub fn Detector.add(edit self, reading: F64?) -> Alarm? fails BadReading {
     :watching(watch) => {
       alarm = try watch.add(value, position, @settings.smallest_shift)
       match @settings.after_alarm {
-        :relearn => @phase = :warming_up(WarmUp.new())
+        :relearn => @phase = Phase.new()
         :keep_baseline => watch = Watch.new(watch.baseline)
       }
 
@@ -328,7 +342,8 @@ pub fn Detector.relearn(edit self) {
   claim @is_starting_warm_up()
   claim @position == old @position and identical(@settings, old @settings)
 
-  @phase = :warming_up(WarmUp.new())
+  @set_aside.clear()
+  @phase = Phase.new()
 }
 
 // Returns none during a warm-up.
@@ -356,7 +371,7 @@ pub fn Detector.total(self, direction: Direction) -> F64 {
 pub fn Detector.warm_up_left(self) -> Int {
   claim result >= 0 and (result == 0) == (@baseline() is not none)
 
-  if @phase is :warming_up(warm_up) { @settings.warm_up - warm_up.count() } else { 0 }
+  if @phase is :warming_up(warm_up, _) { @settings.warm_up - warm_up.count() } else { 0 }
 }
 
 // A series had no reading after its warm-up. An empty list of alarms would say that it was steady,
@@ -478,7 +493,7 @@ pub spec fn Detector.has_run(self, direction: Direction, first: F64, offsets: F6
 // of offsets from it, and this sum of squared deviations.
 pub spec fn Detector.has_learned(self, first: F64, offsets: F64, squared_deviations: F64) -> Bool {
   match @phase {
-    :warming_up(warm_up) => identical(warm_up.mean.first, first)
+    :warming_up(warm_up, _) => identical(warm_up.mean.first, first)
       and identical(warm_up.mean.offsets, offsets)
       and identical(warm_up.squared_deviations, squared_deviations)
     :watching(watch) => identical(watch.baseline.level, first + offsets / F64(@settings.warm_up))

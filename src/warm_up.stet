@@ -7,6 +7,12 @@ pub type WarmUp { pub readonly mean: Mean, pub readonly squared_deviations: F64 
 
 pub fn WarmUp.new() -> WarmUp { WarmUp { mean: Mean.new(), squared_deviations: 0.0 } }
 
+pub fn WarmUp.of(values: [F64]) -> WarmUp {
+  var warm_up = WarmUp.new()
+  for value in values { warm_up.add(value) }
+  warm_up
+}
+
 pub fn WarmUp.count(self) -> Int { @mean.count }
 
 pub fn WarmUp.add(edit self, value: F64) {

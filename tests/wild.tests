@@ -1,5 +1,5 @@
 // Worked examples of the setting for wild readings.
-import cusum { BadSetting, Detector, Settings, Wild }
+import cusum { Alarm, BadSetting, Detector, Settings, Wild }
 
 const jars = Settings {
   smallest_shift: 2.0,
@@ -29,4 +29,72 @@ test "a bad longest burst is refused" {
   wild = Wild { distance: 20.0, longest_burst: each(0, -1, Int.min_value()) }
   expect Detector.new(Settings { ..jars, wild }) fails :longest_burst
   expect "{BadSetting.longest_burst}" == "wild.longest_burst must be at least 1"
+}
+
+// The alarms that some readings raised, and the position of each one that set any aside, with the
+// positions that it listed.
+data Trace { alarms: List<Alarm> = [], listed: List<(Int, List<Int>)> = [] }
+
+fn feed(edit detector: Detector, readings: [F64?]) -> Trace {
+  var seen = Trace {}
+  for reading in readings {
+    position = detector.position
+    if detector.add(reading) is some(alarm) { seen.alarms.push(alarm) }
+    if not detector.set_aside.is_empty() { seen.listed.push((position, detector.set_aside)) }
+  }
+
+  seen
+}
+
+fn rise(start: Int, position: Int, to: F64) -> Alarm {
+  Alarm { direction: :up, start, position, old_level: 500.0, shift: to - 500.0, mean: to }
+}
+
+test "a warm-up sets aside its wild readings, and learns from the rest" {
+  var detector = Detector.new(jars)
+  expect feed(edit detector, [499.0, 0.0, 501.0, 500.0, 9000.0]) == Trace { listed: [(4, [1, 4])] }
+  expect detector.baseline()?.level == 500.0 and detector.baseline()?.noise == 1.0
+  expect feed(edit detector, [503.0, 503.0, 503.0]) == Trace { alarms: [rise(5, 7, to: 503.0)] }
+}
+
+test "the median of an even count is the lower middle reading" {
+  var detector = Detector.new(Settings { ..jars, warm_up: 4 })
+  expect feed(edit detector, [480.0, 500.0, 505.0, 521.0]) == Trace { listed: [(3, [3])] }
+  expect detector.baseline()?.level == 495.0
+}
+
+test "a warm-up sets none aside if half or more are far" {
+  var half = Detector.new(Settings { ..jars, warm_up: 4 }), more = Detector.new(jars)
+  expect feed(edit half, [100.0, 500.0, 100.0, 500.0]) == Trace {}
+  expect feed(edit more, [100.0, 500.0, 900.0, 500.0, 0.0]) == Trace {}
+  expect half.baseline()?.level == 300.0 and more.baseline()?.level == 400.0
+}
+
+test "the limit comes from the rest of a warm-up, however wild the first reading was" {
+  var detector = Detector.new(Settings { ..jars, warm_up: 4, limit: :false_alarm_every(10_000) })
+  readings: List<F64?> = [none, each(9.9e37, -1e100), 8.0, none, 10.0, 12.0]
+  expect feed(edit detector, readings) == Trace { listed: [(5, [1])] }
+
+  baseline = detector.baseline() else panic("the warm-up is over")
+  expect baseline.level == 10.0 and baseline.noise == 2.0
+  expect baseline.limit.is_near(19.806975, 1e-6)
+}
+
+test "an unfinished warm-up sets none aside, and leaves nothing for the next" {
+  var detector = Detector.new(jars)
+  expect feed(edit detector, [499.0, 0.0, 501.0, 500.0]) == Trace {}
+  detector.relearn()
+  expect detector.set_aside.is_empty()
+  expect feed(edit detector, [7.0, 7.0, 500.0, 7.0, 7.0]) == Trace { listed: [(8, [6])] }
+  expect detector.baseline()?.level == 7.0
+}
+
+test "the list outlasts a refused reading, but not a missing one or a request to relearn" {
+  var detector = Detector.new(jars)
+  _ = feed(edit detector, [499.0, 0.0, 501.0, 500.0, 500.0])
+  expect detector.add(F64.nan()) fails cusum.BadReading { position: 5 }
+  expect detector.set_aside == [1]
+
+  if each(true, false) { _ = detector.add(none) } else { detector.relearn() }
+  expect detector.set_aside.is_empty()
 }
