@@ -90,6 +90,9 @@ fn Settings.limit_for(self, noise: F64) -> F64 {
   }
 }
 
+// This much of each deviation is forgiven.
+fn allowance_for(smallest_shift: F64) -> F64 { smallest_shift / 2.0 }
+
 // Few decimals are exact as floats, so a number that's just on zero, the limit or the distance can
 // come out a little above it. Without a margin, that would keep a run going, raise an alarm, or
 // make a reading far.
@@ -125,8 +128,8 @@ pub type Direction = up | down
 
 pub data Alarm {
   direction: Direction,
-  // The position where the shift likely began: the first reading after this side's total was last
-  // zero.
+  // The position where the shift likely began: the first counted reading after this side's total
+  // was last zero.
   start: Int,
   // The position of the reading that took the total over the limit.
   position: Int,
@@ -134,12 +137,12 @@ pub data Alarm {
   old_level: F64,
   // How far the level is estimated to have moved, which is negative for a downward shift.
   shift: F64,
-  // The mean of the readings from start to position. It's old_level + shift but for rounding, which
-  // in that sum would lose a small level after a large one.
+  // The mean of the counted readings from start to position. It's old_level + shift but for
+  // rounding, which in that sum would lose a small level after a large one.
   mean: F64,
 }
 
-// The estimated new level, which is the mean of the readings from start to position.
+// The estimated new level, which is the mean of the counted readings from start to position.
 pub fn Alarm.new_level(self) -> F64 {
   claim identical(result, @mean)
 
@@ -147,9 +150,28 @@ pub fn Alarm.new_level(self) -> F64 {
 }
 
 // The evidence against one baseline.
-type Watch { baseline: Baseline, up: Side, down: Side }
+type Watch {
+  baseline: Baseline,
+  up: Side,
+  down: Side,
+  // The side of the real jump that's under way, if the last counted reading was part of one.
+  jump: Direction?,
+}
 
-fn Watch.new(baseline: Baseline) -> Watch { Watch { baseline, up: Side.new(), down: Side.new() } }
+fn Watch.new(baseline: Baseline, jump: Direction? = none) -> Watch {
+  Watch { baseline, up: Side.new(), down: Side.new(), jump }
+}
+
+// Adds a reading to the totals, without comparing them with the limit.
+fn Watch.count(edit self, value: F64, position: Int, smallest_shift: F64) {
+  proved require smallest_shift >= min_shift
+
+  allowance = allowance_for(smallest_shift)
+  margin = margin_for(smallest_shift)
+  deviation = value - @baseline.level
+  @up.add(value, deviation - allowance, position, margin)
+  @down.add(value, -deviation - allowance, position, margin)
+}
 
 fn Watch.add(edit self, value: F64, position: Int, smallest_shift: F64) -> Alarm? {
   proved require smallest_shift >= min_shift, not (@baseline.limit < 0.0)
@@ -158,17 +180,15 @@ fn Watch.add(edit self, value: F64, position: Int, smallest_shift: F64) -> Alarm
     if alarm.direction == :up { alarm.shift > 0.0 } else { alarm.shift < 0.0 }
   }
 
-  // This much of each deviation is forgiven.
-  allowance = smallest_shift / 2.0
+  @count(value, position, smallest_shift)
+
+  allowance = allowance_for(smallest_shift)
   proof halving_keeps_order(min_shift, smallest_shift)
 
   margin = margin_for(smallest_shift)
   old_level = @baseline.level
-  deviation = value - old_level
-  @up.add(value, deviation - allowance, position, margin)
-  @down.add(value, -deviation - allowance, position, margin)
 
-  // One reading can raise only one of the totals, so they can't both cross.
+  // One reading, or one burst, can raise only one of the totals, so they can't both cross.
   if @up.total > @baseline.limit + margin {
     shift = allowance + @up.mean_evidence()
     Alarm { direction: :up, start: @up.start, position, old_level, shift, mean: @up.run.level() }
@@ -188,7 +208,7 @@ fn Watch.add(edit self, value: F64, position: Int, smallest_shift: F64) -> Alarm
 }
 
 // A warm-up's list stays empty without the setting for wild readings.
-type Phase = warming_up(WarmUp, List<Reading>) | watching(Watch)
+type Phase = warming_up(WarmUp, List<Reading>) | watching(Watch, Burst?)
 
 fn Phase.new() -> Phase { :warming_up(WarmUp.new(), []) }
 
@@ -207,11 +227,11 @@ pub type Detector {
     warm_up.count() < @settings.warm_up
       and stored.size == if @settings.wild is none { 0 } else { warm_up.count() }
   }
-  claim if @phase is :watching(watch) {
+  claim if @phase is :watching(watch, _) {
     watch.up.run.count <= @position and watch.down.run.count <= @position
   }
-  claim if @phase is :watching(watch) { @settings.gives_limit(watch.baseline) }
-  claim if @phase is :watching(watch) {
+  claim if @phase is :watching(watch, _) { @settings.gives_limit(watch.baseline) }
+  claim if @phase is :watching(watch, _) {
     not @settings.crosses(watch.up.total, watch.baseline.limit)
       and not @settings.crosses(watch.down.total, watch.baseline.limit)
   }
@@ -234,6 +254,10 @@ pub fn Detector.new(settings: Settings) -> Detector fails BadSetting {
 // A reading that's refused takes no position.
 pub fn Detector.add(edit self, reading: F64?) -> Alarm? fails BadReading {
   spec before = old self
+  spec is_held = before.holds(reading)
+
+  // A reading that lengthens a burst is added to the totals as they'd be with the rest of it.
+  spec with_held = before.lengthens_burst(reading)
 
   // Only an unusable number is refused, and it changes nothing.
   claim fails == (reading is some(value) and not (-1e100 <= value <= 1e100))
@@ -260,16 +284,19 @@ pub fn Detector.add(edit self, reading: F64?) -> Alarm? fails BadReading {
     }
   }
 
-  // An alarm is raised exactly when a total crosses the limit, and names that side.
+  // A reading that's held raises no alarm, and changes no total.
+  claim if succeeds and is_held { result is none and @watches_like(before) }
+
+  // Otherwise an alarm is raised exactly when a total crosses the limit, and names that side.
   claim if succeeds and reading is some(value) and before.baseline() is some(baseline) {
     if result is some(alarm) {
-      @settings.crosses(before.total_with(value, alarm.direction), baseline.limit)
-        and alarm.start == before.run_start(alarm.direction)
+      @settings.crosses(before.total_with(value, alarm.direction, with_held), baseline.limit)
+        and alarm.start == before.run_start(alarm.direction, with_held)
         and alarm.position == before.position
         and identical(alarm.old_level, baseline.level)
     } else {
       every direction: Direction {
-        identical(@total(direction), before.total_with(value, direction))
+        identical(@run_total(direction, is_held), before.total_with(value, direction, with_held))
           and not @settings.crosses(@total(direction), baseline.limit)
       }
     }
@@ -282,20 +309,26 @@ pub fn Detector.add(edit self, reading: F64?) -> Alarm? fails BadReading {
 
   // A run keeps its start for as long as its total stays above zero.
   claim every direction: Direction {
-    if @total(direction) > 0.0 { @run_start(direction) == before.run_start(direction) }
+    if succeeds and @run_total(direction, is_held) > 0.0 {
+      @run_start(direction, is_held) == before.run_start(direction, with_held)
+    }
   }
 
   // A run counts each of its readings, however long it gets.
   claim if succeeds and reading is not none {
     every direction: Direction {
-      if @total(direction) > 0.0 { @run_length(direction) == before.run_length(direction) + 1 }
+      if @run_total(direction, is_held) > 0.0 {
+        @run_length(direction, is_held) == before.run_length(direction, with_held) + 1
+      }
     }
   }
 
   // A shift is what was forgiven, plus the total shared among all the readings of the run.
   claim if succeeds and reading is some(value) and result is some(alarm) {
     size = @settings.smallest_shift / 2.0
-      + before.total_with(value, alarm.direction) / F64(before.run_length(alarm.direction) + 1)
+      + before.total_with(value, alarm.direction, with_held) / F64(
+        before.run_length(alarm.direction, with_held) + 1
+      )
     identical(alarm.shift, if alarm.direction == :up { size } else { -size })
   }
 
@@ -319,16 +352,20 @@ pub fn Detector.add(edit self, reading: F64?) -> Alarm? fails BadReading {
       if @settings.wild is not none { stored.push(Reading { position, value }) }
       if warm_up.count() == @settings.warm_up {
         if @settings.wild is not none { @set_aside = sift(edit warm_up, stored, @settings) }
-        @phase = :watching(Watch.new(Baseline.learned(warm_up, @settings)))
+        @phase = :watching(Watch.new(Baseline.learned(warm_up, @settings)), none)
       }
 
       none
     }
-    :watching(watch) => {
+    :watching(watch, burst) => {
+      if hold(edit burst, edit watch, edit @set_aside, Reading { position, value }, @settings) {
+        return none
+      }
+
       alarm = try watch.add(value, position, @settings.smallest_shift)
       match @settings.after_alarm {
         :relearn => @phase = Phase.new()
-        :keep_baseline => watch = Watch.new(watch.baseline)
+        :keep_baseline => watch = Watch.new(watch.baseline, watch.jump)
       }
 
       alarm
@@ -337,12 +374,12 @@ pub fn Detector.add(edit self, reading: F64?) -> Alarm? fails BadReading {
 }
 
 // Forgets the baseline and the totals, and starts a new warm-up, as you might after a machine has
-// been adjusted. Positions carry on.
+// been adjusted. Positions carry on, and any readings that are held are set aside.
 pub fn Detector.relearn(edit self) {
   claim @is_starting_warm_up()
   claim @position == old @position and identical(@settings, old @settings)
 
-  @set_aside.clear()
+  @set_aside = if edit @phase is :watching(_, burst) { end(edit burst) } else { [] }
   @phase = Phase.new()
 }
 
@@ -351,7 +388,7 @@ pub fn Detector.baseline(self) -> Baseline? {
   // The limit is the one that the settings ask for.
   claim if result is some(baseline) { @settings.gives_limit(baseline) }
 
-  if @phase is :watching(watch) { watch.baseline } else { none }
+  if @phase is :watching(watch, _) { watch.baseline } else { none }
 }
 
 // The evidence so far for a shift in that direction, to set beside the baseline's limit. It's zero
@@ -360,7 +397,7 @@ pub fn Detector.total(self, direction: Direction) -> F64 {
   claim result > 0.0 or identical(result, 0.0)
   claim if @baseline() is none { result == 0.0 }
 
-  :watching(watch) = @phase else return 0.0
+  :watching(watch, _) = @phase else return 0.0
   match direction {
     :up => watch.up.total
     :down => watch.down.total
@@ -458,35 +495,97 @@ pub spec fn Detector.is_starting_warm_up(self) -> Bool {
   @baseline() is none and @warm_up_left() == @settings.warm_up
 }
 
+// The side of `from` that a reading is far on, if it's far.
+pub spec fn Settings.side_of(self, value: F64, from: F64) -> Direction? {
+  wild = @wild else return none
+  if value - from > wild.distance + @smallest_shift / 1e6 { return :up }
+  if from - value > wild.distance + @smallest_shift / 1e6 { :down } else { none }
+}
+
+// The same for the baseline's level. It's none for a missing reading, and during a warm-up.
+pub spec fn Detector.side_of(self, reading: F64?) -> Direction? {
+  if reading is some(value) and @baseline() is some(baseline) {
+    @settings.side_of(value, baseline.level)
+  } else {
+    none
+  }
+}
+
+// The positions of the readings that are held.
+pub spec fn Detector.held(self) -> [Int] {
+  if @phase is :watching(_, some(burst)) { burst.held } else { [] }
+}
+
+// The side that they're on, if there are any.
+pub spec fn Detector.held_side(self) -> Direction? {
+  if @phase is :watching(_, some(burst)) { burst.direction } else { none }
+}
+
+// The side of the real jump that's under way, if any.
+pub spec fn Detector.jump(self) -> Direction? {
+  if @phase is :watching(watch, _) { watch.jump } else { none }
+}
+
+pub spec fn Detector.lengthens_burst(self, reading: F64?) -> Bool {
+  @side_of(reading) is some(side) and @held_side() == side
+}
+
+// A far reading is held unless it goes on with a real jump, or makes its burst one.
+pub spec fn Detector.holds(self, reading: F64?) -> Bool {
+  @settings.wild is some(wild)
+    and @side_of(reading) is some(side)
+    and @jump() != side
+    and (not @lengthens_burst(reading) or @held().size < wild.longest_burst)
+}
+
+// The two have the same baseline, totals, runs and jump, whatever each is holding.
+pub spec fn Detector.watches_like(self, other: Detector) -> Bool {
+  @phase is :watching(watch, _) and other.phase is :watching(others, _) and identical(watch, others)
+}
+
+// One side's evidence. With `with_held`, here and below, it's as if the held readings had counted.
+spec fn Detector.side(self, direction: Direction, with_held: Bool) -> Side {
+  :watching(real, burst) = @phase else return Side.new()
+  watch = if with_held and burst is some(pending) { pending.if_real } else { real }
+  if direction == :up { watch.up } else { watch.down }
+}
+
+pub spec fn Detector.run_total(self, direction: Direction, with_held: Bool) -> F64 {
+  claim with_held or identical(result, @total(direction))
+
+  @side(direction, with_held).total
+}
+
 // A side's total with one more reading: its deviation is added, less half the smallest shift, and
 // the total is zero unless that leaves more than a millionth of the smallest shift.
-pub spec fn Detector.total_with(self, value: F64, direction: Direction) -> F64 {
+pub spec fn Detector.total_with(self, value: F64, direction: Direction, with_held: Bool) -> F64 {
   baseline = @baseline() else return 0.0
   deviation = if direction == :up { value - baseline.level } else { -(value - baseline.level) }
-  total = @total(direction) + (deviation - @settings.smallest_shift / 2.0)
+  total = @run_total(direction, with_held) + (deviation - @settings.smallest_shift / 2.0)
   if total > @settings.smallest_shift / 1e6 { total } else { 0.0 }
 }
 
 // Where a side's run began, or the next position if its total is zero.
-pub spec fn Detector.run_start(self, direction: Direction) -> Int {
-  if @total(direction) > 0.0 and @phase is :watching(watch) {
-    if direction == :up { watch.up.start } else { watch.down.start }
-  } else {
-    @position
-  }
+pub spec fn Detector.run_start(self, direction: Direction, with_held: Bool) -> Int {
+  side = @side(direction, with_held)
+  if side.total > 0.0 { side.start } else { @position }
 }
 
-// How many readings a side's run has had, not counting missing ones.
-pub spec fn Detector.run_length(self, direction: Direction) -> Int {
-  :watching(watch) = @phase else return 0
-  if direction == :up { watch.up.run.count } else { watch.down.run.count }
+// How many readings a side's run has counted.
+pub spec fn Detector.run_length(self, direction: Direction, with_held: Bool) -> Int {
+  @side(direction, with_held).run.count
 }
 
 // A side's run has this first reading, and this sum of offsets from it.
-pub spec fn Detector.has_run(self, direction: Direction, first: F64, offsets: F64) -> Bool {
-  :watching(watch) = @phase else return false
-  run = if direction == :up { watch.up.run } else { watch.down.run }
-  identical(run.first, first) and identical(run.offsets, offsets)
+pub spec fn Detector.has_run(
+  self,
+  direction: Direction,
+  first: F64,
+  offsets: F64,
+  with_held: Bool,
+) -> Bool {
+  run = @side(direction, with_held).run
+  @baseline() is not none and identical(run.first, first) and identical(run.offsets, offsets)
 }
 
 // The warm-up that's under way, or the one that gave the baseline, has this first reading, this sum
@@ -496,7 +595,7 @@ pub spec fn Detector.has_learned(self, first: F64, offsets: F64, squared_deviati
     :warming_up(warm_up, _) => identical(warm_up.mean.first, first)
       and identical(warm_up.mean.offsets, offsets)
       and identical(warm_up.squared_deviations, squared_deviations)
-    :watching(watch) => identical(watch.baseline.level, first + offsets / F64(@settings.warm_up))
+    :watching(watch, _) => identical(watch.baseline.level, first + offsets / F64(@settings.warm_up))
       and identical(watch.baseline.noise, (squared_deviations / F64(@settings.warm_up - 1)).sqrt())
   }
 }

@@ -28,13 +28,13 @@ pub fn history(settings: Settings, steps: [Step], direction: Direction) -> List<
   for at, step in steps {
     invariant entries.size == detector.position == steps[..at].count(takes_a_position)
     invariant if detector.total(direction) > 0.0 {
-      follows_last_zero(entries, detector.run_start(direction), entries.size - 1)
+      follows_last_zero(entries, detector.run_start(direction, with_held: false), entries.size - 1)
     }
 
     invariant if detector.total(direction) > 0.0 and detector.baseline() is some(baseline) {
-      run = readings_of(entries)[detector.run_start(direction)..]
-      detector.run_length(direction) == reading_count(run)
-        and detector.has_run(direction, first_of(run), offsets(run))
+      run = readings_of(entries)[detector.run_start(direction, with_held: false)..]
+      detector.run_length(direction, with_held: false) == reading_count(run)
+        and detector.has_run(direction, first_of(run), offsets(run), with_held: false)
         and identical(
           detector.total(direction),
           evidence(run, baseline.level, settings.smallest_shift / 2.0, direction),
@@ -47,7 +47,7 @@ pub fn history(settings: Settings, steps: [Step], direction: Direction) -> List<
     match step {
       :add(reading) => {
         total_before = detector.total(direction)
-        spec start = detector.run_start(direction)
+        spec start = detector.run_start(direction, with_held: false)
         spec earlier = readings_of(entries)
         spec before = detector
         alarm = detector.add(reading) catch _ { continue }
@@ -57,14 +57,19 @@ pub fn history(settings: Settings, steps: [Step], direction: Direction) -> List<
 
         // The totals agree with the entries before this one, even if the run starts only here.
         prove if before.baseline() is some(baseline) {
-          before.has_run(direction, first_of(earlier[start..]), offsets(earlier[start..]))
+          before.has_run(
+            direction,
+            first_of(earlier[start..]),
+            offsets(earlier[start..]),
+            with_held: false,
+          )
             and identical(
               total_before,
               evidence(earlier[start..], baseline.level, settings.smallest_shift / 2.0, direction),
             )
         }
 
-        prove before.run_length(direction) == reading_count(earlier[start..])
+        prove before.run_length(direction, with_held: false) == reading_count(earlier[start..])
       }
       :relearn => detector.relearn()
     }

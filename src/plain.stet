@@ -42,7 +42,7 @@ fn plain_find_shifts_with_gaps(readings: [F64?], settings: Settings) -> List<Ala
     // A run that's under way began after the last alarm, so an alarm for it keeps them apart.
     invariant are_apart(alarms, readings)
     invariant every direction: Direction {
-      start = detector.run_start(direction)
+      start = detector.run_start(direction, with_held: false)
       if detector.total(direction) > 0.0 {
         0 <= start < at
           and readings[start] is not none

@@ -8,7 +8,6 @@ fn Settings.far_side(self, value: F64, from: F64) -> Direction? {
   if value - from > reach { :up } else if from - value > reach { :down } else { none }
 }
 
-// A warm-up's reading, which has to be stored until the median is known.
 data Reading { position: Int, value: F64 }
 
 // Takes the wild readings out of a finished warm-up, and returns their positions.
@@ -25,4 +24,48 @@ fn sift(edit warm_up: WarmUp, readings: [Reading], settings: Settings) -> List<I
   readings
     .filter(reading => settings.far_side(reading.value, median) is not none)
     .map(reading => reading.position)
+}
+
+// Far readings in a row, on one side of the baseline, that are too few so far to be a real jump.
+type Burst {
+  direction: Direction,
+  held: List<Int>,
+  // The evidence as it will be if they turn out to count.
+  if_real: Watch,
+}
+
+// Ends the burst, if there is one, and returns the positions that this sets aside.
+fn end(edit burst: Burst?) -> List<Int> {
+  if burst.take() is some(ended) { ended.held } else { [] }
+}
+
+// Decides what becomes of a reading after the warm-up, and of any that are held. Returns true if
+// it's held too. Otherwise it's to be counted, and any held readings that count are in the watch.
+fn hold(
+  edit burst: Burst?,
+  edit watch: Watch,
+  edit set_aside: List<Int>,
+  reading: Reading,
+  settings: Settings,
+) -> Bool {
+  wild = settings.wild else return false
+  side = settings.far_side(reading.value, watch.baseline.level)
+  if burst is some(earlier) and side != earlier.direction { set_aside = end(edit burst) }
+
+  // Holding a reading leaves the watch alone, even its jump, so that one that's set aside has no
+  // more effect than a missing one.
+  if side is some(direction) and side != watch.jump {
+    var longer = burst.take() else Burst { direction, held: [], if_real: watch }
+    if longer.held.size < wild.longest_burst {
+      longer.held.push(reading.position)
+      longer.if_real.count(reading.value, reading.position, settings.smallest_shift)
+      burst = longer
+      return true
+    }
+
+    watch = longer.if_real
+  }
+
+  watch.jump = side
+  false
 }

@@ -98,3 +98,119 @@ test "the list outlasts a refused reading, but not a missing one or a request to
   if each(true, false) { _ = detector.add(none) } else { detector.relearn() }
   expect detector.set_aside.is_empty()
 }
+
+// This gives a level of 500 and a noise of 1, at positions 0 to 4.
+const steady = [499.0, 501.0, 499.0, 501.0, 500.0]
+
+fn warmed_up(settings: Settings = jars) -> Detector {
+  var detector = Detector.new(settings)
+  for value in steady { _ = detector.add(value) }
+  detector
+}
+
+const kept = Settings { ..jars, after_alarm: :keep_baseline }
+
+test "without the setting, a wild reading raises an alarm and isn't set aside" {
+  var detector = warmed_up(Settings { ..jars, wild: none })
+  fall = Alarm {
+    direction: :down,
+    start: 5,
+    position: 5,
+    old_level: 500.0,
+    shift: -500.0,
+    mean: 0.0,
+  }
+
+  expect feed(edit detector, [0.0]) == Trace { alarms: [fall] }
+}
+
+test "a short burst inside a run is set aside, and changes no total" {
+  var detector = warmed_up()
+  readings: List<F64?> = [503.0, 0.0, none, 0.0]
+  for reading in readings {
+    expect feed(edit detector, [reading]) == Trace {}
+    expect detector.total(:up) == 2.0 and detector.total(:down) == 0.0
+  }
+
+  expect feed(edit detector, [503.0, 503.0])
+    == Trace { alarms: [rise(5, 10, to: 503.0)], listed: [(9, [6, 8])] }
+}
+
+test "a longer burst is a real jump, and all of it counts" {
+  var detector = warmed_up()
+  expect feed(edit detector, [502.0, 530.0, none, 530.0, 530.0])
+    == Trace { alarms: [rise(5, 9, to: 523.0)] }
+}
+
+test "a far reading on the other side begins a new burst, and one at the distance isn't far" {
+  var detector = warmed_up()
+  expect feed(edit detector, [530.0, 530.0, 470.0, 470.0, 500.0, 520.0])
+    == Trace { alarms: [rise(10, 10, to: 520.0)], listed: [(7, [5, 6]), (9, [7, 8])] }
+}
+
+test "against a kept baseline, the rest of a jump counts at once" {
+  var detector = warmed_up(kept)
+  expect feed(edit detector, [530.0, 530.0, 530.0, 530.0, 500.0, 530.0])
+    == Trace { alarms: [rise(5, 7, to: 530.0), rise(8, 8, to: 530.0)] }
+
+  detector.relearn()
+  expect detector.set_aside == [10]
+  detector.relearn()
+  expect detector.set_aside.is_empty()
+}
+
+test "a jump that hasn't crossed the limit yet shows in the total" {
+  var detector = warmed_up(Settings { ..jars, limit: :fixed(100.0) })
+  for total in [0.0, 0.0, 87.0] {
+    expect detector.add(530.0) is none and detector.total(:up) == total
+  }
+
+  expect feed(edit detector, [530.0]) == Trace { alarms: [rise(5, 8, to: 530.0)] }
+}
+
+test "a wild reading in a real jump gives the alarms that a missing one would" {
+  settings = each(kept, Settings { ..jars, limit: :fixed(100.0) })
+  var wild = warmed_up(settings), missing = warmed_up(settings)
+  seen = feed(edit wild, [530.0, 530.0, 530.0, 0.0, 530.0, 530.0, 530.0])
+  expect seen.alarms == feed(edit missing, [530.0, 530.0, 530.0, none, 530.0, 530.0, 530.0]).alarms
+  expect seen.alarms.any(alarm => alarm.position == 9) and seen.listed == [(9, [8])]
+}
+
+test "a jump to the other side ends a jump" {
+  var detector = warmed_up(kept)
+  seen = feed(edit detector, [530.0, 530.0, 530.0, 470.0, 470.0, 470.0, 530.0, 500.0])
+  expect seen.alarms.map(alarm => (alarm.start, alarm.position)) == [(5, 7), (8, 10)]
+  expect seen.listed == [(12, [11])]
+}
+
+test "a new warm-up ends a jump" {
+  var detector = warmed_up()
+  expect feed(edit detector, List.filled(8, some(530.0))).alarms == [rise(5, 7, to: 530.0)]
+  expect feed(edit detector, [560.0, 530.0]) == Trace { listed: [(14, [13])] }
+}
+
+test "a reading that ends a burst and raises an alarm still lists the burst" {
+  var detector = warmed_up()
+  expect feed(edit detector, [0.0, 510.0])
+    == Trace { alarms: [rise(6, 6, to: 510.0)], listed: [(6, [5])] }
+}
+
+test "a refused reading neither lengthens nor ends a burst" {
+  var detector = warmed_up()
+  for _ in 0..2 {
+    expect detector.add(530.0) is none
+    before = copy detector
+    expect detector.add(1e101) fails cusum.BadReading { .. }
+    expect detector == before
+  }
+
+  expect detector.add(530.0) == rise(5, 7, to: 530.0)
+}
+
+test "a reading is far only if it's beyond the distance by a millionth of the smallest shift" {
+  (excess, is_far) = each((1.9e-6, false), (2.1e-6, true))
+  value = 500.0 + each(1.0, -1.0) * (20.0 + excess)
+  var watching = warmed_up(), learning = Detector.new(jars)
+  expect (watching.add(value) is none) == is_far
+  expect feed(edit learning, [500.0, value, 500.0, 500.0, 500.0]).listed.size == Int(is_far)
+}
