@@ -429,7 +429,7 @@ pub fn find_shifts(readings: [F64], settings: Settings) -> List<Alarm>
   claim never panics
   claim terminates
 
-  alarms_in(readings, settings, value => some(value))
+  findings_in(readings, settings, value => some(value)).alarms
 }
 
 // The same, for a series in which some readings are missing.
@@ -439,18 +439,46 @@ pub fn find_shifts_with_gaps(readings: [F64?], settings: Settings) -> List<Alarm
   claim never panics
   claim terminates
 
-  alarms_in(readings, settings, reading => reading)
+  findings_in(readings, settings, reading => reading).alarms
 }
 
-fn alarms_in<T>(items: [T], settings: Settings, reading_of: fn(T) -> F64?) -> List<Alarm> {
-  var detector = Detector.new(settings), alarms = List<Alarm>()
+// A whole series' alarms, and the positions that were set aside, both in order.
+pub data Findings { alarms: List<Alarm>, set_aside: List<Int> }
+
+// The same as find_shifts, but it also lists what was set aside.
+pub fn search(readings: [F64], settings: Settings) -> Findings
+    fails BadSetting | BadReading | TooShort {
+  claim same as plain_search
+  claim never panics
+  claim terminates
+
+  findings_in(readings, settings, value => some(value))
+}
+
+// The same, for a series in which some readings are missing.
+pub fn search_with_gaps(readings: [F64?], settings: Settings) -> Findings
+    fails BadSetting | BadReading | TooShort {
+  claim same as plain_search_with_gaps
+  claim never panics
+  claim terminates
+
+  findings_in(readings, settings, reading => reading)
+}
+
+fn findings_in<T>(items: [T], settings: Settings, reading_of: fn(T) -> F64?) -> Findings {
+  var detector = Detector.new(settings), alarms = List<Alarm>(), set_aside = List<Int>()
   for item in items {
     if detector.add(reading_of(item)) is some(alarm) { alarms.push(alarm) }
+    set_aside.extend(detector.set_aside)
   }
+
+  // The end of the series sets aside any readings that are still held.
+  detector.relearn()
+  set_aside.extend(detector.set_aside)
 
   readings = items.count(item => reading_of(item) is not none)
   if readings <= settings.warm_up { fail TooShort { readings, warm_up: settings.warm_up } }
-  alarms
+  Findings { alarms, set_aside }
 }
 
 // The claims above are written in terms of these definitions, which are never compiled.

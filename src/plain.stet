@@ -1,9 +1,10 @@
-// What the two whole-series calls have to return. They're proved against these plain versions, so
+// What the whole-series calls have to return. They're proved against these plain versions, so
 // don't share code between the two: one slip would then change both.
 part of cusum
 
-// Every alarm that a new detector raises when it's given the readings one by one.
-fn plain_find_shifts_with_gaps(readings: [F64?], settings: Settings) -> List<Alarm>
+// Every alarm that a new detector raises when it's given the readings one by one, and every
+// position that it sets aside or is left holding.
+fn plain_search_with_gaps(readings: [F64?], settings: Settings) -> Findings
     fails BadSetting | BadReading | TooShort {
   // The other claims, and the comparison with the real calls, only cover calls that return.
   claim never panics
@@ -32,9 +33,9 @@ fn plain_find_shifts_with_gaps(readings: [F64?], settings: Settings) -> List<Ala
   }
 
   // An alarm can be looked up in the series, and no reading is blamed for two alarms.
-  claim if succeeds { are_apart(result, readings) }
+  claim if succeeds { are_apart(result.alarms, readings) }
 
-  var detector = Detector.new(settings), alarms = List<Alarm>()
+  var detector = Detector.new(settings), alarms = List<Alarm>(), set_aside = List<Int>()
   for at, reading in readings {
     invariant detector.position == at
     invariant every alarm in alarms { alarm.position < at }
@@ -51,16 +52,30 @@ fn plain_find_shifts_with_gaps(readings: [F64?], settings: Settings) -> List<Ala
     }
 
     if detector.add(reading) is some(alarm) { alarms.push(alarm) }
+    set_aside.extend(detector.set_aside)
   }
+
+  detector.relearn()
+  set_aside.extend(detector.set_aside)
 
   count = readings.count(reading => reading is not none)
   if count <= settings.warm_up { fail TooShort { readings: count, warm_up: settings.warm_up } }
-  alarms
+  Findings { alarms, set_aside }
+}
+
+fn plain_search(readings: [F64], settings: Settings) -> Findings
+    fails BadSetting | BadReading | TooShort {
+  plain_search_with_gaps(readings.map(value => some(value)), settings)
+}
+
+fn plain_find_shifts_with_gaps(readings: [F64?], settings: Settings) -> List<Alarm>
+    fails BadSetting | BadReading | TooShort {
+  plain_search_with_gaps(readings, settings).alarms
 }
 
 fn plain_find_shifts(readings: [F64], settings: Settings) -> List<Alarm>
     fails BadSetting | BadReading | TooShort {
-  plain_find_shifts_with_gaps(readings.map(value => some(value)), settings)
+  plain_search(readings, settings).alarms
 }
 
 spec fn is_usable(reading: F64?) -> Bool {

@@ -1,5 +1,5 @@
 // Worked examples of the setting for wild readings.
-import cusum { Alarm, BadSetting, Detector, Settings, Wild }
+import cusum { Alarm, BadSetting, Detector, Findings, Settings, Wild }
 
 const jars = Settings {
   smallest_shift: 2.0,
@@ -213,4 +213,43 @@ test "a reading is far only if it's beyond the distance by a millionth of the sm
   var watching = warmed_up(), learning = Detector.new(jars)
   expect (watching.add(value) is none) == is_far
   expect feed(edit learning, [500.0, value, 500.0, 500.0, 500.0]).listed.size == Int(is_far)
+}
+
+test "a search lists what it set aside, and what was held when the series ended" {
+  readings = steady[..] + [530.0, 530.0, 530.0, 530.0, 500.0, 530.0]
+  alarms: List<Alarm> = [rise(5, 7, to: 530.0), rise(8, 8, to: 530.0)]
+  expect cusum.search(readings, kept) == Findings { alarms, set_aside: [10] }
+  expect cusum.find_shifts(readings, kept) == alarms
+}
+
+test "a search with gaps lists warm-ups and bursts in order, but not an unfinished warm-up" {
+  readings: List<F64?> = [
+    499.0,
+    0.0,
+    none,
+    501.0,
+    500.0,
+    500.0,
+    0.0,
+    none,
+    503.0,
+    503.0,
+    503.0,
+    503.0,
+    0.0,
+    503.0,
+  ]
+  alarms: List<Alarm> = [rise(8, 10, to: 503.0)]
+  expect cusum.search_with_gaps(readings, jars) == Findings { alarms, set_aside: [1, 6] }
+  expect cusum.find_shifts_with_gaps(readings, jars) == alarms
+}
+
+test "a series is too short only if the warm-up takes all of it" {
+  expect cusum.search(steady, jars) fails cusum.TooShort { readings: 5, warm_up: 5 }
+  expect cusum.search(steady[..] + [0.0], jars) == Findings { alarms: [], set_aside: [5] }
+}
+
+test "wild readings that alternate with ordinary ones are listed, but raise no alarm" {
+  readings = steady[..] + [530.0, 500.0, 530.0, 500.0, 530.0, 500.0, 530.0]
+  expect cusum.search(readings, jars) == Findings { alarms: [], set_aside: [5, 7, 9, 11] }
 }
