@@ -1,6 +1,6 @@
-// Compares the package with a slow model that's written from SPEC.md. The model keeps every reading
-// and every total, and works in exact integers.
-import cusum { AfterAlarm, Alarm, Detector, Direction, Settings, TooShort }
+// Compares the package with a slow model that's written from SPEC.md and NOTES.md. The model keeps
+// every reading and every total, and works in exact integers.
+import cusum { AfterAlarm, Alarm, Detector, Direction, Findings, Settings, TooShort, Wild }
 import random
 
 // With small whole readings and a warm-up of 2, every total is a multiple of a half. So floats are
@@ -11,51 +11,132 @@ type Step = read(Reading) | miss | relearn
 
 data Expected { direction: Direction, start: Int, position: Int, old_level: F64, new_level: F64 }
 
-// The lists have an item for each position, and the totals count halves.
+data Placed { position: Int, value: Int }
+data WildRule { distance: Int, longest_burst: Int }
+
 type Model {
   smallest_shift: Int,
   limit: Int,
   after_alarm: AfterAlarm,
-  warm_up: List<Int> = [],
+  warm_up_size: Int = 2,
+  wild: WildRule? = none,
+  warm_up: List<Placed> = [],
+  // The readings that the baseline came from. It's empty during a warm-up.
+  learned: List<Int> = [],
+  held: List<Placed> = [],
+  set_aside: List<Int> = [],
+  // These have an item for each position. A reading is none unless it has counted toward the
+  // totals, which are in parts of a unit.
   readings: List<Int?> = [],
   ups: List<Int> = [],
   downs: List<Int> = [],
 }
 
-fn Model.add(edit self, reading: Int?) -> Expected? {
-  var up = @ups.last() else 0, down = @downs.last() else 0
-  if reading is some(value) {
-    if @warm_up.size < 2 {
-      @warm_up.push(value)
-    } else {
-      up = max(0, up + 2 * value - @warm_up.sum() - @smallest_shift)
-      down = max(0, down + @warm_up.sum() - 2 * value - @smallest_shift)
+fn Model.parts(self) -> Int { 2 * max(@learned.size, 1) }
+
+fn Model.deviation(self, value: Int) -> Int { @parts() * value - 2 * @learned.sum() }
+
+fn Model.level(self) -> F64? {
+  if @learned.is_empty() { none } else { F64(@learned.sum()) / F64(@learned.size) }
+}
+
+// This is 1 for a reading that's far above the level, -1 for one far below, and otherwise 0.
+fn Model.side(self, value: Int) -> Int {
+  is_far = @wild is some(wild) and @deviation(value).abs() > @parts() * wild.distance
+  if is_far { @deviation(value).sign() } else { 0 }
+}
+
+fn Model.learn(edit self) {
+  values = @warm_up.map(each => each.value)
+  median = values.filter(value => 2 * values.count(each => each <= value) >= values.size).min()
+    else panic("the highest reading passes")
+  far = @warm_up.filter(each => @wild is some(wild) and (each.value - median).abs() > wild.distance)
+  if 2 * far.size < values.size { @set_aside = far.map(each => each.position) }
+  @learned = @warm_up.filter(each => not @set_aside.has(each.position)).map(each => each.value)
+}
+
+fn Model.is_in_jump(self, side: Int) -> Bool {
+  since_warm_up = @readings[@warm_up[@warm_up_size - 1].position..]
+  since_warm_up.last_where(each => each is not none) is some(some(last)) and @side(last) == side
+}
+
+fn Model.set_held_aside(edit self) {
+  @set_aside = @held.map(each => each.position)
+  @held.clear()
+}
+
+// Puts the held readings in their places, and works out the totals again from the first of them.
+fn Model.count_held(edit self) {
+  for each in @held { @readings[each.position] = each.value }
+
+  allowance = @parts() * @smallest_shift / 2
+  for at in @held[0].position..@readings.size {
+    (@ups[at], @downs[at]) = (@ups[at - 1], @downs[at - 1])
+    if @readings[at] is some(value) {
+      @ups[at] = max(0, @ups[at] + @deviation(value) - allowance)
+      @downs[at] = max(0, @downs[at] - @deviation(value) - allowance)
     }
   }
 
-  @readings.push(reading)
-  @ups.push(up)
-  @downs.push(down)
-  if max(up, down) <= 2 * @limit { return none }
+  @held.clear()
+}
+
+fn Model.add(edit self, reading: Int?) -> Expected? {
+  position = @readings.size
+  @set_aside.clear()
+  @readings.push(none)
+  @ups.push(@ups.last() else 0)
+  @downs.push(@downs.last() else 0)
+  value = try reading
+  if @learned.is_empty() {
+    @warm_up.push(Placed { position, value })
+    if @warm_up.size == @warm_up_size { @learn() }
+    return none
+  }
+
+  side = @side(value)
+  if @held.any(each => @side(each.value) != side) { @set_held_aside() }
+  @held.push(Placed { position, value })
+  is_short = @wild is some(wild) and @held.size <= wild.longest_burst
+  if side != 0 and is_short and not @is_in_jump(side) { return none }
+
+  @count_held()
+  (up, down) = (@ups[position], @downs[position])
+  if max(up, down) <= @parts() * @limit { return none }
 
   direction: Direction = if up > down { :up } else { :down }
   totals = if direction == :up { @ups } else { @downs }
   start = 1 + (totals.find_last_where(total => total == 0) else panic("a warm-up's totals are 0"))
   run = @readings[start..].filter_map(each => each)
-  old_level = F64(@warm_up.sum()) / 2.0
+  old_level = @level() else panic("the warm-up is over")
   new_level = F64(run.sum()) / F64(run.size)
 
   @zero_totals()
-  if @after_alarm == :relearn { @warm_up.clear() }
-  Expected { direction, start, position: @readings.size - 1, old_level, new_level }
+  if @after_alarm == :relearn { (@warm_up, @learned) = ([], []) }
+  Expected { direction, start, position, old_level, new_level }
+}
+
+fn Model.relearn(edit self) {
+  @set_held_aside()
+  @zero_totals()
+  (@warm_up, @learned) = ([], [])
+}
+
+// Only a warm-up of 2 is sure to give a level that a float holds exactly.
+fn Model.tolerance(self) -> F64 {
+  if @warm_up_size == 2 { 0.0 } else { 1e-11 }
 }
 
 fn Model.settings(self) -> Settings {
   Settings {
     smallest_shift: F64(@smallest_shift),
-    warm_up: 2,
+    warm_up: @warm_up_size,
     limit: :fixed(F64(@limit)),
     after_alarm: @after_alarm,
+    wild: @wild.map(wild => Wild {
+      distance: F64(wild.distance),
+      longest_burst: wild.longest_burst,
+    }),
   }
 }
 
@@ -65,8 +146,7 @@ fn Model.zero_totals(edit self) {
   @downs[@downs.size - 1] = 0
 }
 
-fn compare(steps: [Step], smallest_shift: Int, limit: Int, after_alarm: AfterAlarm) {
-  var model = Model { smallest_shift, limit, after_alarm }
+fn compare(steps: [Step], take model: Model) {
   var detector = Detector.new(model.settings())
   for step in steps {
     match step {
@@ -74,17 +154,21 @@ fn compare(steps: [Step], smallest_shift: Int, limit: Int, after_alarm: AfterAla
       :miss => add_to_both(edit detector, edit model, none)
       :relearn => {
         detector.relearn()
-        model.warm_up.clear()
-        model.zero_totals()
+        model.relearn()
       }
     }
 
     expect detector.position == model.readings.size
-    expect detector.warm_up_left() == 2 - model.warm_up.size
-    expect detector.total(:up) == F64(model.ups.last() else 0) / 2.0
-    expect detector.total(:down) == F64(model.downs.last() else 0) / 2.0
-    level: F64? = if model.warm_up.size == 2 { F64(model.warm_up.sum()) / 2.0 } else { none }
-    expect detector.baseline()?.level == level
+    expect detector.warm_up_left() == model.warm_up_size - model.warm_up.size
+    expect detector.set_aside == model.set_aside
+
+    (parts, tolerance) = (F64(model.parts()), model.tolerance())
+    expect detector.total(:up).is_near(F64(model.ups.last() else 0) / parts, tolerance)
+    expect detector.total(:down).is_near(F64(model.downs.last() else 0) / parts, tolerance)
+    expect (detector.baseline() is none) == (model.level() is none)
+    if detector.baseline() is some(baseline) and model.level() is some(level) {
+      expect baseline.level.is_near(level, tolerance)
+    }
   }
 }
 
@@ -92,48 +176,64 @@ fn add_to_both(edit detector: Detector, edit model: Model, reading: Int?) {
   actual = detector.add(reading.map(value => F64(value)))
   expected = model.add(reading)
   expect (actual is none) == (expected is none)
-  if actual is some(alarm) and expected is some(wanted) { expect_alarm(alarm, wanted) }
+  if actual is some(alarm) and expected is some(wanted) {
+    expect_alarm(alarm, wanted, model.tolerance())
+  }
 }
 
-fn expect_alarm(alarm: Alarm, wanted: Expected) {
+fn expect_alarm(alarm: Alarm, wanted: Expected, tolerance: F64) {
   expect alarm.direction == wanted.direction and alarm.start == wanted.start
-  expect alarm.position == wanted.position and alarm.old_level == wanted.old_level
+  expect alarm.position == wanted.position and alarm.old_level.is_near(wanted.old_level, tolerance)
   expect alarm.new_level().is_near(wanted.new_level, 1e-12)
 }
 
-fn expect_alarms(alarms: [Alarm], wanted: [Expected]) {
-  expect alarms.size == wanted.size
-  for i, alarm in alarms { expect_alarm(alarm, wanted[i]) }
+fn expect_findings(found: Findings, readings: [Reading?], take model: Model) {
+  var wanted = List<Expected>(), set_aside = List<Int>()
+  for reading in readings {
+    if model.add(reading) is some(alarm) { wanted.push(alarm) }
+    set_aside += model.set_aside
+  }
+
+  expect found.set_aside == set_aside + model.held.map(each => each.position)
+  expect found.alarms.size == wanted.size
+  for i, alarm in found.alarms { expect_alarm(alarm, wanted[i], model.tolerance()) }
 }
 
 // Searches the series with its gaps, and again without them. Returns how many alarms it has.
-fn compare_searches(readings: [Reading?], take model: Model) -> Int {
+fn compare_searches(readings: [Reading?], model: Model) -> Int {
   settings = model.settings()
   present = readings.filter_map(reading => reading)
   with_gaps = readings.map(reading => reading.map(value => F64(value)))
   without_gaps = present.map(value => F64(value))
-  if present.size <= 2 {
+  if present.size <= model.warm_up_size {
+    (size, needed) = (present.size, model.warm_up_size)
     expect cusum.find_shifts_with_gaps(with_gaps, settings) fails TooShort {
-      readings: present.size,
-      warm_up: 2,
+      readings: size,
+      warm_up: needed,
     }
 
     expect cusum.find_shifts(without_gaps, settings) fails TooShort {
-      readings: present.size,
-      warm_up: 2,
+      readings: size,
+      warm_up: needed,
     }
 
+    expect cusum.search_with_gaps(with_gaps, settings) fails TooShort {
+      readings: size,
+      warm_up: needed,
+    }
+
+    expect cusum.search(without_gaps, settings) fails TooShort { readings: size, warm_up: needed }
     return 0
   }
 
-  var gapless_model = copy model
-  wanted = readings.filter_map(reading => model.add(reading))
-  expect_alarms(cusum.find_shifts_with_gaps(with_gaps, settings), wanted)
-  expect_alarms(
-    cusum.find_shifts(without_gaps, settings),
-    present.filter_map(value => gapless_model.add(value)),
-  )
-  wanted.size
+  found = cusum.search_with_gaps(with_gaps, settings)
+  expect_findings(found, readings, model)
+  expect cusum.find_shifts_with_gaps(with_gaps, settings) == found.alarms
+
+  gapless = cusum.search(without_gaps, settings)
+  expect_findings(gapless, present.map(value => some(value)), model)
+  expect cusum.find_shifts(without_gaps, settings) == gapless.alarms
+  found.alarms.size
 }
 
 test "the detector agrees with the model" (
@@ -142,7 +242,7 @@ test "the detector agrees with the model" (
   limit: Small,
   after_alarm: AfterAlarm,
 ) {
-  compare(steps, smallest_shift, limit, after_alarm)
+  compare(steps, Model { smallest_shift, limit, after_alarm })
 }
 
 test "they agree on every short series of a few values" {
@@ -150,7 +250,7 @@ test "they agree on every short series of a few values" {
   after_alarm = each(AfterAlarm.all)
   for code in 0..5.pow(6) {
     steps = List.filled_by(6, digit => choices[code / 5.pow(digit) % 5])
-    compare([:read(0)] + steps, smallest_shift: 2, limit: 2, after_alarm)
+    compare([:read(0)] + steps, Model { smallest_shift: 2, limit: 2, after_alarm })
   }
 }
 
@@ -198,5 +298,105 @@ test "readings with decimal places raise the model's alarms" (
     expect actual?.direction == expected?.direction and actual?.start == expected?.start
     expect (detector.total(:up) == 0.0) == (model.ups.last() == 0)
     expect (detector.total(:down) == 0.0) == (model.downs.last() == 0)
+  }
+}
+
+type Few = Int where 1 <= it <= 3
+type WarmUpSize = Int where 2 <= it <= 7
+
+data WildCase {
+  smallest_shift: Few,
+  extra_distance: Few,
+  longest_burst: Few,
+  warm_up_size: WarmUpSize,
+  limit: Small,
+  after_alarm: AfterAlarm,
+}
+
+fn WildCase.model(self) -> Model {
+  Model {
+    smallest_shift: @smallest_shift,
+    limit: @limit * @limit,
+    after_alarm: @after_alarm,
+    warm_up_size: @warm_up_size,
+    wild: WildRule {
+      distance: @smallest_shift + @extra_distance - 1,
+      longest_burst: @longest_burst,
+    },
+  }
+}
+
+test "with wild readings, the detector agrees with the model" (steps: List<Step>, case: WildCase) {
+  compare(steps, case.model())
+}
+
+test "with wild readings, they agree on every short series of a few values" {
+  choices: List<Step> = [:read(-4), :read(3), :read(4), :miss, :relearn]
+  model = Model {
+    smallest_shift: 2,
+    limit: 6,
+    after_alarm: each(AfterAlarm.all),
+    wild: WildRule { distance: 3, longest_burst: each(1, 2) },
+  }
+
+  for code in 0..5.pow(6) {
+    steps = List.filled_by(6, digit => choices[code / 5.pow(digit) % 5])
+    compare([:read(0), :read(0)] + steps, model)
+  }
+}
+
+// Values tend to repeat, so that there are bursts of many lengths.
+fn bursty(seed: u32) -> List<Reading?> {
+  var rng = random.new(seed), value = 0
+  List.filled_by(200, _ => {
+    if rng.chance(0.5) { value = rng.below(13) - 6 }
+    if rng.chance(0.1) { none } else { Reading.of(value) }
+  })
+}
+
+test "a search finds the model's alarms, and sets aside what it does" (seed: u32, case: WildCase) {
+  _ = compare_searches(bursty(seed), case.model())
+}
+
+// This checks the detector against itself, since the model shares the rule for bursts.
+test "readings that are set aside after a warm-up give the alarms that missing ones would" (
+  seed: u32,
+  case: WildCase,
+) {
+  settings = case.model().settings()
+  readings = bursty(seed).map(reading => reading.map(value => F64(value)))
+  found = cusum.search_with_gaps(readings, settings)
+
+  var wild = Detector.new(settings), missing = Detector.new(settings)
+  for at, reading in readings {
+    is_blanked = wild.baseline() is not none and found.set_aside.has(at)
+    expect wild.add(reading) == missing.add(if is_blanked { none } else { reading })
+    expect Direction.all.all(direction => wild.total(direction) == missing.total(direction))
+  }
+}
+
+test "readings with decimal places are set aside as the model's are" (
+  seed: u32,
+  case: WildCase,
+  level: Level,
+  places: Places,
+) {
+  var model = case.model()
+  wild = model.wild else panic("a case has the setting")
+  var detector = Detector.new(Settings {
+    ..model.settings(),
+    smallest_shift: F64.from_decimal(model.smallest_shift, -places),
+    limit: :fixed(F64.from_decimal(model.limit, -places)),
+    wild: Wild {
+      distance: F64.from_decimal(wild.distance, -places),
+      longest_burst: wild.longest_burst,
+    },
+  })
+
+  for reading in bursty(seed) {
+    actual = detector.add(reading.map(value => F64.from_decimal(level + value, -places)))
+    expected = model.add(reading)
+    expect actual?.direction == expected?.direction and actual?.start == expected?.start
+    expect detector.set_aside == model.set_aside
   }
 }
