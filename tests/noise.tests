@@ -1,5 +1,5 @@
 // Tries the default settings on seeded normal noise, and on extreme numbers.
-import cusum { AfterAlarm, Detector, Direction, Limit, Settings, find_shifts }
+import cusum { AfterAlarm, Detector, Direction, Limit, Settings, Wild, find_shifts }
 import random
 
 const normal_level = 500.0
@@ -115,6 +115,28 @@ test "a wild reading in a warm-up shows in the baseline's noise, and relearning 
   expect readings.filter_map(value => detector.add(value)?.direction) == [:up]
 }
 
+// README.md advises a distance of at least five times the noise.
+const screened = Settings { smallest_shift: noise, wild: Wild { distance: 5.0 * noise } }
+
+test "with the setting, empty jars neither raise an alarm nor hide a small shift" {
+  var rng = random.new(9)
+  var readings = noisy(edit rng, normal_level, 200) + noisy(edit rng, normal_level + noise, 100)
+  empty: List<Int> = [0, 40, 41, 150, 197, 198, 199, 203]
+  for at in empty { readings[at] = 0.0 }
+
+  found = cusum.search(readings, screened)
+  [alarm] = found.alarms else panic("one alarm")
+  expect alarm.direction == :up and 200 <= alarm.position < 250
+  expect found.set_aside == empty
+}
+
+test "the advised distance sets aside hardly any normal noise, and keeps to the false alarms" {
+  var rng = random.new(10)
+  readings = noisy(edit rng, normal_level, 500_000)
+  found = cusum.search(readings, screened)
+  expect found.set_aside.size <= 2 and found.alarms.size <= readings.size / 10_000
+}
+
 test "a shift the size of the noise is found, dated and measured" {
   var rng = random.new(2)
   direction = each(Direction.all)
@@ -182,7 +204,9 @@ test "no accepted reading leads to an infinity or a NaN" (
 ) {
   smallest_shift = each(cusum.min_shift, 1.0, cusum.max_magnitude)
   limit: Limit = each(:false_alarm_every(Int.max_value()), :fixed(5e-324))
-  var detector = Detector.new(Settings { smallest_shift, warm_up: 3, limit, after_alarm })
+  wild: Wild? =
+    each(none, Wild { distance: smallest_shift, longest_burst: 1 }, Wild { distance: 1e100 })
+  var detector = Detector.new(Settings { smallest_shift, warm_up: 3, limit, after_alarm, wild })
 
   for step in steps {
     reading: F64? = match step {
