@@ -235,6 +235,8 @@ pub type Detector {
     not @settings.crosses(watch.up.total, watch.baseline.limit)
       and not @settings.crosses(watch.down.total, watch.baseline.limit)
   }
+  claim if @phase is :watching(watch, some(burst)) { burst.fits(watch, @settings, @position) }
+  claim if @phase is :watching(watch, _) and @settings.wild is none { watch.jump is none }
 
 pub fn Detector.new(settings: Settings) -> Detector fails BadSetting {
   // Good settings are always accepted, and a refusal names one that's at fault.
@@ -265,9 +267,9 @@ pub inline fn Detector.add(edit self, reading: F64?) -> Alarm? fails BadReading 
   claim if fails refusal { refusal.position == before.position }
   claim identical(@settings, before.settings)
 
-  // A missing reading only takes a position.
+  // A missing reading only takes a position, and sets nothing aside.
   claim if reading is none {
-    succeeds and result is none and identical(@phase, before.phase)
+    succeeds and result is none and identical(@phase, before.phase) and @set_aside.is_empty()
   }
 
   // A warm-up raises no alarm, and each reading brings its end one nearer.
@@ -283,6 +285,27 @@ pub inline fn Detector.add(edit self, reading: F64?) -> Alarm? fails BadReading 
       identical(@baseline(), before.baseline())
     }
   }
+
+  // A burst's readings are held until it ends, which sets them aside, or until it's a real jump.
+  claim if succeeds and reading is not none and before.baseline() is not none {
+    earlier = if with_held { before.held() } else { [] }
+    @set_aside == (if with_held { [] } else { before.held() })
+      and @held() == (if is_held { earlier + [before.position] } else { [] })
+      and @held_side() == (if is_held { before.side_of(reading) } else { none })
+  }
+
+  // A jump lasts until a reading counts that isn't far on its side, or until a new warm-up.
+  claim if succeeds and reading is not none and not is_held {
+    @jump() == if @baseline() is none { none } else { before.side_of(reading) }
+  }
+
+  // A warm-up holds nothing for later, and sets nothing aside until its end.
+  claim if succeeds and before.baseline() is none {
+    @held().is_empty() and (@baseline() is not none or @set_aside.is_empty())
+  }
+
+  // Without the setting, every reading counts.
+  claim if succeeds and @settings.wild is none { @set_aside.is_empty() and @held().is_empty() }
 
   // A reading that's held raises no alarm, and changes no total.
   claim if succeeds and is_held { result is none and @watches_like(before) }
@@ -315,10 +338,12 @@ pub inline fn Detector.add(edit self, reading: F64?) -> Alarm? fails BadReading 
   }
 
   // A run counts each of its readings, however long it gets.
-  claim if succeeds and reading is not none {
+  claim if succeeds and reading is some(value) {
     every direction: Direction {
+      run = before.side(direction, with_held).run
       if @run_total(direction, is_held) > 0.0 {
-        @run_length(direction, is_held) == before.run_length(direction, with_held) + 1
+        @run_length(direction, is_held) == run.count + 1
+          and @has_run(direction, run.first_with(value), run.offsets_with(value), is_held)
       }
     }
   }
@@ -330,6 +355,12 @@ pub inline fn Detector.add(edit self, reading: F64?) -> Alarm? fails BadReading 
         before.run_length(alarm.direction, with_held) + 1
       )
     identical(alarm.shift, if alarm.direction == :up { size } else { -size })
+  }
+
+  // The new level is the mean of the run, with this reading.
+  claim if succeeds and reading is some(value) and result is some(alarm) {
+    run = before.side(alarm.direction, with_held).run
+    identical(alarm.mean, run.first_with(value) + run.offsets_with(value) / F64(run.count + 1))
   }
 
   // A reading never raises an alarm in one direction if it's on the other side of the baseline.
@@ -377,6 +408,7 @@ pub inline fn Detector.add(edit self, reading: F64?) -> Alarm? fails BadReading 
 // been adjusted. Positions carry on, and any readings that are held are set aside.
 pub fn Detector.relearn(edit self) {
   claim @is_starting_warm_up()
+  claim @set_aside == (old self).held()
   claim @position == old @position and identical(@settings, old @settings)
 
   @set_aside = if edit @phase is :watching(_, burst) { end(edit burst) } else { [] }
@@ -467,8 +499,10 @@ pub fn search_with_gaps(readings: [F64?], settings: Settings) -> Findings
 
 fn findings_in<T>(items: [T], settings: Settings, reading_of: fn(T) -> F64?) -> Findings {
   var detector = Detector.new(settings), alarms = List<Alarm>(), set_aside = List<Int>()
-  for item in items {
-    if detector.add(reading_of(item)) is some(alarm) { alarms.push(alarm) }
+  for at, item in items {
+    invariant detector.position == at
+
+    if detector.add_safely(reading_of(item)) is some(alarm) { alarms.push(alarm) }
     for position in detector.set_aside { set_aside.push(position) }
   }
 
@@ -479,6 +513,16 @@ fn findings_in<T>(items: [T], settings: Settings, reading_of: fn(T) -> F64?) -> 
   readings = items.count(item => reading_of(item) is not none)
   if readings <= settings.warm_up { fail TooShort { readings, warm_up: settings.warm_up } }
   Findings { alarms, set_aside }
+}
+
+// This is just add, which is too long for the prover to check for panics from inside a loop.
+inline fn Detector.add_safely(edit self, reading: F64?) -> Alarm? fails BadReading {
+  proved require @position < Int.max_value()
+
+  claim same as Detector.add
+  claim never panics
+
+  @add(reading)
 }
 
 // The claims above are written in terms of these definitions, which are never compiled.
@@ -572,7 +616,7 @@ pub spec fn Detector.watches_like(self, other: Detector) -> Bool {
 }
 
 // One side's evidence. With `with_held`, here and below, it's as if the held readings had counted.
-spec fn Detector.side(self, direction: Direction, with_held: Bool) -> Side {
+internal spec fn Detector.side(self, direction: Direction, with_held: Bool) -> Side {
   :watching(real, burst) = @phase else return Side.new()
   watch = if with_held and burst is some(pending) { pending.if_real } else { real }
   if direction == :up { watch.up } else { watch.down }

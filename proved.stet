@@ -2,19 +2,20 @@
 // import this file.
 import ./cusum { Alarm, Baseline, Detector, Direction, Settings }
 
-part proofs/rounding
+part proofs/rounding, proofs/runs
 
 pub type Step = add(F64?) | relearn
 
-// What a caller could write down for one position.
+// One position, with one side's total just before it. Its reading is none unless it counted.
 pub data Entry { total_before: F64, reading: F64?, alarm: Alarm? }
 
-// Takes any steps with a new detector, and records one side's total just before each reading.
-pub fn history(settings: Settings, steps: [Step], direction: Direction) -> List<Entry> {
-  // The start is exactly the first reading after that side's total was last zero.
+// Takes any steps with a new detector, and returns an entry for each position.
+pub fn history(settings: Settings, steps: [Step], direction: Direction) -> ProofOnly<List<Entry>> {
+  // The start is exactly the first counted reading after that side's total was last zero.
   claim if succeeds { starts_are_exact(result, direction) }
 
-  // The shift and the new level are means over all the readings since the start, and no others.
+  // The shift and the new level are means over all the counted readings since the start, and no
+  // others.
   claim if succeeds { estimates_are_means(result, settings, direction) }
 
   // So they're what a user would get by adding up those readings and dividing.
@@ -24,68 +25,57 @@ pub fn history(settings: Settings, steps: [Step], direction: Direction) -> List<
   claim succeeds == settings.are_good()
   claim if succeeds { result.size == steps.count(takes_a_position) }
 
-  var detector = Detector.new(settings), entries = List<Entry>()
+  var detector = Detector.new(settings)
+
+  // The second list is the same as the first, except that any held readings have counted.
+  spec var entries: [Entry] = []
+  spec var if_real: [Entry] = []
   for at, step in steps {
-    invariant entries.size == detector.position == steps[..at].count(takes_a_position)
-    invariant if detector.total(direction) > 0.0 {
-      follows_last_zero(entries, detector.run_start(direction, with_held: false), entries.size - 1)
-    }
+    invariant identical(detector.settings, settings)
+    invariant entries.size
+      == if_real.size
+      == detector.position
+      == steps[..at].count(takes_a_position)
+    invariant explains(entries, detector, direction, with_held: false)
+    invariant explains(if_real, detector, direction, with_held: true)
 
-    invariant if detector.total(direction) > 0.0 and detector.baseline() is some(baseline) {
-      run = readings_of(entries)[detector.run_start(direction, with_held: false)..]
-      detector.run_length(direction, with_held: false) == reading_count(run)
-        and detector.has_run(direction, first_of(run), offsets(run), with_held: false)
-        and identical(
-          detector.total(direction),
-          evidence(run, baseline.level, settings.smallest_shift / 2.0, direction),
-        )
-    }
-
-    // A new entry leaves the earlier alarms' runs as they were. The search is slow without this.
-    invariant estimates_are_means(entries, settings, direction)
-
+    spec before = detector
     match step {
       :add(reading) => {
-        total_before = detector.total(direction)
-        spec start = detector.run_start(direction, with_held: false)
-        spec earlier = readings_of(entries)
-        spec before = detector
         alarm = detector.add(reading) catch _ { continue }
-        entries.push(Entry { total_before, reading, alarm })
+        spec with_held = before.lengthens_burst(reading)
+        spec is_held = before.holds(reading)
+        spec earlier = if with_held or reading is none { if_real } else { entries }
 
-        prove identical(readings_of(entries), earlier + [reading])
-
-        // The totals agree with the entries before this one, even if the run starts only here.
-        prove if before.baseline() is some(baseline) {
-          before.has_run(
-            direction,
-            first_of(earlier[start..]),
-            offsets(earlier[start..]),
-            with_held: false,
-          )
-            and identical(
-              total_before,
-              evidence(earlier[start..], baseline.level, settings.smallest_shift / 2.0, direction),
-            )
+        proof if reading is some(value) {
+          counting_a_reading(earlier, before, detector, value, alarm, direction, with_held, is_held)
+        } else {
+          skipping_a_position(if_real, before, detector, direction, true)
         }
 
-        prove before.run_length(direction, with_held: false) == reading_count(earlier[start..])
+        proof if is_held or reading is none {
+          skipping_a_position(entries, before, detector, direction, false)
+        }
+
+        spec if_real = earlier + [
+          Entry {
+            total_before: before.run_total(direction, with_held or reading is none),
+            reading,
+            alarm,
+          },
+        ]
+        spec entries = if is_held or reading is none {
+          entries + [Entry { total_before: before.total(direction), reading: none, alarm: none }]
+        } else {
+          if_real
+        }
       }
-      :relearn => detector.relearn()
+      :relearn => { detector.relearn() }
     }
   }
 
-  prove every position, entry in entries {
-    if entry.alarm is some(alarm) and alarm.direction == direction {
-      is_near_mean(alarm, readings_of(entries)[alarm.start..=position], settings)
-    }
-  } by {
-    if entry.alarm is some(alarm) and alarm.direction == direction {
-      alarm_is_near_plain_mean(alarm, readings_of(entries)[alarm.start..=position], settings)
-    }
-  }
-
-  entries
+  proof estimates_are_near(entries, settings, direction)
+  proof_only(entries)
 }
 
 pub spec fn takes_a_position(step: Step) -> Bool {

@@ -129,3 +129,20 @@ proof fn evidence_step(
     direction,
   )
 }
+
+proof fn estimates_are_near(entries: [Entry], settings: Settings, direction: Direction) {
+  require settings.are_good(), entries.size <= Int.max_value()
+  require starts_are_exact(entries, direction), estimates_are_means(entries, settings, direction)
+
+  claim estimates_are_accurate(entries, settings, direction)
+
+  prove every position, entry in entries {
+    if entry.alarm is some(alarm) and alarm.direction == direction {
+      is_near_mean(alarm, readings_of(entries)[alarm.start..=position], settings)
+    }
+  } by {
+    if entry.alarm is some(alarm) and alarm.direction == direction {
+      alarm_is_near_plain_mean(alarm, readings_of(entries)[alarm.start..=position], settings)
+    }
+  }
+}

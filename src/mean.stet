@@ -26,3 +26,10 @@ pub fn Mean.deviation_of(self, value: F64) -> F64 {
 
   value - @first - @offsets / F64(@count)
 }
+
+// What `first` and `offsets` will be with one more reading.
+pub spec fn Mean.first_with(self, value: F64) -> F64 {
+  if @count == 0 { value } else { @first }
+}
+
+pub spec fn Mean.offsets_with(self, value: F64) -> F64 { @offsets + (value - @first_with(value)) }

@@ -43,15 +43,14 @@ fn plain_search_with_gaps(readings: [F64?], settings: Settings) -> Findings
     // A run that's under way began after the last alarm, so an alarm for it keeps them apart.
     invariant are_apart(alarms, readings)
     invariant every direction: Direction {
-      start = detector.run_start(direction, with_held: false)
-      if detector.total(direction) > 0.0 {
-        0 <= start < at
-          and readings[start] is not none
-          and every alarm in alarms { alarm.position < start }
-      }
+      begins_after(alarms, detector, direction, with_held: false, readings[..at])
     }
 
-    if detector.add(reading) is some(alarm) { alarms.push(alarm) }
+    invariant every direction: Direction {
+      begins_after(alarms, detector, direction, with_held: true, readings[..at])
+    }
+
+    if detector.add_safely(reading) is some(alarm) { alarms.push(alarm) }
     set_aside.extend(detector.set_aside)
   }
 
@@ -89,5 +88,20 @@ spec fn are_apart(alarms: [Alarm], readings: [F64?]) -> Bool {
       and readings[alarm.start] is not none
       and readings[alarm.position] is not none
       and (i == 0 or alarms[i - 1].position < alarm.start)
+  }
+}
+
+spec fn begins_after(
+  alarms: [Alarm],
+  detector: Detector,
+  direction: Direction,
+  with_held: Bool,
+  readings: [F64?],
+) -> Bool {
+  start = detector.run_start(direction, with_held)
+  if detector.run_total(direction, with_held) > 0.0 {
+    0 <= start < readings.size
+      and readings[start] is not none
+      and every alarm in alarms { alarm.position < start }
   }
 }

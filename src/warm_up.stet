@@ -8,8 +8,15 @@ pub type WarmUp { pub readonly mean: Mean, pub readonly squared_deviations: F64 
 pub fn WarmUp.new() -> WarmUp { WarmUp { mean: Mean.new(), squared_deviations: 0.0 } }
 
 pub fn WarmUp.of(values: [F64]) -> WarmUp {
+  claim result.count() == values.size
+
   var warm_up = WarmUp.new()
-  for value in values { warm_up.add(value) }
+  for at, value in values {
+    invariant warm_up.count() == at
+
+    warm_up.add(value)
+  }
+
   warm_up
 }
 

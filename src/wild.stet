@@ -14,6 +14,8 @@ data Reading { position: Int, value: F64 }
 fn sift(edit warm_up: WarmUp, readings: [Reading], settings: Settings) -> List<Int> {
   require readings.size >= 2
 
+  claim warm_up.count() >= 2 or identical(warm_up, old warm_up)
+
   values = readings.map(reading => reading.value)
   median = values.sorted()[(values.size - 1) / 2]
   rest = values.filter(value => settings.far_side(value, median) is none)
@@ -34,6 +36,18 @@ type Burst {
   if_real: Watch,
 }
 
+// What's true of a burst that's being held against this watch, before that position.
+spec fn Burst.fits(self, watch: Watch, settings: Settings, position: Int) -> Bool {
+  other_side = if @direction == :up { @if_real.down } else { @if_real.up }
+  settings.wild is some(wild)
+    and 1 <= @held.size <= wild.longest_burst
+    and watch.jump != @direction
+    and identical(@if_real.baseline, watch.baseline)
+    and @if_real.up.run.count <= position
+    and @if_real.down.run.count <= position
+    and not settings.crosses(other_side.total, watch.baseline.limit)
+}
+
 // Ends the burst, if there is one, and returns the positions that this sets aside.
 fn end(edit burst: Burst?) -> List<Int> {
   if burst.take() is some(ended) { ended.held } else { [] }
@@ -48,6 +62,8 @@ fn hold(
   reading: Reading,
   settings: Settings,
 ) -> Bool {
+  proved require settings.are_good()
+
   wild = settings.wild else return false
   side = settings.far_side(reading.value, watch.baseline.level)
   if burst is some(earlier) and side != earlier.direction { set_aside = end(edit burst) }
