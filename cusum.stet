@@ -4,7 +4,7 @@
 pub module
 must only panic explicitly
 
-part src/plain, src/wild
+part src/plain, src/wild, proofs/median
 
 import ./src/side { Side }
 import ./src/warm_up { WarmUp }
@@ -277,6 +277,15 @@ pub inline fn Detector.add(edit self, reading: F64?) -> Alarm? fails BadReading 
     result is none and @warm_up_left() == before.warm_up_left() - 1
   }
 
+  // With the setting, a warm-up stores each reading, and sifts them all at its end.
+  claim if succeeds
+      and reading is some(value)
+      and before.baseline() is none
+      and @settings.wild is not none {
+    all = before.stored() + [Reading { position: before.position, value }]
+    if @baseline() is none { identical(@stored(), all) } else { @has_sifted(all) }
+  }
+
   // The baseline is frozen until an alarm, and stays so afterward if the settings say to keep it.
   claim if succeeds and before.baseline() is not none {
     if result is not none and @settings.after_alarm == :relearn {
@@ -382,7 +391,7 @@ pub inline fn Detector.add(edit self, reading: F64?) -> Alarm? fails BadReading 
       warm_up.add(value)
       if @settings.wild is not none { stored.push(Reading { position, value }) }
       if warm_up.count() == @settings.warm_up {
-        if @settings.wild is not none { @set_aside = sift(edit warm_up, stored, @settings) }
+        if @settings.wild is not none { (warm_up, @set_aside) = sift(stored, @settings) }
         @phase = :watching(Watch.new(Baseline.learned(warm_up, @settings)), none)
       }
 
@@ -574,7 +583,27 @@ pub spec fn Settings.side_of(self, value: F64, from: F64) -> Direction? {
   if from - value > wild.distance + @smallest_shift / 1e6 { :down } else { none }
 }
 
-// The same for the baseline's level. It's none for a missing reading, and during a warm-up.
+// A warm-up sets aside the readings that are far from its median, unless half or more are.
+pub spec fn Settings.sets_aside(self, value: F64, warm_up: [F64], median: F64) -> Bool {
+  @side_of(value, median) is not none
+    and 2 * warm_up.count(each => @side_of(each, median) is not none) < warm_up.size
+}
+
+// The readings that the warm-up under way has stored.
+internal spec fn Detector.stored(self) -> [Reading] {
+  if @phase is :warming_up(_, stored) { stored } else { [] }
+}
+
+internal spec fn Detector.has_sifted(self, readings: [Reading]) -> Bool {
+  if not (2 <= readings.size <= 1 << 48) { return false }
+
+  (rest, wild) = sift(readings, @settings)
+  @set_aside == wild
+    and @has_learned(rest.mean.first, rest.mean.offsets, rest.squared_deviations, rest.count())
+}
+
+// The side of the baseline's level that a reading is far on. It's none for a missing reading, and
+// during a warm-up.
 pub spec fn Detector.side_of(self, reading: F64?) -> Direction? {
   if reading is some(value) and @baseline() is some(baseline) {
     @settings.side_of(value, baseline.level)
@@ -661,14 +690,20 @@ pub spec fn Detector.has_run(
 }
 
 // The warm-up that's under way, or the one that gave the baseline, has this first reading, this sum
-// of offsets from it, and this sum of squared deviations.
-pub spec fn Detector.has_learned(self, first: F64, offsets: F64, squared_deviations: F64) -> Bool {
+// of offsets from it, and this sum of squared deviations. A baseline came from `count` readings.
+pub spec fn Detector.has_learned(
+  self,
+  first: F64,
+  offsets: F64,
+  squared_deviations: F64,
+  count: Int,
+) -> Bool {
   match @phase {
     :warming_up(warm_up, _) => identical(warm_up.mean.first, first)
       and identical(warm_up.mean.offsets, offsets)
       and identical(warm_up.squared_deviations, squared_deviations)
-    :watching(watch, _) => identical(watch.baseline.level, first + offsets / F64(@settings.warm_up))
-      and identical(watch.baseline.noise, (squared_deviations / F64(@settings.warm_up - 1)).sqrt())
+    :watching(watch, _) => identical(watch.baseline.level, first + offsets / F64(count))
+      and identical(watch.baseline.noise, (squared_deviations / F64(count - 1)).sqrt())
   }
 }
 

@@ -1,8 +1,9 @@
 // Laws about many calls, each stated on a function that makes them. The package's users can't
 // import this file.
-import ./cusum { Alarm, Baseline, Detector, Direction, Settings }
+import ./cusum { Alarm, Baseline, Detector, Direction, Reading, Settings, median_of, sift }
+import ./src/warm_up { WarmUp }
 
-part proofs/rounding, proofs/runs
+part proofs/rounding, proofs/runs, proofs/sifting
 
 pub type Step = add(F64?) | relearn
 
@@ -171,41 +172,120 @@ pub fn add_any_reading(edit detector: Detector, reading: F64?) {
   _ = detector.add(reading) catch _ { return }
 }
 
-// Gives a detector the readings of one warm-up, whether that's its first or a later one.
-pub fn learned_from(edit detector: Detector, readings: [F64?]) -> Baseline? {
+// Gives a detector the readings of one warm-up, whether that's its first or a later one. Returns
+// the baseline, and the positions that were set aside.
+pub fn learned_from(edit detector: Detector, readings: [F64?]) -> (Baseline?, List<Int>) {
   proved require detector.is_starting_warm_up()
   proved require reading_count(readings) == detector.settings.warm_up
 
+  spec settings = old detector.settings
+  spec first = old detector.position
+  spec values = values_of(readings)
+  spec median = median_of(values)
+  spec rest = without_wild(readings, values, median, settings)
+
   claim succeeds == readings.all(reading => takes_a_position(:add(reading)))
 
-  // The baseline comes from all of those readings, each with the same weight, and from no others.
+  // Just the wild readings are listed, in order.
   claim if succeeds {
-    result is some(baseline)
-      and identical(baseline.level, mean_of(readings))
+    result.1 == wild_positions(placed(readings, first), values, median, settings)
+  }
+
+  // The baseline comes from all of the rest, each with the same weight, and from no others.
+  claim if succeeds {
+    result.0 is some(baseline)
+      and identical(baseline.level, mean_of(rest))
       and identical(
         baseline.noise,
-        (squared_deviations(readings) / F64(old detector.settings.warm_up - 1)).sqrt(),
+        (squared_deviations(rest) / F64(reading_count(rest) - 1)).sqrt(),
       )
   }
 
+  // Without the setting, the rest is all of them.
+  claim if succeeds and settings.wild is none { result.1.is_empty() and identical(rest, readings) }
+
   // So its level is what a user would get by adding them up and dividing.
-  claim if succeeds and result is some(baseline) and are_modest(readings) {
-    (baseline.level - plain_mean(readings)).abs() <= 0.001
+  claim if succeeds and result.0 is some(baseline) and are_modest(rest) {
+    (baseline.level - plain_mean(rest)).abs() <= 0.001
   }
 
-  proof if are_modest(readings) { mean_is_near_plain_mean(readings) }
+  proof if are_modest(rest) and reading_count(rest) > 0 { mean_is_near_plain_mean(rest) }
+
+  var set_aside = List<Int>()
   for at, reading in readings {
-    invariant detector.warm_up_left() == detector.settings.warm_up - reading_count(readings[..at])
-    invariant detector.has_learned(
-      first_of(readings[..at]),
-      offsets(readings[..at]),
-      squared_deviations(readings[..at]),
-    )
+    invariant identical(detector.settings, settings) and detector.position == first + at
+    invariant detector.warm_up_left() == settings.warm_up - reading_count(readings[..at])
+    invariant if settings.wild is none or detector.baseline() is none {
+      set_aside.is_empty() and has_learned(detector, readings[..at], settings.warm_up)
+    }
 
+    invariant if settings.wild is not none and detector.baseline() is none {
+      identical(detector.stored(), placed(readings[..at], first))
+    }
+
+    invariant if settings.wild is not none
+        and detector.baseline() is not none
+        and first + readings.size <= Int.max_value() {
+      has_learned(detector, rest, reading_count(rest))
+        and reading_count(rest) >= 2
+        and set_aside == wild_positions(placed(readings, first), values, median, settings)
+    }
+
+    spec before = detector
     _ = detector.add(reading)
+    set_aside.extend(detector.set_aside)
+
+    proof if settings.wild is not none
+        and before.baseline() is none
+        and detector.baseline() is not none
+        and first + readings.size <= Int.max_value() {
+      gaps_place_nothing(readings, at + 1, first)
+      prove identical(placed(readings[..at + 1], first), placed(readings, first))
+      sifting_leaves_the_rest(detector, readings, first)
+    }
   }
 
-  detector.baseline()
+  proof if settings.wild is none {
+    nothing_is_wild(placed(readings, first), values, median, settings)
+  }
+
+  (detector.baseline(), set_aside)
+}
+
+spec fn wild_positions(
+  readings: [Reading],
+  values: [F64],
+  median: F64,
+  settings: Settings,
+) -> [Int] {
+  readings
+    .filter(reading => settings.sets_aside(reading.value, values, median))
+    .map(reading => reading.position)
+}
+
+spec fn values_of(readings: [F64?]) -> [F64] { readings.filter_map(reading => reading) }
+
+// The readings that aren't missing, each with its position.
+spec fn placed(readings: [F64?], first: Int) -> [Reading] {
+  last = readings.last() else return []
+  earlier = placed(readings[..readings.size - 1], first)
+  value = last else return earlier
+  if not (0 <= first + readings.size - 1 <= Int.max_value()) { return earlier }
+  earlier + [Reading { position: first + readings.size - 1, value }]
+}
+
+// The readings, with none in place of each that the warm-up sets aside.
+pub spec fn without_wild(
+  readings: [F64?],
+  values: [F64],
+  median: F64,
+  settings: Settings,
+) -> [F64?] {
+  readings.map(reading => if reading is some(value) and settings.sets_aside(value, values, median) {
+    none
+  } else {
+    reading
+  })
 }
 
 // This is exact but for rounding.

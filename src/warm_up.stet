@@ -8,6 +8,8 @@ pub type WarmUp { pub readonly mean: Mean, pub readonly squared_deviations: F64 
 pub fn WarmUp.new() -> WarmUp { WarmUp { mean: Mean.new(), squared_deviations: 0.0 } }
 
 pub fn WarmUp.of(values: [F64]) -> WarmUp {
+  claim never panics
+  claim terminates
   claim result.count() == values.size
 
   var warm_up = WarmUp.new()

@@ -1,0 +1,43 @@
+// Why sorting finds a warm-up's median, and one filter finds the readings that it keeps.
+part of cusum
+
+proof fn rank_is_index(ordered: [F64], at: Int) {
+  require 0 <= at < ordered.size
+  require every j in 0..ordered.size {
+    every i in 0..=j { ordered[i] <= ordered[j] }
+  }
+
+  spec item = ordered[at]
+  claim ordered.count(value => value < item) <= at < ordered.count(value => value <= item)
+
+  prove every value in ordered[at..] { not (value < item) }
+  prove every value in ordered[..at + 1] { value <= item }
+  prove ordered[at..].count(value => value < item) == 0
+  prove ordered[..at + 1].count(value => value <= item) == at + 1
+  count_join(ordered[..at], ordered[at..], value => value < item)
+  count_join(ordered[..at + 1], ordered[at + 1..], value => value <= item)
+}
+
+proof fn filter_is_sifting(readings: [Reading], median: F64, settings: Settings) {
+  spec values = readings.map(reading => reading.value)
+  spec near = values.filter(value => settings.far_side(value, median) is none)
+  spec rest = values.filter(value => not settings.sets_aside(value, values, median))
+  spec wild = readings.filter(reading => settings.sets_aside(reading.value, values, median))
+  claim if 2 * near.size <= values.size {
+    identical(rest, values) and wild.is_empty()
+  } else {
+    identical(rest, near)
+      and identical(
+        wild,
+        readings.filter(reading => settings.far_side(reading.value, median) is not none),
+      )
+  }
+
+  prove every value: F64 {
+    settings.far_side(value, median) == settings.side_of(value, median)
+  }
+
+  prove near.size == values.count(value => settings.side_of(value, median) is none)
+  prove near.size + values.count(value => settings.side_of(value, median) is not none)
+    == values.size
+}

@@ -1,0 +1,89 @@
+// Why sifting a warm-up's stored readings gives the baseline that the rest of them would have.
+part of proved
+
+spec fn has_learned(detector: Detector, readings: [F64?], count: Int) -> Bool {
+  require readings.size <= Int.max_value()
+
+  detector.has_learned(first_of(readings), offsets(readings), squared_deviations(readings), count)
+}
+
+proof fn nothing_is_wild(readings: [Reading], values: [F64], median: F64, settings: Settings) {
+  require settings.wild is none
+
+  claim wild_positions(readings, values, median, settings).is_empty()
+}
+
+proof fn sifting_leaves_the_rest(detector: Detector, readings: [F64?], first: Int) {
+  require first >= 0, first + readings.size <= Int.max_value(), readings.size <= 1 << 48
+  require detector.has_sifted(placed(readings, first)), reading_count(readings) >= 2
+
+  spec settings = detector.settings
+  spec values = values_of(readings)
+  spec median = median_of(values)
+  spec rest = without_wild(readings, values, median, settings)
+  claim has_learned(detector, rest, reading_count(rest)) and reading_count(rest) >= 2
+  claim detector.set_aside == wild_positions(placed(readings, first), values, median, settings)
+
+  values_are_placed(readings, first)
+  rest_is_filtered(readings, values, median, settings)
+  of_follows(rest, values.filter(value => not settings.sets_aside(value, values, median)))
+}
+
+proof fn values_are_placed(readings: [F64?], first: Int) {
+  claim if 0 <= first and first + readings.size <= Int.max_value() {
+    identical(placed(readings, first).map(reading => reading.value), values_of(readings))
+  }
+
+  claim values_of(readings).size == reading_count(readings)
+}
+
+proof fn gaps_place_nothing(readings: [F64?], end: Int, first: Int) {
+  require 0 <= end <= readings.size
+
+  claim if reading_count(readings[..end]) == reading_count(readings) {
+    identical(placed(readings[..end], first), placed(readings, first))
+  }
+}
+
+proof fn rest_is_filtered(readings: [F64?], values: [F64], median: F64, settings: Settings) {
+  claim identical(
+    values_of(without_wild(readings, values, median, settings)),
+    values_of(readings).filter(value => not settings.sets_aside(value, values, median)),
+  )
+}
+
+spec fn summarizes(warm_up: WarmUp, readings: [F64?]) -> Bool {
+  require readings.size <= Int.max_value()
+
+  warm_up.count() == reading_count(readings)
+    and identical(warm_up.mean.first, first_of(readings))
+    and identical(warm_up.mean.offsets, offsets(readings))
+    and identical(warm_up.squared_deviations, squared_deviations(readings))
+}
+
+proof fn of_follows(readings: [F64?], values: [F64]) {
+  require readings.size <= 1 << 48, values.size <= 1 << 48, identical(values_of(readings), values)
+
+  claim summarizes(WarmUp.of(values), readings)
+
+  values_are_placed(readings, 0)
+  passes_follow(readings, values)
+}
+
+proof fn passes_follow(readings: [F64?], values: [F64]) {
+  require readings.size <= 1 << 48, values.size <= 1 << 48, values_of(readings).is_prefix_of(values)
+
+  claim summarizes(WarmUp.of.given(values).after(reading_count(readings)).warm_up, readings)
+
+  values_are_placed(readings, 0)
+  if readings.last() is some(last) {
+    earlier = readings[..readings.size - 1]
+    values_are_placed(earlier, 0)
+    prove identical(
+      values_of(readings),
+      values_of(earlier) + if last is some(value) { [value] } else { [] },
+    )
+    passes_follow(earlier, values)
+    prove if last is some(value) { identical(values[reading_count(earlier)], value) }
+  }
+}
