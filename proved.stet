@@ -1,32 +1,53 @@
 // Laws about many calls, each stated on a function that makes them. The package's users can't
 // import this file.
-import ./cusum { Alarm, Baseline, Detector, Direction, Reading, Settings, median_of, sift }
+import ./cusum {
+  Alarm, Baseline, Detector, Direction, Reading, Settings, are_numbers_in_order, median_of, sift,
+}
 import ./src/warm_up { WarmUp }
 
 part proofs/rounding, proofs/runs, proofs/sifting
 
 pub type Step = add(F64?) | relearn
 
-// One position, with one side's total just before it. Its reading is none unless it counted.
+// One position, with one side's total just before it. Its reading is none if it's still held, or
+// was set aside after a warm-up.
 pub data Entry { total_before: F64, reading: F64?, alarm: Alarm? }
 
-// Takes any steps with a new detector, and returns an entry for each position.
-pub fn history(settings: Settings, steps: [Step], direction: Direction) -> ProofOnly<List<Entry>> {
+pub data History {
+  // What the caller gave, and got back, at each position.
+  readings: List<F64?>,
+  alarms: List<Alarm?>,
+  // The positions that were listed as set aside after a warm-up, and then any that are still held.
+  uncounted: List<Int>,
+  entries: ProofOnly<List<Entry>>,
+}
+
+// Takes any steps with a new detector, and records what happens to one side.
+pub fn history(settings: Settings, steps: [Step], direction: Direction) -> History {
   // The start is exactly the first counted reading after that side's total was last zero.
-  claim if succeeds { starts_are_exact(result, direction) }
+  claim if succeeds { starts_are_exact(result.entries, direction) }
 
   // The shift and the new level are means over all the counted readings since the start, and no
   // others.
-  claim if succeeds { estimates_are_means(result, settings, direction) }
+  claim if succeeds { estimates_are_means(result.entries, settings, direction) }
 
   // So they're what a user would get by adding up those readings and dividing.
-  claim if succeeds { estimates_are_accurate(result, settings, direction) }
+  claim if succeeds { estimates_are_accurate(result.entries, settings, direction) }
+
+  // Each number is counted once, or else listed once or still held.
+  claim if succeeds {
+    accounts_for(result.entries, result.readings, result.alarms, result.uncounted)
+      and are_numbers_in_order(result.uncounted, result.readings)
+  }
+
+  claim if succeeds and settings.wild is none { result.uncounted.is_empty() }
 
   // Only bad settings make this fail, and only a refused reading is left out.
   claim succeeds == settings.are_good()
-  claim if succeeds { result.size == steps.count(takes_a_position) }
+  claim if succeeds { result.entries.size == steps.count(takes_a_position) }
 
   var detector = Detector.new(settings)
+  var readings = List<F64?>(), alarms = List<Alarm?>(), listed = List<Int>()
 
   // The second list is the same as the first, except that any held readings have counted.
   spec var entries: [Entry] = []
@@ -39,10 +60,15 @@ pub fn history(settings: Settings, steps: [Step], direction: Direction) -> Proof
       == steps[..at].count(takes_a_position)
     invariant explains(entries, detector, direction, with_held: false)
     invariant explains(if_real, detector, direction, with_held: true)
+    invariant accounts_for(entries, readings, alarms, listed + detector.held())
+    invariant accounts_for(if_real, readings, alarms, listed)
+    invariant are_numbers_in_order(listed + detector.held(), readings)
+    invariant if settings.wild is none { listed.is_empty() }
 
     spec before = detector
     match step {
       :add(reading) => {
+        is_watching = detector.baseline() is not none
         alarm = detector.add(reading) catch _ { continue }
         spec with_held = before.lengthens_burst(reading)
         spec is_held = before.holds(reading)
@@ -70,13 +96,35 @@ pub fn history(settings: Settings, steps: [Step], direction: Direction) -> Proof
         } else {
           if_real
         }
+
+        readings.push(reading)
+        alarms.push(alarm)
+        if is_watching { listed.extend(detector.set_aside) }
       }
-      :relearn => { detector.relearn() }
+      :relearn => {
+        detector.relearn()
+        listed.extend(detector.set_aside)
+        spec if_real = entries
+      }
     }
   }
 
   proof estimates_are_near(entries, settings, direction)
-  proof_only(entries)
+  detector.relearn()
+  History { readings, alarms, uncounted: listed + detector.set_aside, entries: proof_only(entries) }
+}
+
+// The entries have the real alarms, and the real readings but for those at the uncounted positions.
+pub spec fn accounts_for(
+  entries: [Entry],
+  readings: [F64?],
+  alarms: [Alarm?],
+  uncounted: [Int],
+) -> Bool {
+  entries.size == readings.size == alarms.size and every position, entry in entries {
+    identical(entry.alarm, alarms[position])
+      and identical(entry.reading, if uncounted.has(position) { none } else { readings[position] })
+  }
 }
 
 pub spec fn takes_a_position(step: Step) -> Bool {

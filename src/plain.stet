@@ -105,3 +105,12 @@ spec fn begins_after(
       and every alarm in alarms { alarm.position < start }
   }
 }
+
+// Each position has a reading that isn't missing, and comes after the one before.
+internal spec fn are_numbers_in_order(positions: [Int], readings: [F64?]) -> Bool {
+  every j, position in positions {
+    0 <= position < readings.size
+      and readings[position] is not none
+      and every i in 0..j { positions[i] < position }
+  }
+}
