@@ -41,3 +41,61 @@ proof fn filter_is_sifting(readings: [Reading], median: F64, settings: Settings)
   prove near.size + values.count(value => settings.side_of(value, median) is not none)
     == values.size
 }
+
+spec fn positions_of(stored: [Reading]) -> [Int] { stored.map(reading => reading.position) }
+
+proof fn sifting_keeps_order(
+  detector: Detector,
+  stored: [Reading],
+  earlier: [Int],
+  readings: [F64?],
+) {
+  require detector.has_sifted(stored),
+    are_numbers_in_order(earlier + positions_of(stored), readings)
+
+  claim are_numbers_in_order(earlier + detector.set_aside, readings)
+
+  values = stored.map(reading => reading.value)
+  median = median_of(values)
+  filtering_keeps_order(
+    stored,
+    reading => detector.settings.sets_aside(reading.value, values, median),
+    earlier,
+    readings,
+  )
+}
+
+proof fn filtering_keeps_order(
+  stored: [Reading],
+  keep: fn(Reading) -> Bool,
+  earlier: [Int],
+  readings: [F64?],
+) {
+  require are_numbers_in_order(earlier + positions_of(stored), readings)
+
+  claim are_numbers_in_order(earlier + positions_of(stored.filter(keep)), readings)
+
+  all = earlier + positions_of(stored)
+  kept = stored.filter(keep)
+  prove every j in 0..earlier.size { all[j] == earlier[j] }
+  prove every j in 0..stored.size { all[earlier.size + j] == stored[j].position }
+  prove every each in stored {
+    0 <= each.position < readings.size
+      and readings[each.position] is not none
+      and every position in earlier { position < each.position }
+  }
+
+  prove every j in 0..stored.size {
+    every i in 0..j { stored[i].position < stored[j].position }
+  }
+
+  prove every j in 0..kept.size {
+    every i in 0..j { kept[i].position < kept[j].position }
+  }
+
+  prove every each in kept {
+    0 <= each.position < readings.size
+      and readings[each.position] is not none
+      and every position in earlier { position < each.position }
+  }
+}

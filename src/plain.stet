@@ -35,6 +35,10 @@ fn plain_search_with_gaps(readings: [F64?], settings: Settings) -> Findings
   // An alarm can be looked up in the series, and no reading is blamed for two alarms.
   claim if succeeds { are_apart(result.alarms, readings) }
 
+  // So can what was set aside, and none is listed twice. Without the setting, there's none.
+  claim if succeeds { are_numbers_in_order(result.set_aside, readings) }
+  claim if succeeds and settings.wild is none { result.set_aside.is_empty() }
+
   var detector = Detector.new(settings), alarms = List<Alarm>(), set_aside = List<Int>()
   for at, reading in readings {
     invariant detector.position == at
@@ -50,7 +54,21 @@ fn plain_search_with_gaps(readings: [F64?], settings: Settings) -> Findings
       begins_after(alarms, detector, direction, with_held: true, readings[..at])
     }
 
+    invariant if settings.wild is none { set_aside.is_empty() }
+    invariant are_numbers_in_order(set_aside + detector.held(), readings[..at])
+    invariant are_numbers_in_order(set_aside + positions_of(detector.stored()), readings[..at])
+
+    spec before = detector
     if detector.add_safely(reading) is some(alarm) { alarms.push(alarm) }
+    proof if reading is some(value) and before.baseline() is none and settings.wild is not none {
+      all = before.stored() + [Reading { position: at, value }]
+      prove positions_of(all) == positions_of(before.stored()) + [at]
+      prove are_numbers_in_order(set_aside + positions_of(all), readings[..at + 1])
+      if detector.baseline() is not none {
+        sifting_keeps_order(detector, all, set_aside, readings[..at + 1])
+      }
+    }
+
     set_aside.extend(detector.set_aside)
   }
 
