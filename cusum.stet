@@ -644,6 +644,13 @@ pub spec fn Detector.watches_like(self, other: Detector) -> Bool {
   @phase is :watching(watch, _) and other.phase is :watching(others, _) and identical(watch, others)
 }
 
+// The two are in the same state, but for what their last steps set aside.
+internal spec fn Detector.is_like(self, other: Detector) -> Bool {
+  identical(@settings, other.settings)
+    and @position == other.position
+    and identical(@phase, other.phase)
+}
+
 // One side's evidence. With `with_held`, here and below, it's as if the held readings had counted.
 internal spec fn Detector.side(self, direction: Direction, with_held: Bool) -> Side {
   :watching(real, burst) = @phase else return Side.new()

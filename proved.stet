@@ -5,7 +5,7 @@ import ./cusum {
 }
 import ./src/warm_up { WarmUp }
 
-part proofs/rounding, proofs/runs, proofs/sifting
+part proofs/missing, proofs/rounding, proofs/runs, proofs/sifting
 
 pub type Step = add(F64?) | relearn
 
@@ -208,6 +208,68 @@ pub spec fn evidence(run: [F64?], level: F64, allowance: F64, direction: Directi
   value = last else return earlier
   deviation = if direction == :up { value - level } else { -(value - level) }
   earlier + (deviation - allowance)
+}
+
+pub data Comparison {
+  alarms: List<Alarm?>,
+  alarms_if_missing: List<Alarm?>,
+  // The positions that the first detector set aside after a warm-up, or was left holding.
+  set_aside: List<Int>,
+}
+
+// Takes the same steps with two new detectors, but gives the second none at the blanked positions.
+pub fn with_blanks(settings: Settings, steps: [Step], blanked: [Int]) -> Comparison {
+  // If those are the ones that are set aside, the two raise exactly the same alarms.
+  claim if succeeds
+      and every p in 0..result.alarms.size { blanked.has(p) == result.set_aside.has(p) } {
+    identical(result.alarms, result.alarms_if_missing)
+  }
+
+  claim succeeds == settings.are_good()
+  claim if succeeds { result.alarms.size == steps.count(takes_a_position) }
+
+  var wild = Detector.new(settings), missing = Detector.new(settings)
+  var alarms = List<Alarm?>(), alarms_if_missing = List<Alarm?>(), listed = List<Int>()
+  for at, step in steps {
+    invariant alarms.size
+      == wild.position
+      == missing.position
+      == steps[..at].count(takes_a_position)
+    invariant identical(wild.settings, missing.settings)
+    invariant lists_before_held(listed, wild)
+    invariant if may_be_blanked(blanked, listed, wild) {
+      identical(alarms, alarms_if_missing) and shadows(missing, wild, blanked)
+    }
+
+    spec before = wild
+    spec earlier = listed
+    match step {
+      :add(reading) => {
+        if reading is some(value) and not (value.abs() <= 1e100) { continue }
+
+        is_watching = wild.baseline() is not none
+        (alarm, alarm_if_missing) = if blanked.has(wild.position) {
+          (wild.add(reading), missing.add(none))
+        } else {
+          add_to_both(edit wild, edit missing, reading)
+        }
+
+        alarms.push(alarm)
+        alarms_if_missing.push(alarm_if_missing)
+        if is_watching { listed.extend(wild.set_aside) }
+      }
+      :relearn => {
+        wild.relearn()
+        missing.relearn()
+        listed.extend(wild.set_aside)
+      }
+    }
+
+    prove if may_be_blanked(blanked, listed, wild) { may_be_blanked(blanked, earlier, before) }
+  }
+
+  wild.relearn()
+  Comparison { alarms, alarms_if_missing, set_aside: listed + wild.set_aside }
 }
 
 // The other claims are about calls that return, so a reading that made the detector panic would
