@@ -272,6 +272,43 @@ pub fn with_blanks(settings: Settings, steps: [Step], blanked: [Int]) -> Compari
   Comparison { alarms, alarms_if_missing, set_aside: listed + wild.set_aside }
 }
 
+// Gives a detector far readings on one side, whatever it has seen before, until they or its
+// baseline come to an end. Returns the positions that they set aside.
+pub fn lasting_jump(edit detector: Detector, readings: [F64?], side: Direction) -> List<Int> {
+  spec before = old detector
+  proved require every reading in readings {
+    reading is none or (takes_a_position(:add(reading)) and before.side_of(reading) == side)
+  }
+
+  proved require before.settings.wild is some(wild) and reading_count(readings) > wild.longest_burst
+
+  // None of the jump is set aside or left held, so all of it counts.
+  claim succeeds
+  claim if succeeds {
+    detector.held().is_empty() and every p in result { before.held().has(p) }
+  }
+
+  var set_aside = List<Int>()
+  for at, reading in readings {
+    invariant identical(detector.settings, before.settings)
+      and identical(detector.baseline(), before.baseline())
+    invariant every p in set_aside { before.held().has(p) }
+    invariant if reading_count(readings[..at]) == 0 {
+      detector.held() == before.held()
+    } else if detector.held_side() is none {
+      detector.jump() == side
+    } else {
+      detector.held_side() == side and detector.held().size >= reading_count(readings[..at])
+    }
+
+    alarm = detector.add(reading)
+    set_aside.extend(detector.set_aside)
+    if alarm is not none and detector.baseline() is none { break }
+  }
+
+  set_aside
+}
+
 // The other claims are about calls that return, so a reading that made the detector panic would
 // break none of them.
 pub fn add_any_reading(edit detector: Detector, reading: F64?) {
