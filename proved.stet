@@ -292,7 +292,6 @@ pub fn lasting_jump(edit detector: Detector, readings: [F64?], side: Direction) 
   for at, reading in readings {
     invariant identical(detector.settings, before.settings)
       and identical(detector.baseline(), before.baseline())
-    invariant every p in set_aside { before.held().has(p) }
     invariant if reading_count(readings[..at]) == 0 {
       detector.held() == before.held()
     } else if detector.held_side() is none {

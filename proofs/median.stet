@@ -9,13 +9,6 @@ proof fn rank_is_index(ordered: [F64], at: Int) {
 
   spec item = ordered[at]
   claim ordered.count(value => value < item) <= at < ordered.count(value => value <= item)
-
-  prove every value in ordered[at..] { not (value < item) }
-  prove every value in ordered[..at + 1] { value <= item }
-  prove ordered[at..].count(value => value < item) == 0
-  prove ordered[..at + 1].count(value => value <= item) == at + 1
-  count_join(ordered[..at], ordered[at..], value => value < item)
-  count_join(ordered[..at + 1], ordered[at + 1..], value => value <= item)
 }
 
 proof fn filter_is_sifting(readings: [Reading], median: F64, settings: Settings) {
@@ -75,27 +68,7 @@ proof fn filtering_keeps_order(
 
   claim are_numbers_in_order(earlier + positions_of(stored.filter(keep)), readings)
 
-  all = earlier + positions_of(stored)
-  kept = stored.filter(keep)
-  prove every j in 0..earlier.size { all[j] == earlier[j] }
-  prove every j in 0..stored.size { all[earlier.size + j] == stored[j].position }
-  prove every each in stored {
-    0 <= each.position < readings.size
-      and readings[each.position] is not none
-      and every position in earlier { position < each.position }
-  }
-
   prove every j in 0..stored.size {
     every i in 0..j { stored[i].position < stored[j].position }
-  }
-
-  prove every j in 0..kept.size {
-    every i in 0..j { kept[i].position < kept[j].position }
-  }
-
-  prove every each in kept {
-    0 <= each.position < readings.size
-      and readings[each.position] is not none
-      and every position in earlier { position < each.position }
   }
 }

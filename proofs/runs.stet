@@ -111,9 +111,7 @@ proof fn counting_a_reading(
   if before.baseline() is some(baseline) {
     // The totals agree with the entries before this one, even if the run starts only here.
     prove is_run(earlier, before, baseline.level, direction, with_held)
-    prove follows_last_zero(entries + [entry], start, entries.size)
     prove reading_count(longer) == run.count + 1
-    prove identical(first_of(longer), run.first_with(value))
     prove identical(offsets(longer), run.offsets_with(value))
     prove if total > 0.0 {
       identical(

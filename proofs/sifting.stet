@@ -78,11 +78,6 @@ proof fn passes_follow(readings: [F64?], values: [F64]) {
   values_are_placed(readings, 0)
   if readings.last() is some(last) {
     earlier = readings[..readings.size - 1]
-    values_are_placed(earlier, 0)
-    prove identical(
-      values_of(readings),
-      values_of(earlier) + if last is some(value) { [value] } else { [] },
-    )
     passes_follow(earlier, values)
     prove if last is some(value) { identical(values[reading_count(earlier)], value) }
   }

@@ -13,11 +13,7 @@ pub fn WarmUp.of(values: [F64]) -> WarmUp {
   claim result.count() == values.size
 
   var warm_up = WarmUp.new()
-  for at, value in values {
-    invariant warm_up.count() == at
-
-    warm_up.add(value)
-  }
+  for value in values { warm_up.add(value) }
 
   warm_up
 }
