@@ -21,16 +21,49 @@ fn main() {
 
 This prints `up to 502.5 since reading 5`. demo/main.stet is a longer example, with real noise.
 
+## Wild readings
+By default every reading counts, so one empty jar raises an alarm, or spoils a warm-up. The `wild` setting sets such readings aside and lists them, and still reports a real jump:
+
+```stet
+import local/cusum { Settings, Wild, search }
+
+fn main() {
+  settings = Settings { smallest_shift: 2.0, warm_up: 5, wild: Wild { distance: 20.0 } }
+  weights = [499.0, 0.0, 501.0, 500.0, 500.0, 0.0, 500.0, 530.0, 530.0, 530.0, 530.0]
+
+  found = search(weights, settings)
+  Console.print("set aside {found.set_aside}")
+  for alarm in found.alarms {
+    Console.print("{alarm.direction} to {alarm.new_level()} since reading {alarm.start}")
+  }
+}
+```
+
+This prints `set aside [1, 5]`, and then `up to 530 since reading 7`. If you add readings one by one, look at `detector.set_aside` after each.
+
+A reading is *far* from a number if it's more than `distance` from it, by over the margin for rounding.
+
+- **A warm-up** takes `warm_up` readings, wild or not. At its end, it sets aside those that are far from its median (the lower middle one, for an even count), and learns from the rest. If half or more are far, or it never finishes, it sets none aside.
+- **After a warm-up,** a *burst* is readings in a row that are far from the baseline's level, on one side. Missing and refused readings neither lengthen nor end it. Up to `longest_burst` of them (3 by default) are held, and change no total. They're set aside if any other reading comes next, or `relearn()`, or the end of a series.
+- **A longer burst is a real jump.** All its readings count, at their own positions, and the totals are compared with the limit after the last. So its alarm comes up to `longest_burst` readings late, but has the usual start. Its later readings count at once, until one counts that isn't far on that side, or a new warm-up begins. A short burst on the other side is set aside, and doesn't end the jump.
+
+**Choose a distance that no ordinary reading reaches:** at least five times the noise, and well above the small shifts that you want found. Keep it below the wild readings that you've seen, since a nearer one counts in full. For jars of 500 g, give or take 2 g, 20 g does well. A distance as small as the noise sets many ordinary readings aside, and raises too many false alarms.
+
+The setting has its limits, so keep an eye on how many are set aside:
+- **Wild readings that alternate with ordinary ones are listed, but raise no alarm,** however long that goes on. So are short bursts that alternate between the two sides.
+- **A long tail that's set aside isn't watched.** If slow responses get slower or more common, but stay in short bursts, there's no alarm.
+- **A jump during a warm-up** can be learned as normal, as it can without the setting. If it comes in the second half, its first readings are set aside, and it's dated from the end of the warm-up.
+
 ## How it works
 The warm-up's mean becomes the baseline's level, which is then frozen. Each later reading's deviation is added to an upward total and subtracted from a downward one. Both forgive half the smallest shift on each reading, and neither goes below zero. When one goes above the limit, you get an `Alarm`:
 
 | Part | What it says |
 |-|-|
 | `direction` | `:up` or `:down` |
-| `start` | The position of the first reading after that side's total was last zero |
+| `start` | The position of the first counted reading after that side's total was last zero |
 | `position` | The position of the reading that raised the alarm |
 | `old_level` | The baseline's level |
-| `new_level()`, or `mean` | The mean of the readings from `start` to `position` |
+| `new_level()`, or `mean` | The mean of the counted readings from `start` to `position` |
 | `shift` | The new level less the old |
 
 A total that's within a millionth of `smallest_shift` of zero is zero, and one that's as near the limit hasn't crossed it. That margin is for rounding: as floats, 500.1 − 500.0 is a little more than 0.1.
@@ -45,10 +78,12 @@ Positions start at 0 and count missing readings, so they index your own list of 
 | `total(direction)` | The evidence so far, for a chart |
 | `warm_up_left()` | How many more readings the warm-up needs |
 | `relearn()` | Starts a new warm-up, as after a machine has been adjusted |
+| `set_aside` | A field with the positions that the last step set aside, in order. A step is a reading that's accepted, even a missing one, or `relearn()` |
 | `find_shifts(readings, settings)` | Returns all the alarms for a list of numbers. It also fails with `TooShort` if the first warm-up takes them all |
 | `find_shifts_with_gaps(readings, settings)` | The same, for a list in which some are `none` |
+| `search(readings, settings)`, `search_with_gaps(readings, settings)` | The same two searches, but they return `Findings`, with the `alarms` and all the positions that were `set_aside`, in order |
 
-A detector stores no readings, and each one takes constant time.
+Without the `wild` setting, a detector stores no readings, and each one takes constant time. With it, a detector stores a warm-up's readings, which it sorts at the end, or the positions of those that are held. It doesn't grow with the stream, and a warm-up of a million readings takes well under a second.
 
 ## Settings
 | Setting | Default | Meaning |
@@ -57,12 +92,13 @@ A detector stores no readings, and each one takes constant time.
 | `warm_up` | `100` | How many readings the baseline is learned from. At least 2 |
 | `limit` | `:false_alarm_every(10_000)` | Works out the limit from the warm-up's noise, aiming for at least that many steady readings between false alarms, on average. `:fixed(x)` sets it in the units of your readings |
 | `after_alarm` | `:relearn` | Starts a new warm-up, so that a shift is reported once. A further shift during that warm-up can go unreported. `:keep_baseline` only zeroes the totals, so the alarm repeats while the shift lasts |
+| `wild` | `none` | `Wild { distance, longest_burst }` sets wild readings aside, as above. The distance is from `smallest_shift` to 1e100, and the longest burst is at least 1 |
 
 With the defaults, a shift as large as the noise's standard deviation is typically found in 18 readings, and dated to within 2.
 
 - **Give a small shift a long warm-up,** of about 100 × (noise ÷ smallest_shift)² steady readings, and at least 100. With fewer, the error in the baseline can look like a shift.
 - **With `:keep_baseline`, make it four times as long,** since a false alarm doesn't replace an unlucky baseline. With the default warm-up, and a smallest shift of a quarter of the noise, there are about five times as many false alarms as were asked for.
-- **Keep wild readings out of a warm-up.** They're learned as noise, and raise the limit until the next warm-up. With the defaults, one that's off by 20 times the noise makes a shift take ten times as long to find, and one that's off by 100 times can hide it for good. A short burst does the same, since its first reading raises an alarm and the rest fall in the new warm-up. So look at `baseline()` after each warm-up, and call `relearn()` if its noise is too high.
+- **Keep wild readings out of a warm-up.** They're learned as noise, and raise the limit until the next warm-up. With the defaults, one that's off by 20 times the noise makes a shift take ten times as long to find, and one that's off by 100 times can hide it for good. A short burst does the same, since its first reading raises an alarm and the rest fall in the new warm-up. So use the `wild` setting, or look at `baseline()` after each warm-up, and call `relearn()` if its noise is too high.
 - **The rate of false alarms assumes independent, normal noise.** Skewed readings, such as raw response times, or ones with a daily cycle, raise more. One wild reading can cross the limit by itself. Feed in logarithms or the medians of batches, or fix a higher limit.
 - **A shift's size tends to be overestimated,** typically by a tenth or a fifth, since a run that happens to be high crosses first. The next baseline is a better measure.
 
@@ -71,15 +107,20 @@ These hold for any settings and any readings. Arithmetic is in floating point.
 
 - `Detector.new` accepts exactly the settings that are in range (NOTES.md), and a refusal names one that isn't.
 - No alarm is raised during a warm-up, which takes exactly `warm_up` readings that aren't missing.
-- The baseline's level and noise come from all of that warm-up's readings and no others. Its limit is the fixed one, or else the one that the formula in NOTES.md gives.
+- The baseline's level and noise come from all of that warm-up's readings that it doesn't set aside, and no others. It sets aside and lists just those that the rule above names. Its limit is the fixed one, or else the one that the formula in NOTES.md gives.
 - The baseline changes only by `relearn()`, or at an alarm with `after_alarm: :relearn`.
 - After the warm-up, the totals start at zero and follow the rule above. An alarm is raised exactly when one goes above the limit by more than the margin, and names that side. Both are then zero.
-- An alarm's start is exactly the first reading after that side's total was last zero, whatever came before.
-- An alarm's shift and new level are averaged over all the readings since its start and no others, however long the run is.
+- Readings are held, set aside and counted as a jump exactly as the rules above say. One that's held changes no total and raises no alarm. Without the `wild` setting, none is held or set aside.
+- If all the readings that are set aside after a warm-up had been missing, the alarms would be exactly the same.
+- Every number that's accepted after a warm-up is counted once, listed once as set aside, or still held.
+- After a warm-up, no reading of a burst that's longer than `longest_burst` is set aside or left held.
+- A detector holds no more than `longest_burst` positions, and stores fewer than `warm_up` readings between calls.
+- An alarm's start is exactly the first counted reading after that side's total was last zero, whatever came before.
+- An alarm's shift and new level are averaged over all the counted readings since its start and no others, however long the run is.
 - An alarm is raised only by a reading on the side of the baseline that it names, and its `shift` is never zero or of the opposite sign.
-- A missing reading raises no alarm, and changes nothing but the position.
+- A missing reading raises no alarm, and changes nothing but the position and the list `set_aside`, which it empties.
 - A reading is refused exactly when it's NaN or beyond ±1e100, and then nothing changes. No reading makes `add` panic.
-- The two `find_shifts` calls return every alarm that a new detector raises for the series, in order. Each run begins and ends at a reading that isn't missing, and no two overlap. They never panic or hang. They fail for a bad setting, or else at the first bad reading, or else for a series that's all warm-up, and for nothing else.
+- All four searches return every alarm that a new detector raises for the series, in order. The two `search` calls also list every position that it sets aside or is left holding, once and in order. Each run begins and ends at a reading that isn't missing, and no two overlap. They never panic or hang. They fail for a bad setting, or else at the first bad reading, or else for a series that's all warm-up, and for nothing else.
 
 The claims about one call are in cusum.stet, those about many in proved.stet, and those about a whole series in src/plain.stet.
 
@@ -89,9 +130,10 @@ The claims about one call are in cusum.stet, those about many in proved.stet, an
 
 ### What's only tested
 - That the noise is the sample standard deviation, and that the levels are accurate for tiny and huge readings.
-- That the margin is enough for decimal readings, of up to seven digits, to raise the alarms that exact arithmetic would.
+- That the margin is enough for decimal readings, of up to seven digits, to raise the alarms and set aside the readings that exact arithmetic would.
 - That no total, level, noise, limit or shift overflows or becomes NaN. The prover can't follow the rounding of numbers as large as 1e100.
-- The rate of false alarms, how soon and how well a shift is found, and the advice on warm-ups.
+- The rate of false alarms, how soon and how well a shift is found, and the advice on warm-ups and the distance.
+- How long a large warm-up or burst takes.
 - The default settings, and the failures' messages.
 
-The tests use worked examples (cusum.tests), an exact model (tests/model.tests), and seeded noise and extreme numbers (tests/noise.tests).
+The tests use worked examples (cusum.tests and tests/wild.tests), an exact model (tests/model.tests), seeded noise and extreme numbers (tests/noise.tests), and three million readings (test/largest.stet).

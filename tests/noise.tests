@@ -137,6 +137,13 @@ test "the advised distance sets aside hardly any normal noise, and keeps to the 
   expect found.set_aside.size <= 2 and found.alarms.size <= readings.size / 10_000
 }
 
+test "a distance as small as the noise sets ordinary readings aside, and raises false alarms" {
+  var rng = random.new(11)
+  readings = noisy(edit rng, normal_level, 500_000)
+  found = cusum.search(readings, Settings { ..screened, wild: Wild { distance: noise } })
+  expect found.set_aside.size > readings.size / 4 and found.alarms.size > readings.size / 10_000
+}
+
 test "a shift the size of the noise is found, dated and measured" {
   var rng = random.new(2)
   direction = each(Direction.all)

@@ -253,3 +253,21 @@ test "wild readings that alternate with ordinary ones are listed, but raise no a
   readings = steady[..] + [530.0, 500.0, 530.0, 500.0, 530.0, 500.0, 530.0]
   expect cusum.search(readings, jars) == Findings { alarms: [], set_aside: [5, 7, 9, 11] }
 }
+
+test "the example of wild readings in README.md finds what it says" {
+  settings = Settings { smallest_shift: 2.0, warm_up: 5, wild: Wild { distance: 20.0 } }
+  weights = [499.0, 0.0, 501.0, 500.0, 500.0, 0.0, 500.0, 530.0, 530.0, 530.0, 530.0]
+  found = cusum.search(weights, settings)
+  expect "{found.set_aside}" == "[1, 5]" and found.alarms == [rise(7, 10, to: 530.0)]
+}
+
+test "short bursts that alternate between the sides are all set aside" {
+  readings = steady[..] + [530.0, 530.0, 470.0, 530.0, 500.0]
+  expect cusum.search(readings, jars) == Findings { alarms: [], set_aside: [5, 6, 7, 8] }
+}
+
+test "a jump late in a warm-up is reported from the warm-up's end" {
+  readings = [499.0, 501.0, 500.0, 530.0, 530.0, 530.0, 530.0, 530.0]
+  expect cusum.search(readings, jars)
+    == Findings { alarms: [rise(5, 7, to: 530.0)], set_aside: [3, 4] }
+}
