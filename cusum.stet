@@ -402,6 +402,12 @@ pub inline fn Detector.add(edit self, reading: F64?) -> Alarm? fails BadReading 
         return none
       }
 
+      // Only a burst can have left a total over the limit, and then this reading is on its side.
+      prove value > watch.baseline.level
+        or not @settings.crosses(watch.up.total, watch.baseline.limit)
+      prove value < watch.baseline.level
+        or not @settings.crosses(watch.down.total, watch.baseline.limit)
+
       alarm = try watch.add(value, position, @settings.smallest_shift)
       match @settings.after_alarm {
         :relearn => @phase = Phase.new()
