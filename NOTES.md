@@ -1,8 +1,7 @@
 # Notes
 
 ## Open questions
-- **Should a wild reading on the other side end a real jump?** The ticket on wild readings says that it ends the burst, but also that a reading that's set aside must give the alarms that a missing one would (rule 10). They clash on 530, 530, 530, 0, 530, 530, 530, with a level of 500 and a longest burst of 2: if the 0 ended the jump, the next two readings would be held, and their alarms lost or late. Rule 10 wins, so the 0 is set aside and the jump goes on.
-- **Is rule 10 about all the readings that are set aside, or each by itself?** It's taken to mean all of them together. In 530, 530, 470, 530, 500, the first four are set aside, though the 530s would be a real jump if only the 470 were missing. The ticket's case 5 requires that, since it has the 470 set the first two aside at once.
+None.
 
 ## Rules that always hold
 1. I get no alarm during warm-up, and the warm-up ends after exactly as many readings as I asked for.
@@ -14,9 +13,9 @@
 7. A reading that isn't a usable number is refused, and can't spoil the detector.
 8. A search of a whole series gives me every alarm that I'd get by adding its readings one by one. If it lists what's set aside, that's every position that those steps set aside, and then any that are still held.
 9. Settings that are in range are never refused.
-10. After a warm-up, the readings that are set aside give me exactly the alarms that I'd get if they had been missing.
+10. After a warm-up, the readings that are set aside give me exactly the alarms that I'd get if they had all been missing. That's about all of them together, and not each by itself.
 11. Every number that's accepted after a warm-up is counted once, listed once as set aside, or still held.
-12. A lasting jump is never set aside: after a warm-up, a burst that's longer than the longest to ignore counts in full.
+12. A lasting jump is never set aside: after a warm-up, a burst that's longer than the longest to ignore counts in full. A short burst on the other side is set aside, and doesn't end that jump.
 13. Unless I give the setting for wild readings, every reading counts.
 14. A detector doesn't grow with the stream. It stores at most a warm-up's readings, or those that are held.
 

@@ -176,6 +176,12 @@ test "a wild reading in a real jump gives the alarms that a missing one would" {
   expect seen.alarms.any(alarm => alarm.position == 9) and seen.listed == [(9, [8])]
 }
 
+test "a short burst on the other side is set aside, and doesn't end a jump" {
+  readings = [499.0, 501.0, 499.0, 501.0, 500.0, 530.0, 530.0, 530.0, 0.0, 530.0]
+  expect cusum.search(readings, kept)
+    == Findings { alarms: [rise(5, 7, to: 530.0), rise(9, 9, to: 530.0)], set_aside: [8] }
+}
+
 test "a jump to the other side ends a jump" {
   var detector = warmed_up(kept)
   seen = feed(edit detector, [530.0, 530.0, 530.0, 470.0, 470.0, 470.0, 530.0, 500.0])
