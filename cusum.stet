@@ -512,13 +512,14 @@ pub fn search_with_gaps(readings: [F64?], settings: Settings) -> Findings
   findings_in(readings, settings, reading => reading)
 }
 
+// Keep the loop step for step with the plain one in src/plain.stet, or `stet add` can't match them.
 fn findings_in<T>(items: [T], settings: Settings, reading_of: fn(T) -> F64?) -> Findings {
   var detector = Detector.new(settings), alarms = List<Alarm>(), set_aside = List<Int>()
   for at, item in items {
     invariant detector.position == at
 
     if detector.add_safely(reading_of(item)) is some(alarm) { alarms.push(alarm) }
-    for position in detector.set_aside { set_aside.push(position) }
+    if not detector.set_aside.is_empty() { set_aside.extend(detector.set_aside) }
   }
 
   // The end of the series sets aside any readings that are still held.

@@ -69,7 +69,7 @@ fn plain_search_with_gaps(readings: [F64?], settings: Settings) -> Findings
       }
     }
 
-    set_aside.extend(detector.set_aside)
+    if not detector.set_aside.is_empty() { set_aside.extend(detector.set_aside) }
   }
 
   detector.relearn()
