@@ -18,6 +18,7 @@ None.
 12. A lasting jump is never set aside: after a warm-up, a burst that's longer than the longest to ignore counts in full. A short burst on the other side is set aside, and doesn't end that jump.
 13. Unless I give the setting for wild readings, every reading counts.
 14. A detector doesn't grow with the stream. It stores at most a warm-up's readings, or those that are held.
+15. I can add the package to a new program as README.md shows, and nothing is reported as not proved.
 
 ## Other rules
 - The limit that's worked out is noise² ÷ smallest_shift × ln(2 × count), where noise is the warm-up's sample standard deviation. It's never less than smallest_shift, so a warm-up with no noise doesn't make the detector hair-trigger.

@@ -128,6 +128,13 @@ The claims about one call are in cusum.stet, those about many in proved.stet, an
 - **Rounding is bounded only for modest numbers.** The baseline's level and an alarm's `new_level()` are proved to be within 0.001 of their readings' sum divided by their count. That's for a warm-up or a run of up to 100,000 positions, whose readings are within a million of zero. The same goes for `old_level + shift`, if the old level and `smallest_shift` are that small too. The bound says little if the readings are themselves as small as 0.001. For other numbers, and for the noise, the steps of the calculation are proved, and its accuracy is only tested.
 - **Positions are Ints.** A detector that has taken 2⁶³ − 1 readings panics at the next. That's checked at run time.
 
+### What an importing program can rely on
+- **Adding the package passes,** and so does `stet prove deps`.
+- **A program that begins with `must not panic` can't be released if it calls a search.** Begin it with `must only panic explicitly` instead, and write `claim never panics` in your function that searches. That claim covers the package's code too.
+- **That claim is proved with an assumption:** that the claims on `Detector.add_safely`, and the code that they call, return. The package's own report has a caveat about the same function, "only where the plain function returns". It just calls `add`, which is separately proved not to panic before position 2⁶³ − 1.
+
+test/importer.sh adds the package to such a program, and releases it.
+
 ### What's only tested
 - That the noise is the sample standard deviation, and that the levels are accurate for tiny and huge readings.
 - That the margin is enough for decimal readings, of up to seven digits, to raise the alarms and set aside the readings that exact arithmetic would.
