@@ -18,12 +18,12 @@ run() {
   "$@" >"$report" 2>&1 || fail "'$*' exited with $?"
 }
 
-# Runs a command of stet's, which has to pass and report nothing as not proved.
+# Runs a command of stet's, which has to pass without supposing that any of the package returns.
 passes() {
   run stet "$@"
   grep -q "^$1: passed" "$report" || fail "'stet $*' didn't pass"
-  if grep -E 'NOT PROVED|: not proved' "$report"; then
-    fail "'stet $*' left something unproved"
+  if grep -E 'NOT PROVED|: not proved|caveat|only where|calls? return' "$report"; then
+    fail "'stet $*' has a caveat or an assumption"
   fi
 }
 
@@ -51,7 +51,7 @@ prints "set aside [1, 5]
 up to 530 since reading 7" stet run
 
 cat >src/main.stet <<'END'
-must only panic explicitly
+must not panic
 
 import local/cusum { Alarm, Findings, Settings, Wild }
 
