@@ -97,6 +97,7 @@ fn main() -> u8 {
 }
 END
 
+passes prove
 passes release
 prints "1 and 0
 up from 5 at 7 to 502.5
@@ -105,3 +106,29 @@ set aside [1, 5]
 up from 7 at 10 to 530
 set aside [1, 5]
 up from 7 at 10 to 530" out/main
+
+# The prover skips the code that a program's constant settings turn off, so this one's are unknown.
+cat >src/main.stet <<'END'
+must not panic
+
+import local/cusum { Settings }
+
+fn count_findings(readings: [F64], gapped: [F64?], settings: Settings) -> Int {
+  cusum.find_shifts(readings, settings).size
+    + cusum.find_shifts_with_gaps(gapped, settings).size
+    + cusum.search(readings, settings).set_aside.size
+    + cusum.search_with_gaps(gapped, settings).set_aside.size
+}
+
+fn main() {
+  settings = Settings {
+    smallest_shift: F64(Random.below(9)),
+    warm_up: Random.below(9),
+    wild: if Random.below(2) == 0 { none } else { cusum.Wild { distance: 20.0 } },
+  }
+
+  _ = count_findings([], [], settings) catch _ { return }
+}
+END
+
+passes release
