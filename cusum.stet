@@ -531,12 +531,14 @@ fn findings_in<T>(items: [T], settings: Settings, reading_of: fn(T) -> F64?) -> 
   Findings { alarms, set_aside }
 }
 
-// This is just add, which is too long for the prover to check for panics from inside a loop.
+// This is just add, which is too long for the prover to check for panics from inside a loop. Keep
+// its `require` a plain one: with `proved require`, a program that mustn't panic can't search.
 inline fn Detector.add_safely(edit self, reading: F64?) -> Alarm? fails BadReading {
-  proved require @position < Int.max_value()
+  require @position < Int.max_value()
 
-  claim same as Detector.add
   claim never panics
+  claim terminates
+  claim if succeeds { @position == old @position + 1 }
 
   @add(reading)
 }

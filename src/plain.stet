@@ -80,6 +80,16 @@ fn plain_search_with_gaps(readings: [F64?], settings: Settings) -> Findings
   Findings { alarms, set_aside }
 }
 
+// Both versions call add_safely, so this shows that it does just what the public add does. The
+// claim goes this way round since add can panic, which would leave the comparison with a caveat.
+fn Detector.plain_add(edit self, reading: F64?) -> Alarm? fails BadReading {
+  require @position < Int.max_value()
+
+  claim same as Detector.add_safely
+
+  @add(reading)
+}
+
 fn plain_search(readings: [F64], settings: Settings) -> Findings
     fails BadSetting | BadReading | TooShort {
   plain_search_with_gaps(readings.map(value => some(value)), settings)
