@@ -114,6 +114,8 @@ must not panic
 import local/cusum { Settings }
 
 fn count_findings(readings: [F64], gapped: [F64?], settings: Settings) -> Int {
+  claim never panics
+
   cusum.find_shifts(readings, settings).size
     + cusum.find_shifts_with_gaps(gapped, settings).size
     + cusum.search(readings, settings).set_aside.size
@@ -131,4 +133,5 @@ fn main() {
 }
 END
 
+passes prove
 passes release
