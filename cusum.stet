@@ -162,8 +162,14 @@ fn Watch.new(baseline: Baseline, jump: Direction? = none) -> Watch {
   Watch { baseline, up: Side.new(), down: Side.new(), jump }
 }
 
+// Both runs can count another reading.
+fn Watch.has_room(self) -> Bool {
+  @up.run.count < Int.max_value() and @down.run.count < Int.max_value()
+}
+
 // Adds a reading to the totals, without comparing them with the limit.
 fn Watch.count(edit self, value: F64, position: Int, smallest_shift: F64) {
+  require @has_room()
   proved require smallest_shift >= min_shift
 
   allowance = allowance_for(smallest_shift)
@@ -174,6 +180,7 @@ fn Watch.count(edit self, value: F64, position: Int, smallest_shift: F64) {
 }
 
 fn Watch.add(edit self, value: F64, position: Int, smallest_shift: F64) -> Alarm? {
+  require @has_room()
   proved require smallest_shift >= min_shift, not (@baseline.limit < 0.0)
 
   claim if result is some(alarm) {
@@ -398,8 +405,13 @@ pub inline fn Detector.add(edit self, reading: F64?) -> Alarm? fails BadReading 
       none
     }
     :watching(watch, burst) => {
-      if hold(edit burst, edit watch, edit @set_aside, Reading { position, value }, @settings) {
-        return none
+      if @settings.wild is not none {
+        // Most readings leave `hold` nothing to do, and skipping it saves testing its `require`s.
+        side = @settings.far_side(value, watch.baseline.level)
+        if burst is not none or side != watch.jump {
+          latest = Reading { position, value }
+          if hold(edit burst, edit watch, edit @set_aside, latest, side, @settings) { return none }
+        }
       }
 
       // Only a burst can have left a total over the limit, and then this reading is on its side.

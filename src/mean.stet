@@ -8,7 +8,12 @@ pub type Mean { pub readonly count: Int, pub readonly first: F64, pub readonly o
 
 pub fn Mean.new() -> Mean { Mean { count: 0, first: 0.0, offsets: 0.0 } }
 
+// Each caller passes this `require` on, up to Detector.add, which knows that no count is above the
+// position. Without them, a program that imports the package can't prove that a search never
+// panics.
 pub fn Mean.add(edit self, value: F64) {
+  require @count < Int.max_value()
+
   if @count == 0 { @first = value }
   @count += 1
   @offsets += value - @first

@@ -16,6 +16,7 @@ pub fn Side.new() -> Side { Side { total: 0.0, start: 0, run: Mean.new() } }
 // Adds a reading's evidence, which is negative if it speaks against a shift. A total that's within
 // the margin of zero becomes zero.
 pub fn Side.add(edit self, value: F64, evidence: F64, position: Int, margin: F64) {
+  require @run.count < Int.max_value()
   proved require margin >= 0.0
 
   total = @total + evidence

@@ -21,6 +21,8 @@ pub fn WarmUp.of(values: [F64]) -> WarmUp {
 pub fn WarmUp.count(self) -> Int { @mean.count }
 
 pub fn WarmUp.add(edit self, value: F64) {
+  require @count() < Int.max_value()
+
   if @count() > 0 {
     deviation = @mean.deviation_of(value)
     earlier = F64(@count())

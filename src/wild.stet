@@ -79,31 +79,40 @@ fn end(edit burst: Burst?) -> List<Int> {
 
 // Decides what becomes of a reading after the warm-up, and of any that are held. Returns true if
 // it's held too. Otherwise it's to be counted, and any held readings that count are in the watch.
+// `side` is the side of the baseline that the reading is far on, if any.
 fn hold(
   edit burst: Burst?,
   edit watch: Watch,
   edit set_aside: List<Int>,
   reading: Reading,
+  side: Direction?,
   settings: Settings,
 ) -> Bool {
+  require watch.has_room()
+  require if burst is some(earlier) { earlier.if_real.has_room() }
   proved require settings.are_good()
 
   wild = settings.wild else return false
-  side = settings.far_side(reading.value, watch.baseline.level)
   if burst is some(earlier) and side != earlier.direction { set_aside = end(edit burst) }
 
   // Holding a reading leaves the watch alone, even its jump, so that one that's set aside has no
   // more effect than a missing one.
   if side is some(direction) and side != watch.jump {
-    var longer = burst.take() else Burst { direction, held: [], if_real: watch }
+    edit longer = burst else {
+      var first = Burst { direction, held: [reading.position], if_real: watch }
+      first.if_real.count(reading.value, reading.position, settings.smallest_shift)
+      burst = first
+      return true
+    }
+
     if longer.held.size < wild.longest_burst {
       longer.held.push(reading.position)
       longer.if_real.count(reading.value, reading.position, settings.smallest_shift)
-      burst = longer
       return true
     }
 
     watch = longer.if_real
+    burst = none
   }
 
   watch.jump = side
