@@ -41,7 +41,14 @@ readme_example() {
 run stet new "$work/program" tool empty
 cd "$work/program"
 passes add "$package" local/cusum
-passes prove deps
+
+# Proving every claim again takes a minute, so that's left to slow/importer.sh. The package's own
+# report shows a caveat too, and the gate has just made its proofs.
+if [ "${1-}" = --all-claims ]; then
+  passes prove deps
+else
+  (cd "$package" && passes prove)
+fi
 
 readme_example 1 >src/main.stet
 prints "up to 502.5 since reading 5" stet run
