@@ -19,6 +19,8 @@ None.
 13. Unless I give the setting for wild readings, every reading counts.
 14. A detector doesn't grow with the stream. It stores at most a warm-up's readings, or those that are held.
 15. I can add the package to a new program as README.md shows, and nothing is reported as not proved.
+16. My program can begin with `must not panic`, call any search, and be released.
+17. My own claim that a search never panics is proved without assuming anything of the package, and the package's claims have no caveat.
 
 ## Other rules
 - The limit that's worked out is noise² ÷ smallest_shift × ln(2 × count), where noise is the warm-up's sample standard deviation. It's never less than smallest_shift, so a warm-up with no noise doesn't make the detector hair-trigger.

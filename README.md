@@ -129,11 +129,11 @@ The claims about one call are in cusum.stet, those about many in proved.stet, an
 - **Positions are Ints.** A detector that has taken 2⁶³ − 1 readings panics at the next. That's checked at run time.
 
 ### What an importing program can rely on
-- **Adding the package passes,** and so does `stet prove deps`.
-- **A program that begins with `must not panic` can't be released if it calls a search.** Begin it with `must only panic explicitly` instead, and write `claim never panics` in your function that searches. That claim covers the package's code too.
-- **That claim is proved with an assumption:** that the claims on `Detector.add_safely`, and the code that they call, return. The package's own report has a caveat about the same function, "only where the plain function returns". It just calls `add`, which is separately proved not to panic before position 2⁶³ − 1.
+- **Adding the package passes,** and so does `stet prove deps`, with no caveat.
+- **A program that begins with `must not panic` can call all four searches,** with any readings and settings. A function of yours that searches can `claim never panics`, and that's proved without assuming anything of the package.
+- **To call `add` in such a program or function,** Stet has to rule out the last position. Call it from a small function of your own that begins with `require detector.position < Int.max_value()`, and test the position before you call that.
 
-test/importer.sh adds the package to such a program, and releases it.
+test/importer.sh adds the package to a new program that mustn't panic, and releases it. slow/importer.sh also runs `stet prove deps` there.
 
 ### What's only tested
 - That the noise is the sample standard deviation, and that the levels are accurate for tiny and huge readings.

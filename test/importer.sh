@@ -118,7 +118,7 @@ up from 7 at 10 to 530" out/main
 cat >src/main.stet <<'END'
 must not panic
 
-import local/cusum { Settings }
+import local/cusum { Alarm, Detector, Settings }
 
 fn count_findings(readings: [F64], gapped: [F64?], settings: Settings) -> Int {
   claim never panics
@@ -129,6 +129,23 @@ fn count_findings(readings: [F64], gapped: [F64?], settings: Settings) -> Int {
     + cusum.search_with_gaps(gapped, settings).set_aside.size
 }
 
+// This is how README.md says to call add.
+fn add_reading(edit detector: Detector, reading: F64?) -> Alarm? {
+  require detector.position < Int.max_value()
+
+  detector.add(reading)
+}
+
+fn watch(readings: [F64?], settings: Settings) {
+  claim never panics
+
+  var detector = Detector.new(settings)
+  for reading in readings {
+    if detector.position == Int.max_value() { return }
+    _ = add_reading(edit detector, reading)
+  }
+}
+
 fn main() {
   settings = Settings {
     smallest_shift: F64(Random.below(9)),
@@ -137,6 +154,7 @@ fn main() {
   }
 
   _ = count_findings([], [], settings) catch _ { return }
+  watch([], settings) catch _ { return }
 }
 END
 
