@@ -1,7 +1,9 @@
 # Notes
 
 ## Open questions
-None.
+The ticket for `set_level` doesn't say what becomes of the evidence so far. These are the answers for now.
+- **Should a new level drop the totals, and set aside the readings that are held?** It does, since they were measured from the old level (rules 2, 5 and 11). So a shift that was building up has to show itself again.
+- **Should giving the very level that the baseline already has do that too?** It doesn't: the totals, the held readings and a real jump all carry on. Otherwise a program that gave its target before every reading would never hear of a small shift, and would have all of a lasting jump set aside (rules 2 and 12).
 
 ## Rules that always hold
 1. I get no alarm during warm-up, and the warm-up ends after exactly as many readings as I asked for.
@@ -21,6 +23,9 @@ None.
 15. I can add the package to a new program as README.md shows, and nothing is reported as not proved.
 16. My program can begin with `must not panic`, call any search, and be released.
 17. My own claim that a search never panics is proved without assuming anything of the package, and the package's claims have no caveat.
+18. Once a level that I give is accepted, the baseline has exactly that level, with the noise and the limit that it had.
+19. A level that's refused changes nothing.
+20. If I never give a level, that call makes no difference to any answer, and nothing is slower for it.
 
 ## Other rules
 - The limit that's worked out is noise² ÷ smallest_shift × ln(2 × count), where noise is the warm-up's sample standard deviation. It's never less than smallest_shift, so a warm-up with no noise doesn't make the detector hair-trigger.
@@ -32,4 +37,6 @@ None.
 - Neither the readings that raised an alarm nor the warm-up's own readings count toward what comes next: a new warm-up begins with the reading after the alarm, and the totals with the reading after the warm-up.
 - The distance for wild readings is from smallest_shift to 1e100. The longest burst is at least 1, and has no upper limit.
 - A missing reading is a step that sets nothing aside, so it empties the list of what the last step set aside. A refused one leaves that list as it was.
+- A level that's accepted is a step too, even if the baseline already had it. A refused one leaves that list as it was.
+- A level is the one that the baseline already has only if it's the very same float, so 0 and −0 differ.
 - A series isn't too short if it has a number after its first warm-up, even one that's set aside.
