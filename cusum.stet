@@ -107,11 +107,27 @@ BadReading is Shown {
   }
 }
 
+// Why set_level refused a level.
+pub type LevelRefusal =
+  // It was NaN, infinite, or further from zero than max_magnitude.
+  | bad_level
+  // It was in range, but a warm-up is under way.
+  | no_baseline
+
+LevelRefusal is Shown {
+  fn text(self) -> Text {
+    match self {
+      :bad_level => "the level must be a number from {-max_magnitude} to {max_magnitude}"
+      :no_baseline => "the level can't be set during a warm-up, since there's no baseline yet"
+    }
+  }
+}
+
 // What a warm-up learned.
 pub data Baseline {
-  // The mean of its readings, but for any that it set aside.
+  // The mean of its readings, but for any that it set aside, until set_level gives another.
   level: F64,
-  // Their sample standard deviation.
+  // Those readings' sample standard deviation.
   noise: F64,
   // A total that goes above this raises an alarm.
   limit: F64,
@@ -225,7 +241,7 @@ pub type Detector {
   pub readonly position: Int,
   phase: Phase,
   // The positions that the last step set aside, in order. A step is a reading that's accepted, even
-  // a missing one, or a call of relearn.
+  // a missing one, a level that's accepted, or a call of relearn.
   pub readonly set_aside: List<Int>,
 }
   claim @settings.are_good()
@@ -440,6 +456,23 @@ pub fn Detector.relearn(edit self) {
 
   @set_aside = if edit @phase is :watching(_, burst) { end(edit burst) } else { [] }
   @phase = Phase.new()
+}
+
+// Gives the baseline a new level, with no warm-up, and leaves its noise and limit alone. The
+// evidence was against the old level, so the totals start again from zero, a real jump is over, and
+// any readings that are held are set aside. If the baseline has that level already, those all carry
+// on.
+pub fn Detector.set_level(edit self, level: F64) fails LevelRefusal {
+  if not (level.abs() <= max_magnitude) { fail :bad_level }
+  :watching(watch, burst) = edit @phase else fail :no_baseline
+
+  if level.bits() == watch.baseline.level.bits() {
+    // Starting again here would let a shift hide from a caller who gives its target every time.
+    @set_aside.clear()
+  } else {
+    @set_aside = end(edit burst)
+    watch = Watch.new(Baseline { ..watch.baseline, level })
+  }
 }
 
 // Returns none during a warm-up.

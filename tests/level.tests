@@ -1,0 +1,176 @@
+// Worked examples of giving the baseline a new level.
+import cusum { Alarm, Baseline, Detector, LevelRefusal, Settings, Wild }
+
+const jars = Settings { smallest_shift: 2.0, warm_up: 4, limit: :fixed(5.0) }
+const kept = Settings { ..jars, after_alarm: :keep_baseline }
+const screened = Settings { ..kept, wild: Wild { distance: 20.0, longest_burst: 2 } }
+
+// Its level is 500, its noise is 1.1547, and its next position is 4.
+fn warmed_up(settings: Settings) -> Detector {
+  var detector = Detector.new(settings)
+  for value in [499.0, 501.0, 499.0, 501.0] { _ = detector.add(value) }
+  detector
+}
+
+// The alarms that some readings raised, and the positions that they set aside.
+data Seen { alarms: List<Alarm> = [], set_aside: List<Int> = [] }
+
+fn feed(edit detector: Detector, readings: [F64?]) -> Seen {
+  var seen = Seen {}
+  for reading in readings {
+    if detector.add(reading) is some(alarm) { seen.alarms.push(alarm) }
+    seen.set_aside += detector.set_aside
+  }
+
+  seen
+}
+
+fn moved(start: Int, position: Int, from: F64, to: F64) -> Alarm {
+  direction: cusum.Direction = if to > from { :up } else { :down }
+  Alarm { direction, start, position, old_level: from, shift: to - from, mean: to }
+}
+
+fn baseline_of(detector: Detector) -> Baseline {
+  detector.baseline() else panic("the warm-up is over")
+}
+
+test "a changeover keeps the noise and the limit, and needs no warm-up" {
+  var detector = warmed_up(jars)
+  _ = detector.add(500.0)
+  detector.set_level(250.0)
+
+  baseline = baseline_of(detector)
+  expect baseline.level == 250.0 and baseline.noise.is_near(1.1547, 5e-5) and baseline.limit == 5.0
+  expect detector.warm_up_left() == 0 and detector.position == 5 and detector.settings == jars
+  expect feed(edit detector, [250.0, 251.0, 249.0]) == Seen {}
+}
+
+test "a filler that was set wrong is caught, and the next warm-up learns its own level" {
+  var detector = warmed_up(jars)
+  detector.set_level(250.0)
+  expect feed(edit detector, [253.0, 253.0, 253.0]).alarms == [moved(4, 6, from: 250.0, to: 253.0)]
+
+  expect detector.warm_up_left() == 4
+  expect feed(edit detector, [252.0, 254.0, 252.0, 254.0]) == Seen {}
+  expect baseline_of(detector).level == 253.0
+}
+
+test "a shift that's accepted isn't reported again, and the next is measured from it" {
+  var detector = warmed_up(kept)
+  alarms = feed(edit detector, [503.0, 503.0, 503.0]).alarms
+  expect alarms == [moved(4, 6, from: 500.0, to: 503.0)]
+
+  detector.set_level(alarms[0].new_level())
+  expect feed(edit detector, [503.0, 503.0, 507.0, 507.0]).alarms
+    == [moved(9, 10, from: 503.0, to: 507.0)]
+}
+
+test "a limit that was worked out stays, even by way of the largest level" {
+  var detector = warmed_up(Settings { smallest_shift: 2.0, warm_up: 4 })
+  learned = baseline_of(detector)
+  expect learned.noise.is_near(1.1547, 5e-5) and learned.limit.is_near(6.6023, 5e-5)
+
+  for level in [each(1e100, -1e100), -40.0] {
+    detector.set_level(level)
+    expect detector.baseline() == Baseline { ..learned, level }
+  }
+
+  expect feed(edit detector, [-45.0, none, -45.0]).alarms == [moved(4, 6, from: -40.0, to: -45.0)]
+}
+
+test "a stray jar of the old size is far from the new level" {
+  var detector = warmed_up(Settings { ..jars, wild: Wild { distance: 20.0 } })
+  detector.set_level(250.0)
+  expect feed(edit detector, [250.0, 500.0, 250.0]) == Seen { set_aside: [5] }
+}
+
+test "a jump that's accepted is over" {
+  var detector = warmed_up(screened)
+  alarms = feed(edit detector, [530.0, 530.0, 530.0]).alarms
+  expect alarms == [moved(4, 6, from: 500.0, to: 530.0)]
+
+  detector.set_level(alarms[0].new_level())
+  expect feed(edit detector, [560.0, 530.0]) == Seen { set_aside: [7] }
+}
+
+test "a level is refused during a warm-up, which carries on" {
+  var detector = Detector.new(jars)
+  _ = feed(edit detector, [499.0, 501.0])
+  expect detector.set_level(250.0) fails :no_baseline
+  expect detector.set_level(F64.nan()) fails :bad_level
+
+  expect detector.warm_up_left() == 2
+  _ = feed(edit detector, [499.0, 501.0])
+  expect baseline_of(detector).level == 500.0
+}
+
+test "a bad level is refused" {
+  var detector = warmed_up(jars)
+  just_over = F64.from_bits(cusum.max_magnitude.bits() + 1)
+  bad = each(F64.nan(), F64.infinity(), -F64.infinity(), -1e101, just_over, -just_over)
+  expect detector.set_level(bad) fails :bad_level
+  expect baseline_of(detector).level == 500.0 and detector.position == 4
+}
+
+test "a refusal leaves the totals, the held readings and the list of what was set aside" {
+  var watching = warmed_up(screened)
+  _ = feed(edit watching, [503.0, 0.0, 530.0])
+  before = copy watching
+  expect watching.set_level(F64.nan()) fails :bad_level
+  expect watching == before and watching.set_aside == [5]
+
+  watching.relearn()
+  expect watching.set_level(250.0) fails :no_baseline
+  expect watching.set_aside == [6]
+}
+
+test "each refusal has a plain message" {
+  expect "{LevelRefusal.bad_level}" == "the level must be a number from -1e+100 to 1e+100"
+  expect "{LevelRefusal.no_baseline}"
+    == "the level can't be set during a warm-up, since there's no baseline yet"
+}
+
+test "evidence against the old level is no part of an alarm against the new one" {
+  var detector = warmed_up(jars)
+  sign = each(1.0, -1.0)
+  (before, after) = (500.0 + sign * 3.0, 250.0 + sign * 3.0)
+  expect feed(edit detector, [before, before]) == Seen {}
+
+  detector.set_level(250.0)
+  expect detector.total(:up) == 0.0 and detector.total(:down) == 0.0
+  expect feed(edit detector, [after, after, after]).alarms == [moved(6, 8, from: 250.0, to: after)]
+}
+
+test "a new level sets aside the readings that are held, and lists them once" {
+  var detector = warmed_up(screened)
+  expect feed(edit detector, [530.0, none, 530.0]) == Seen {}
+  detector.set_level(250.0)
+  expect detector.set_aside == [4, 6]
+
+  // This is far on the same side, but begins a burst of its own.
+  expect feed(edit detector, [530.0]) == Seen {}
+  detector.set_level(260.0)
+  expect detector.set_aside == [7]
+  detector.set_level(each(260.0, 270.0))
+  expect detector.set_aside.is_empty()
+}
+
+test "giving the same level before every reading hides neither a small shift nor a jump" {
+  var told = warmed_up(screened), left_alone = warmed_up(screened), alarms = List<Alarm>()
+  for value in [503.0, 503.0, 503.0, 530.0, 530.0, 530.0, 530.0, 0.0, 500.0] {
+    told.set_level(500.0)
+    seen = feed(edit told, [value])
+    expect seen == feed(edit left_alone, [value])
+    alarms += seen.alarms
+  }
+
+  expect alarms.map(alarm => (alarm.start, alarm.position)) == [(4, 6), (7, 9), (10, 10)]
+}
+
+test "a level is taken exactly, however near it is to the old one" {
+  var detector = warmed_up(jars)
+  for level in [500.00000000000006, 5e-324, 0.0, -0.0] {
+    detector.set_level(level)
+    expect baseline_of(detector).level.bits() == level.bits()
+  }
+}
