@@ -7,7 +7,7 @@ import random
 // exact too, and totals often land just on zero or on the limit.
 type Reading = Int where -6 <= it <= 6
 type Small = Int where 1 <= it <= 8
-type Step = read(Reading) | miss | relearn
+type Step = read(Reading) | miss | relearn | set_level(Reading)
 
 data Expected { direction: Direction, start: Int, position: Int, old_level: F64, new_level: F64 }
 
@@ -21,8 +21,11 @@ type Model {
   warm_up_size: Int = 2,
   wild: WildRule? = none,
   warm_up: List<Placed> = [],
-  // The readings that the baseline came from. It's empty during a warm-up.
+  // The readings that the baseline came from, or just the level that was given. It's empty during a
+  // warm-up.
   learned: List<Int> = [],
+  // The first position that was compared with the baseline's level.
+  level_since: Int = 0,
   held: List<Placed> = [],
   set_aside: List<Int> = [],
   // These have an item for each position. A reading is none unless it has counted toward the
@@ -53,11 +56,12 @@ fn Model.learn(edit self) {
   far = @warm_up.filter(each => @wild is some(wild) and (each.value - median).abs() > wild.distance)
   if 2 * far.size < values.size { @set_aside = far.map(each => each.position) }
   @learned = @warm_up.filter(each => not @set_aside.has(each.position)).map(each => each.value)
+  @level_since = @readings.size
 }
 
 fn Model.is_in_jump(self, side: Int) -> Bool {
-  since_warm_up = @readings[@warm_up[@warm_up_size - 1].position..]
-  since_warm_up.last_where(each => each is not none) is some(some(last)) and @side(last) == side
+  compared = @readings[@level_since..]
+  compared.last_where(each => each is not none) is some(some(last)) and @side(last) == side
 }
 
 fn Model.set_held_aside(edit self) {
@@ -122,6 +126,20 @@ fn Model.relearn(edit self) {
   (@warm_up, @learned) = ([], [])
 }
 
+// Returns false if the level is refused.
+fn Model.set_level(edit self, level: Int) -> Bool {
+  if @learned.is_empty() { return false }
+
+  @set_aside.clear()
+  if @deviation(level) != 0 {
+    @set_held_aside()
+    @zero_totals()
+    (@learned, @level_since) = ([level], @readings.size)
+  }
+
+  true
+}
+
 // Only a warm-up of 2 is sure to give a level that a float holds exactly.
 fn Model.tolerance(self) -> F64 {
   if @warm_up_size == 2 { 0.0 } else { 1e-11 }
@@ -155,6 +173,11 @@ fn compare(steps: [Step], take model: Model) {
       :relearn => {
         detector.relearn()
         model.relearn()
+      }
+      :set_level(level) => if model.set_level(level) {
+        detector.set_level(F64(level))
+      } else {
+        expect detector.set_level(F64(level)) fails :no_baseline
       }
     }
 
@@ -337,6 +360,21 @@ test "with wild readings, they agree on every short series of a few values" {
     limit: 6,
     after_alarm: each(AfterAlarm.all),
     wild: WildRule { distance: 3, longest_burst: each(1, 2) },
+  }
+
+  for code in 0..5.pow(6) {
+    steps = List.filled_by(6, digit => choices[code / 5.pow(digit) % 5])
+    compare([:read(0), :read(0)] + steps, model)
+  }
+}
+
+test "with new levels, they agree on every short series of a few steps" {
+  choices: List<Step> = [:read(-4), :read(3), :read(5), :set_level(0), :set_level(1)]
+  model = Model {
+    smallest_shift: 2,
+    limit: 6,
+    after_alarm: each(AfterAlarm.all),
+    wild: each(none, WildRule { distance: 3, longest_burst: 1 }),
   }
 
   for code in 0..5.pow(6) {

@@ -203,9 +203,9 @@ table Extreme   | value: F64 {
   zero          | 0.0
 }
 
-type Step = extreme(Extreme) | other(F64) | miss
+type Step = extreme(Extreme) | other(F64) | miss | set_level(Extreme)
 
-test "no accepted reading leads to an infinity or a NaN" (
+test "no accepted reading or level leads to an infinity or a NaN" (
   steps: List<Step>,
   after_alarm: AfterAlarm,
 ) {
@@ -220,6 +220,10 @@ test "no accepted reading leads to an infinity or a NaN" (
       :extreme(extreme) => extreme.value
       :other(value) => value
       :miss => none
+      :set_level(extreme) => {
+        if detector.baseline() is not none { detector.set_level(extreme.value) }
+        continue
+      }
     }
 
     if reading is some(value) and (value.is_nan() or value.abs() > 1e100) {
