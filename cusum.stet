@@ -463,6 +463,36 @@ pub fn Detector.relearn(edit self) {
 // any readings that are held are set aside. If the baseline has that level already, those all carry
 // on.
 pub fn Detector.set_level(edit self, level: F64) fails LevelRefusal {
+  spec before = old self
+  spec is_usable = -1e100 <= level <= 1e100
+
+  // A bad level is refused as one, even during a warm-up, and a refusal changes nothing.
+  claim never panics
+  claim succeeds == (is_usable and before.baseline() is not none)
+  claim if fails refusal {
+    refusal == (if is_usable { :no_baseline } else { :bad_level }) and identical(self, before)
+  }
+
+  claim @position == before.position and identical(@settings, before.settings)
+
+  // The baseline has exactly that level, with the noise and the limit that it had.
+  claim if succeeds and before.baseline() is some(baseline) {
+    identical(@baseline(), some(Baseline { ..baseline, level }))
+  }
+
+  // Nothing that was measured from another level is kept, and nothing else is lost.
+  claim if succeeds and before.baseline() is some(baseline) {
+    if identical(level, baseline.level) {
+      @is_like(before) and @set_aside.is_empty()
+    } else {
+      @total(:up) == 0.0
+        and @total(:down) == 0.0
+        and @jump() is none
+        and @held().is_empty()
+        and @set_aside == before.held()
+    }
+  }
+
   if not (level.abs() <= max_magnitude) { fail :bad_level }
   :watching(watch, burst) = edit @phase else fail :no_baseline
 

@@ -7,7 +7,7 @@ import ./src/warm_up { WarmUp }
 
 part proofs/missing, proofs/rounding, proofs/runs, proofs/sifting
 
-pub type Step = add(F64?) | relearn
+pub type Step = add(F64?) | relearn | set_level(F64)
 
 // One position, with one side's total just before it. Its reading is none if it's still held, or
 // was set aside after a warm-up.
@@ -105,6 +105,11 @@ pub fn history(settings: Settings, steps: [Step], direction: Direction) -> Histo
         detector.relearn()
         listed.extend(detector.set_aside)
         spec if_real = entries
+      }
+      :set_level(level) => {
+        detector.set_level(level) catch _ { continue }
+        listed.extend(detector.set_aside)
+        spec if_real = if detector.held().is_empty() { entries } else { if_real }
       }
     }
   }
@@ -261,6 +266,11 @@ pub fn with_blanks(settings: Settings, steps: [Step], blanked: [Int]) -> Compari
       :relearn => {
         wild.relearn()
         missing.relearn()
+        listed.extend(wild.set_aside)
+      }
+      :set_level(level) => {
+        missing.set_level(level) catch _ {}
+        wild.set_level(level) catch _ { continue }
         listed.extend(wild.set_aside)
       }
     }
