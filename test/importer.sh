@@ -22,7 +22,10 @@ run() {
 passes() {
   run stet "$@"
   grep -q "^$1: passed" "$report" || fail "'stet $*' didn't pass"
-  if grep -E 'NOT PROVED|: not proved|caveat|only where|calls? return' "$report"; then
+
+  # A slow proof prints its progress, as in "15 s: … showing that the code it calls returns".
+  if grep -Ev '^[0-9]+ s: ' "$report" |
+    grep -E 'NOT PROVED|: not proved|caveat|only where|calls? return'; then
     fail "'stet $*' has a caveat or an assumption"
   fi
 }
