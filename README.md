@@ -44,8 +44,8 @@ This prints `set aside [1, 5]`, and then `up to 530 since reading 7`. If you add
 A reading is *far* from a number if it's more than `distance` from it, by over the margin for rounding.
 
 - **A warm-up** takes `warm_up` readings, wild or not. At its end, it sets aside those that are far from its median (the lower middle one, for an even count), and learns from the rest. If half or more are far, or it never finishes, it sets none aside.
-- **After a warm-up,** a *burst* is readings in a row that are far from the baseline's level, on one side. Missing and refused readings neither lengthen nor end it. Up to `longest_burst` of them (3 by default) are held, and change no total. They're set aside if any other reading comes next, or `relearn()`, or the end of a series.
-- **A longer burst is a real jump.** All its readings count, at their own positions, and the totals are compared with the limit after the last. So its alarm comes up to `longest_burst` readings late, but has the usual start. Its later readings count at once, until one counts that isn't far on that side, or a new warm-up begins. A short burst on the other side is set aside, and doesn't end the jump.
+- **After a warm-up,** a *burst* is readings in a row that are far from the baseline's level, on one side. Missing and refused readings neither lengthen nor end it. Up to `longest_burst` of them (3 by default) are held, and change no total. They're set aside if any other reading comes next, or `relearn()`, a new level, or the end of a series.
+- **A longer burst is a real jump.** All its readings count, at their own positions, and the totals are compared with the limit after the last. So its alarm comes up to `longest_burst` readings late, but has the usual start. Its later readings count at once, until one counts that isn't far on that side, or there's a new warm-up or a new level. A short burst on the other side is set aside, and doesn't end the jump.
 
 **Choose a distance that no ordinary reading reaches:** at least five times the noise, and well above the small shifts that you want found. Keep it below the wild readings that you've seen, since a nearer one counts in full. For jars of 500 g, give or take 2 g, 20 g does well. A distance as small as the noise sets many ordinary readings aside, and raises too many false alarms.
 
@@ -54,8 +54,35 @@ The setting has its limits, so keep an eye on how many are set aside:
 - **A long tail that's set aside isn't watched.** If slow responses get slower or more common, but stay in short bursts, there's no alarm.
 - **A jump during a warm-up** can be learned as normal, as it can without the setting. If it comes in the second half, its first readings are set aside, and it's dated from the end of the warm-up.
 
+## A new level
+When you already know the new level, as at a changeover from 500 g jars to 250 g ones, `set_level` gives it to the baseline. There's no warm-up, so the very next reading is watched:
+
+```stet
+import local/cusum { Detector, Settings }
+
+fn main() {
+  var detector = Detector.new(Settings { smallest_shift: 2.0, warm_up: 4, limit: :fixed(5.0) })
+  for weight in [499.0, 501.0, 499.0, 501.0] { _ = detector.add(weight) }
+
+  // The line changes over, but the filler is set to 253 g by mistake.
+  detector.set_level(250.0)
+  for weight in [253.0, 253.0, 253.0] {
+    if detector.add(weight) is some(alarm) {
+      Console.print("from {alarm.old_level} to {alarm.new_level()} since reading {alarm.start}")
+    }
+  }
+}
+```
+
+This prints `from 250 to 253 since reading 4`.
+
+- **The noise and the limit stay as they were.** If the noise has changed too, call `relearn()` instead. The next warm-up learns its own level, as usual.
+- **The evidence starts again,** since it was against the old level. Both totals are zero, a real jump is over, and any readings that are held are set aside and listed in `set_aside`. So a level that you keep changing can hide a shift.
+- **The level that the baseline already has isn't a new one.** The totals, the held readings and a jump all carry on, so it's safe to give your target before every reading.
+- **To accept a shift,** use `after_alarm: :keep_baseline`, and call `detector.set_level(alarm.new_level())`. With `:relearn`, an alarm starts a warm-up, and a level is refused until that's over.
+
 ## How it works
-The warm-up's mean becomes the baseline's level, which is then frozen. Each later reading's deviation is added to an upward total and subtracted from a downward one. Both forgive half the smallest shift on each reading, and neither goes below zero. When one goes above the limit, you get an `Alarm`:
+The warm-up's mean becomes the baseline's level, which is then frozen unless you give a new one. Each later reading's deviation is added to an upward total and subtracted from a downward one. Both forgive half the smallest shift on each reading, and neither goes below zero. When one goes above the limit, you get an `Alarm`:
 
 | Part | What it says |
 |-|-|
@@ -78,7 +105,8 @@ Positions start at 0 and count missing readings, so they index your own list of 
 | `total(direction)` | The evidence so far, for a chart |
 | `warm_up_left()` | How many more readings the warm-up needs |
 | `relearn()` | Starts a new warm-up, as after a machine has been adjusted |
-| `set_aside` | A field with the positions that the last step set aside, in order. A step is a reading that's accepted, even a missing one, or `relearn()` |
+| `set_level(level)` | Gives the baseline that level, takes no position and raises no alarm. It fails with a `LevelRefusal`: `:bad_level` for a NaN or a number beyond ±1e100, or else `:no_baseline` during a warm-up |
+| `set_aside` | A field with the positions that the last step set aside, in order. A step is a reading that's accepted, even a missing one, a level that's accepted, or `relearn()` |
 | `find_shifts(readings, settings)` | Returns all the alarms for a list of numbers. It also fails with `TooShort` if the first warm-up takes them all |
 | `find_shifts_with_gaps(readings, settings)` | The same, for a list in which some are `none` |
 | `search(readings, settings)`, `search_with_gaps(readings, settings)` | The same two searches, but they return `Findings`, with the `alarms` and all the positions that were `set_aside`, in order |
@@ -103,12 +131,14 @@ With the defaults, a shift as large as the noise's standard deviation is typical
 - **A shift's size tends to be overestimated,** typically by a tenth or a fifth, since a run that happens to be high crosses first. The next baseline is a better measure.
 
 ## What's proved
-These hold for any settings and any readings. Arithmetic is in floating point.
+These hold for any settings, any readings and any levels that you give. Arithmetic is in floating point.
 
 - `Detector.new` accepts exactly the settings that are in range (NOTES.md), and a refusal names one that isn't.
 - No alarm is raised during a warm-up, which takes exactly `warm_up` readings that aren't missing.
-- The baseline's level and noise come from all of that warm-up's readings that it doesn't set aside, and no others. It sets aside and lists just those that the rule above names. Its limit is the fixed one, or else the one that the formula in NOTES.md gives.
-- The baseline changes only by `relearn()`, or at an alarm with `after_alarm: :relearn`.
+- At a warm-up's end, the baseline's level and noise come from all of that warm-up's readings that it doesn't set aside, and no others. It sets aside and lists just those that the rule above names. Its limit is the fixed one, or else the one that the formula in NOTES.md gives.
+- The baseline changes only by `relearn()` or `set_level`, or at an alarm with `after_alarm: :relearn`.
+- Once a level is accepted, the baseline has exactly that level, with the noise and the limit that it had, and the position and the settings are unchanged. If it's a new level, both totals are zero, a real jump is over, and just the readings that were held are set aside. Otherwise nothing changes but the list `set_aside`, which it empties.
+- A level is refused as bad exactly when it's NaN or beyond ±1e100. Any other is refused, for having no baseline, exactly when a warm-up is under way. A refusal changes nothing, and no level makes `set_level` panic.
 - After the warm-up, the totals start at zero and follow the rule above. An alarm is raised exactly when one goes above the limit by more than the margin, and names that side. Both are then zero.
 - Readings are held, set aside and counted as a jump exactly as the rules above say. One that's held changes no total and raises no alarm. Without the `wild` setting, none is held or set aside.
 - If all the readings that are set aside after a warm-up had been missing, the alarms would be exactly the same.
@@ -125,7 +155,7 @@ These hold for any settings and any readings. Arithmetic is in floating point.
 The claims about one call are in cusum.stet, those about many in proved.stet, and those about a whole series in src/plain.stet.
 
 ### Where the proofs stop
-- **Rounding is bounded only for modest numbers.** The baseline's level and an alarm's `new_level()` are proved to be within 0.001 of their readings' sum divided by their count. That's for a warm-up or a run of up to 100,000 positions, whose readings are within a million of zero. The same goes for `old_level + shift`, if the old level and `smallest_shift` are that small too. The bound says little if the readings are themselves as small as 0.001. For other numbers, and for the noise, the steps of the calculation are proved, and its accuracy is only tested.
+- **Rounding is bounded only for modest numbers.** A learned level and an alarm's `new_level()` are proved to be within 0.001 of their readings' sum divided by their count. That's for a warm-up or a run of up to 100,000 positions, whose readings are within a million of zero. The same goes for `old_level + shift`, if the old level and `smallest_shift` are that small too. The bound says little if the readings are themselves as small as 0.001. For other numbers, and for the noise, the steps of the calculation are proved, and its accuracy is only tested.
 - **Positions are Ints.** A detector that has taken 2⁶³ − 1 readings panics at the next. That's checked at run time.
 
 ### What an importing program can rely on
@@ -143,4 +173,4 @@ test/importer.sh adds the package to a new program that mustn't panic, and relea
 - How long a large warm-up or burst takes.
 - The default settings, and the failures' messages.
 
-The tests use worked examples (cusum.tests and tests/wild.tests), an exact model (tests/model.tests), seeded noise and extreme numbers (tests/noise.tests), and three million readings (test/largest.stet).
+The tests use worked examples (cusum.tests, tests/wild.tests and tests/level.tests), an exact model (tests/model.tests), seeded noise and extreme numbers (tests/noise.tests), and three million readings (test/largest.stet).

@@ -60,6 +60,9 @@ readme_example 2 >src/main.stet
 prints "set aside [1, 5]
 up to 530 since reading 7" stet run
 
+readme_example 3 >src/main.stet
+prints "from 250 to 253 since reading 4" stet run
+
 cat >src/main.stet <<'END'
 must not panic
 
@@ -149,6 +152,17 @@ fn watch(readings: [F64?], settings: Settings) {
   }
 }
 
+fn watch_targets(jars: [(F64, F64?)], settings: Settings) {
+  claim never panics
+
+  var detector = Detector.new(settings)
+  for (target, reading) in jars {
+    detector.set_level(target) catch :no_baseline {}
+    if detector.position == Int.max_value() { return }
+    _ = add_reading(edit detector, reading)
+  }
+}
+
 fn main() {
   settings = Settings {
     smallest_shift: F64(Random.below(9)),
@@ -158,6 +172,7 @@ fn main() {
 
   _ = count_findings([], [], settings) catch _ { return }
   watch([], settings) catch _ { return }
+  watch_targets([], settings) catch _ { return }
 }
 END
 
