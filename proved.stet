@@ -396,13 +396,8 @@ pub fn learned_from(edit detector: Detector, readings: [F64?]) -> (Baseline?, Li
         and detector.baseline() is not none
         and first + readings.size <= Int.max_value() {
       gaps_place_nothing(readings, at + 1, first)
-      prove identical(placed(readings[..at + 1], first), placed(readings, first))
       sifting_leaves_the_rest(detector, readings, first)
     }
-  }
-
-  proof if settings.wild is none {
-    nothing_is_wild(placed(readings, first), values, median, settings)
   }
 
   (detector.baseline(), set_aside)

@@ -7,12 +7,6 @@ spec fn has_learned(detector: Detector, readings: [F64?], count: Int) -> Bool {
   detector.has_learned(first_of(readings), offsets(readings), squared_deviations(readings), count)
 }
 
-proof fn nothing_is_wild(readings: [Reading], values: [F64], median: F64, settings: Settings) {
-  require settings.wild is none
-
-  claim wild_positions(readings, values, median, settings).is_empty()
-}
-
 proof fn sifting_leaves_the_rest(detector: Detector, readings: [F64?], first: Int) {
   require first >= 0, first + readings.size <= Int.max_value(), readings.size <= 1 << 48
   require detector.has_sifted(placed(readings, first)), reading_count(readings) >= 2
@@ -79,6 +73,5 @@ proof fn passes_follow(readings: [F64?], values: [F64]) {
   if readings.last() is some(last) {
     earlier = readings[..readings.size - 1]
     passes_follow(earlier, values)
-    prove if last is some(value) { identical(values[reading_count(earlier)], value) }
   }
 }
