@@ -131,30 +131,45 @@ With the defaults, a shift as large as the noise's standard deviation is typical
 - **A shift's size tends to be overestimated,** typically by a tenth or a fifth, since a run that happens to be high crosses first. The next baseline is a better measure.
 
 ## What's proved
-These hold for any settings, any readings and any levels that you give. Arithmetic is in floating point.
+These hold for any settings, any readings and any levels that you give. Arithmetic is in floating point. A reading is *counted* when it's added to the totals, and an alarm's *run* is the counted readings from its `start` to its `position`.
 
+**Settings and readings**
 - `Detector.new` accepts exactly the settings that are in range (NOTES.md), and a refusal names one that isn't.
-- No alarm is raised during a warm-up, which takes exactly `warm_up` readings that aren't missing.
-- At a warm-up's end, the baseline's level and noise come from all of that warm-up's readings that it doesn't set aside, and no others. It sets aside and lists just those that the rule above names. Its limit is the fixed one, or else the one that the formula in NOTES.md gives.
-- The baseline changes only by `relearn()` or `set_level`, or at an alarm with `after_alarm: :relearn`.
-- Once a level is accepted, the baseline has exactly that level, with the noise and the limit that it had, and the position and the settings are unchanged. If it's a new level, both totals are zero, a real jump is over, and just the readings that were held are set aside. Otherwise nothing changes but the list `set_aside`, which it empties.
-- A level is refused as bad exactly when it's NaN or beyond ±1e100. Any other is refused, for having no baseline, exactly when a warm-up is under way. A refusal changes nothing, and no level makes `set_level` panic.
-- After the warm-up, the totals start at zero and follow the rule above. An alarm is raised exactly when one goes above the limit by more than the margin, and names that side. Both are then zero.
-- Readings are held, set aside and counted as a jump exactly as the rules above say. One that's held changes no total and raises no alarm. Without the `wild` setting, none is held or set aside.
-- If all the readings that are set aside after a warm-up had been missing, the alarms would be exactly the same.
-- Every number that's accepted after a warm-up is counted once, listed once as set aside, or still held.
-- After a warm-up, no reading of a burst that's longer than `longest_burst` is set aside or left held.
-- A detector holds no more than `longest_burst` positions, and stores fewer than `warm_up` readings between calls.
-- An alarm's start is exactly the first counted reading after that side's total was last zero, whatever came before.
-- An alarm's shift and new level are averaged over all the counted readings since its start and no others, however long the run is.
-- An alarm is raised only by a reading on the side of the baseline that it names, and its `shift` is never zero or of the opposite sign.
-- A missing reading raises no alarm, and changes nothing but the position and the list `set_aside`, which it empties.
 - A reading is refused exactly when it's NaN or beyond ±1e100, and then nothing changes. No reading makes `add` panic.
-- All four searches return every alarm that a new detector raises for the series, in order. The two `search` calls also list every position that it sets aside or is left holding, once and in order. Each run begins and ends at a reading that isn't missing, and no two overlap. They never panic or hang. They fail for a bad setting, or else at the first bad reading, or else for a series that's all warm-up, and for nothing else.
+- A missing reading takes a position and empties `set_aside`. It raises no alarm, and changes nothing else.
+- Between calls, a detector holds at most `longest_burst` readings of a burst, and stores fewer than `warm_up` of a warm-up.
+
+**The baseline**
+- No alarm is raised during a warm-up, which takes exactly `warm_up` readings that aren't missing.
+- A warm-up sets aside and lists just the readings that "Wild readings" says. The level and the noise come from all the rest of its readings, and no others. The limit is the fixed one, or else the one that the formula in NOTES.md gives.
+- The baseline changes only by `relearn()` or `set_level`, or at an alarm with `after_alarm: :relearn`.
+
+**Alarms**
+- After a warm-up, the totals start at zero and follow the rule in "How it works". An alarm is raised exactly when one goes above the limit by more than the margin, and names that side. Both totals are then zero.
+- An alarm's start is exactly the first counted reading after that side's total was last zero, whatever came before.
+- An alarm's shift and new level are averaged over its whole run, and nothing else. That doesn't make them right: a run can begin with ordinary readings, so a large jump is often given as much smaller than it is.
+- The reading that raises an alarm is on the side of the baseline that the alarm names. The `shift` is never zero, or of the opposite sign.
+
+**Giving a level**
+- Once a level is accepted, the baseline has exactly that level, with the noise and the limit that it had. The position and the settings don't change.
+- A new level zeroes both totals, ends a real jump, and sets aside just the readings that were held. Giving the level that the baseline already has only empties `set_aside`.
+- A level is refused with `:bad_level` exactly when it's NaN or beyond ±1e100. Any other is refused with `:no_baseline` exactly when a warm-up is under way. A refusal changes nothing, and no level makes `set_level` panic.
+
+**Wild readings, after a warm-up**
+- Readings are held, set aside and counted as a jump exactly as "Wild readings" says. One that's held changes no total and raises no alarm. Without the `wild` setting, none is held or set aside.
+- Every number that's accepted is counted once, listed once as set aside, or still held.
+- If all the readings that are set aside had been missing, the alarms would be exactly the same.
+- A burst that's longer than `longest_burst` counts in full, until there's a new level or a new warm-up. Past either of those, a real jump can be set aside: see "Where the proofs stop".
+
+**Searches**
+- All four return every alarm that a new detector would raise for the series, in order. Each alarm's start and position are readings that aren't missing, and no two runs overlap.
+- `search` and `search_with_gaps` also list every position that the detector would set aside or be left holding, once and in order.
+- A search fails for a bad setting, or else at the first bad reading, or else if the first warm-up takes the whole series, and for nothing else. It never panics or hangs.
 
 The claims about one call are in cusum.stet, those about many in proved.stet, and those about a whole series in src/plain.stet.
 
 ### Where the proofs stop
+- **A lasting jump is only sure to count while the baseline stays the same.** With the `wild` setting, if you give a new level at least once every `longest_burst` readings, a jump of any size or length is set aside, with no alarm. And with `:relearn`, what's left of a jump after its alarm goes into the new warm-up, which may set it aside or learn it as normal.
 - **Rounding is bounded only for modest numbers.** A learned level and an alarm's `new_level()` are proved to be within 0.001 of their readings' sum divided by their count. That's for a warm-up or a run of up to 100,000 positions, whose readings are within a million of zero. The same goes for `old_level + shift`, if the old level and `smallest_shift` are that small too. The bound says little if the readings are themselves as small as 0.001. For other numbers, and for the noise, the steps of the calculation are proved, and its accuracy is only tested.
 - **Positions are Ints.** A detector that has taken 2⁶³ − 1 readings panics at the next. That's checked at run time.
 
