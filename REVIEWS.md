@@ -21,3 +21,24 @@ These follow the written rules, but could hurt a user. The worst is first. Unles
 5. **Readings of twelve digits can misdate a shift.** With a smallest shift of 0.002, a warm-up of 2 and a limit fixed at 0.005, take 100000000 plus 0.049, 0.049, 0.051, 0.049, 0.050 and 0.058. The start is given as 2, where exact arithmetic gives 5. NOTES.md names this limit of the margin, and nothing warns of it at run time. At 10000000, all 50 such cases were right.
 
 Two more limits are as README.md says, and the owner has accepted them. With a distance of 20, three empty jars in every four are listed but raise no alarm. Without the setting, one empty jar in a warm-up hid a rise of 2 g for all of 2,000 jars.
+
+## 2027-01-07, at b835513
+**No bug found.** This review looked where the one above didn't.
+
+### What I tried
+- Other callers. `stet add` passed in a package, a server and a web page. `must not panic` programs that search in a loop or a closure, or keep a map of detectors, were released. So was a library that wraps a search, for Python and JavaScript. The Python one gave the right answers, and the package's 106 tests pass as JavaScript.
+- 20,000 random series with many ties, in five other units from 1e-90 to 1e90, mirrored, and cut short. The alarms kept their positions. Only mirroring changed any, and only for a warm-up of even length with `wild`, where README.md says that the median is the lower middle reading.
+- Creeps of 0.001 to 1 g a jar, jumps of about the distance with a fifth of the readings missing, and jumps during a warm-up. All went as README.md says, and its figures for a spoiled or a short warm-up were about right.
+- Ten million readings, with a longest burst of up to ten million, or an alarm every few readings. Each search took under a second.
+- The commit before `set_level`, on two million readings. The answers' checksums were the same, and today's code was no slower.
+
+### For the owner to decide
+These follow the written rules, but could hurt a user. The worst is first, and the jars and settings are as above.
+
+1. **Accepting a shift as README.md shows usually brings more alarms, even for a small shift.** The alarm's new level comes from just a few readings, so its error is reported as another shift. With `:keep_baseline`, the advised warm-up of 400, and `set_level(alarm.new_level())` at each alarm, one rise that lasted 1,000 jars gave several alarms in 33% of 2,000 trials for 2 g, 71% for 6 g and 83% for 10 g. With `:relearn` it was under 2%. A program that accepts every alarm had 17,083 false ones in 100 million steady jars, where it asked for at most 10,000, and 2,758 came without accepting. Should the advice warn of this, or suggest a level from more readings?
+2. **A coarse scale raises many false alarms.** Take a scale that shows whole grams, a noise of 0.2 g and a smallest shift of 0.5. A million steady jars raised 2,854 alarms, where at most 100 were asked for, and the same jars unrounded raised 3. After a warm-up of 100 readings of 500, a single 501 is an alarm, though NOTES.md says that such a warm-up doesn't make the detector hair-trigger. README.md warns of skew and cycles, but not of rounding. Should it ask for a smallest shift of more than one step of the scale?
+3. **A restart loses the baseline.** A program can't save a `Detector` as JSON, or make one from a `Baseline`, and a new one refuses `set_level`. A new detector on a filler that had moved to 503 g learned that as normal, and raised no alarm in 2,000 jars. The only way round is to keep the readings and add them again, which README.md doesn't mention. Should a detector be able to start from a known baseline?
+4. **A refused reading puts later positions out of step.** README.md advises logarithms for response times, and says that positions index your own list. But the logarithm of 0 ms is refused, and takes no position. With a smallest shift of 0.5 and a warm-up of 4, add the logarithms of 10, 11, 10, 11, 0, 10, 0, 11, 40, and carry on after each refusal. The second refusal names reading 5, which is at index 6, and the alarm names 6, which is at index 8. A search of that series fails outright. The cure, to add `none` in its place, is only in NOTES.md. Should README.md give it?
+5. **Rare false alarms need a longer warm-up than README.md advises.** With `:false_alarm_every(1_000_000)` and the advised 100, 5% of 20,000 series had one in their first 10,000 jars, where that rate suggests 1%. With 100 million it was 0.8%, against 0.01%. The long-run average was within the one in a million, so this hurts a user with many short series. Should the advised warm-up grow with the count?
+
+The long tail is as README.md says. With responses of 100 ms, a noise and a smallest shift of 10, and a distance of 100, one in twenty began to take 2 s. In 931 of 1,000 trials, no alarm came in the next 1,000 responses.
