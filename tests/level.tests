@@ -174,3 +174,46 @@ test "a level is taken exactly, however near it is to the old one" {
     expect baseline_of(detector).level.bits() == level.bits()
   }
 }
+
+test "a target that creeps doesn't hide empty jars" {
+  var detector = warmed_up(Settings { ..jars, wild: Wild { distance: 20.0 } })
+  var alarms = List<Alarm>()
+  for level in [500.001, 500.002, 500.003, 500.004] {
+    detector.set_level(level)
+    expect detector.set_aside.is_empty()
+    seen = feed(edit detector, [0.0])
+    expect seen.set_aside.is_empty()
+    alarms += seen.alarms
+  }
+
+  expect alarms == [moved(4, 7, from: 500.0, to: 0.0)]
+}
+
+test "giving 0 and -0 by turns doesn't hide a shift" {
+  var detector = Detector.new(jars), alarms = List<Alarm>()
+  _ = feed(edit detector, [-1.0, 1.0, -1.0, 1.0])
+  for level in [0.0, -0.0, 0.0] {
+    detector.set_level(level)
+    alarms += feed(edit detector, [3.0]).alarms
+  }
+
+  expect alarms == [moved(4, 6, from: 0.0, to: 3.0)]
+}
+
+test "a level that's just a tenth of the smallest shift away keeps the evidence" {
+  var detector = warmed_up(jars)
+  _ = feed(edit detector, [503.0, 503.0])
+  detector.set_level(500.2)
+  expect feed(edit detector, [503.0]).alarms == [moved(4, 6, from: 500.0, to: 503.0)]
+}
+
+test "a level is compared with the baseline's, and not with the last one that was given" {
+  var detector = warmed_up(jars)
+  _ = feed(edit detector, [503.0, 503.0])
+  detector.set_level(500.15)
+  expect baseline_of(detector).level == 500.0 and detector.total(:up) == 4.0
+
+  detector.set_level(500.3)
+  expect baseline_of(detector).level == 500.3
+  expect detector.total(:up) == 0.0 and detector.total(:down) == 0.0
+}
