@@ -660,6 +660,13 @@ pub spec fn Detector.is_starting_warm_up(self) -> Bool {
   @baseline() is none and @warm_up_left() == @settings.warm_up
 }
 
+// There's a baseline, and its level is within a tenth of the smallest shift of this one.
+pub spec fn Detector.has_level_near(self, level: F64) -> Bool {
+  @baseline() is some(baseline)
+    and (level - baseline.level).abs()
+      <= @settings.smallest_shift / 10.0 + @settings.smallest_shift / 1e6
+}
+
 // The side of `from` that a reading is far on, if it's far.
 pub spec fn Settings.side_of(self, value: F64, from: F64) -> Direction? {
   wild = @wild else return none

@@ -282,6 +282,44 @@ pub fn with_blanks(settings: Settings, steps: [Step], blanked: [Int]) -> Compari
   Comparison { alarms, alarms_if_missing, set_aside: listed + wild.set_aside }
 }
 
+// Takes the same steps with two copies of a detector, whatever it has seen before, but first gives
+// one of them a level that's near its baseline's. Returns the alarms of each.
+pub fn after_near_level(
+  detector: Detector,
+  level: F64,
+  steps: [Step],
+) -> (List<Alarm?>, List<Alarm?>) {
+  proved require detector.has_level_near(level)
+
+  // That level changes no later alarm.
+  claim identical(result.0, result.1)
+  claim result.0.size == steps.size
+
+  var told = copy detector, left_alone = copy detector
+  told.set_level(level) catch _ {}
+
+  var alarms = List<Alarm?>(), alarms_if_left_alone = List<Alarm?>()
+  for step in steps {
+    invariant told.is_like(left_alone) and identical(alarms, alarms_if_left_alone)
+
+    alarms.push(follow(edit told, step))
+    alarms_if_left_alone.push(follow(edit left_alone, step))
+  }
+
+  (alarms, alarms_if_left_alone)
+}
+
+// Takes a step, and carries on if it's refused.
+fn follow(edit detector: Detector, step: Step) -> Alarm? {
+  match step {
+    :add(reading) => return detector.add(reading) catch _ { none }
+    :relearn => detector.relearn()
+    :set_level(level) => detector.set_level(level) catch _ {}
+  }
+
+  none
+}
+
 // Gives a detector far readings on one side, whatever it has seen before, until they or its
 // baseline come to an end. Returns the positions that they set aside.
 pub fn lasting_jump(edit detector: Detector, readings: [F64?], side: Direction) -> List<Int> {

@@ -131,7 +131,7 @@ fn Model.set_level(edit self, level: Int) -> Bool {
   if @learned.is_empty() { return false }
 
   @set_aside.clear()
-  if @deviation(level) != 0 {
+  if 10 * @deviation(level).abs() > @parts() * @smallest_shift {
     @set_held_aside()
     @zero_totals()
     (@learned, @level_since) = ([level], @readings.size)
@@ -436,5 +436,27 @@ test "readings with decimal places are set aside as the model's are" (
     expected = model.add(reading)
     expect actual?.direction == expected?.direction and actual?.start == expected?.start
     expect detector.set_aside == model.set_aside
+  }
+}
+
+// In thousandths of the smallest shift.
+type Nudge = Int where -100 <= it <= 100
+
+// This checks the detector against itself, since the model shares the rule for near levels.
+test "levels within a tenth of the smallest shift of the baseline's change no alarm" (
+  seed: u32,
+  case: WildCase,
+  nudges: [Nudge; 7],
+) {
+  settings = case.model().settings()
+  var told = Detector.new(settings), left_alone = Detector.new(settings)
+  for at, value in bursty(seed) {
+    if told.baseline() is some(baseline) {
+      told.set_level(baseline.level + settings.smallest_shift * F64(nudges[at % 7]) / 1000.0)
+    }
+
+    reading = value.map(whole => F64(whole))
+    expect told.add(reading) == left_alone.add(reading)
+    expect told.set_aside == left_alone.set_aside and told.baseline() == left_alone.baseline()
   }
 }
