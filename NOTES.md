@@ -1,9 +1,7 @@
 # Notes
 
 ## Open questions
-The ticket for `set_level` doesn't say what becomes of the evidence so far. These are the answers for now.
-- **Should a new level drop the totals, and set aside the readings that are held?** It does, since they were measured from the old level (rules 2, 5 and 11). So a shift that was building up has to show itself again.
-- **Should giving the very level that the baseline already has do that too?** It doesn't: the totals, the held readings and a real jump all carry on. Otherwise a program that gave its target before every reading would never hear of a small shift, and would have all of a lasting jump set aside (rules 2 and 12).
+None.
 
 ## Rules that always hold
 1. I get no alarm during warm-up, and the warm-up ends after exactly as many readings as I asked for.
@@ -17,13 +15,13 @@ The ticket for `set_level` doesn't say what becomes of the evidence so far. Thes
 9. Settings that are in range are never refused.
 10. After a warm-up, the readings that are set aside give me exactly the alarms that I'd get if they had all been missing. That's about all of them together, and not each by itself.
 11. Every number that's accepted after a warm-up is counted once, listed once as set aside, or still held.
-12. A lasting jump is never set aside: after a warm-up, a burst that's longer than the longest to ignore counts in full. A short burst on the other side is set aside, and doesn't end that jump.
+12. While my baseline stays the same, a lasting jump is never set aside: a burst that's longer than the longest to ignore counts in full. A short burst on the other side is set aside, and doesn't end that jump. But if I change the level by more than a tenth of the smallest shift every few readings, that can hide even a jump.
 13. Unless I give the setting for wild readings, every reading counts.
 14. A detector doesn't grow with the stream. It stores at most a warm-up's readings, or those that are held.
 15. I can add the package to a new program as README.md shows, and nothing is reported as not proved.
 16. My program can begin with `must not panic`, call any search, and be released.
 17. My own claim that a search never panics is proved without assuming anything of the package, and the package's claims have no caveat.
-18. Once a level that I give is accepted, the baseline has exactly that level, with the noise and the limit that it had.
+18. A level that's within a tenth of the smallest shift of the baseline's is accepted, and changes no later alarm. Any other level that's accepted is taken exactly, with the noise and the limit that the baseline had, and drops the evidence so far.
 19. A level that's refused changes nothing.
 20. If I never give a level, that call makes no difference to any answer, and nothing is slower for it.
 
@@ -38,5 +36,4 @@ The ticket for `set_level` doesn't say what becomes of the evidence so far. Thes
 - The distance for wild readings is from smallest_shift to 1e100. The longest burst is at least 1, and has no upper limit.
 - A missing reading is a step that sets nothing aside, so it empties the list of what the last step set aside. A refused one leaves that list as it was.
 - A level that's accepted is a step too, even if the baseline already had it. A refused one leaves that list as it was.
-- A level is the one that the baseline already has only if it's the very same float, so 0 and −0 differ.
 - A series isn't too short if it has a number after its first warm-up, even one that's set aside.

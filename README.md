@@ -77,8 +77,9 @@ fn main() {
 This prints `from 250 to 253 since reading 4`.
 
 - **The noise and the limit stay as they were.** If the noise has changed too, call `relearn()` instead. The next warm-up learns its own level, as usual.
-- **The evidence starts again,** since it was against the old level. Both totals are zero, a real jump is over, and any readings that are held are set aside and listed in `set_aside`. So a level that you keep changing can hide a shift.
-- **The level that the baseline already has isn't a new one.** The totals, the held readings and a jump all carry on, so it's safe to give your target before every reading.
+- **The evidence starts again,** since it was against the old level. Both totals are zero, a real jump is over, and any readings that are held are set aside and listed in `set_aside`.
+- **A level within a tenth of `smallest_shift` of the baseline's isn't a new one,** give or take the margin for rounding. It's accepted, but the baseline keeps its own level, and the totals, the held readings and a jump all carry on. So you can give your target before every reading, even if it creeps: the baseline catches up each time that it's more than a tenth behind.
+- **Larger changes every few readings can hide a shift, and even a jump,** since each one drops the evidence.
 - **To accept a shift,** use `after_alarm: :keep_baseline`, and call `detector.set_level(alarm.new_level())`. With `:relearn`, an alarm starts a warm-up, and a level is refused until that's over.
 
 ## How it works
@@ -105,7 +106,7 @@ Positions start at 0 and count missing readings, so they index your own list of 
 | `total(direction)` | The evidence so far, for a chart |
 | `warm_up_left()` | How many more readings the warm-up needs |
 | `relearn()` | Starts a new warm-up, as after a machine has been adjusted |
-| `set_level(level)` | Gives the baseline that level, takes no position and raises no alarm. It fails with a `LevelRefusal`: `:bad_level` for a NaN or a number beyond ±1e100, or else `:no_baseline` during a warm-up |
+| `set_level(level)` | Gives the baseline that level, unless its own is within a tenth of `smallest_shift`. It takes no position and raises no alarm. It fails with a `LevelRefusal`: `:bad_level` for a NaN or a number beyond ±1e100, or else `:no_baseline` during a warm-up |
 | `set_aside` | A field with the positions that the last step set aside, in order. A step is a reading that's accepted, even a missing one, a level that's accepted, or `relearn()` |
 | `find_shifts(readings, settings)` | Returns all the alarms for a list of numbers. It also fails with `TooShort` if the first warm-up takes them all |
 | `find_shifts_with_gaps(readings, settings)` | The same, for a list in which some are `none` |
@@ -151,8 +152,9 @@ These hold for any settings, any readings and any levels that you give. Arithmet
 - The reading that raises an alarm is on the side of the baseline that the alarm names. The `shift` is never zero, or of the opposite sign.
 
 **Giving a level**
-- Once a level is accepted, the baseline has exactly that level, with the noise and the limit that it had. The position and the settings don't change.
-- A new level zeroes both totals, ends a real jump, and sets aside just the readings that were held. Giving the level that the baseline already has only empties `set_aside`.
+- A level that's within a tenth of `smallest_shift` of the baseline's, plus the margin, only empties `set_aside`. It changes no later alarm, whatever steps follow.
+- Any other level that's accepted is a new one. The baseline has exactly that level, with the noise and the limit that it had. The position and the settings don't change.
+- A new level zeroes both totals, ends a real jump, and sets aside just the readings that were held.
 - A level is refused with `:bad_level` exactly when it's NaN or beyond ±1e100. Any other is refused with `:no_baseline` exactly when a warm-up is under way. A refusal changes nothing, and no level makes `set_level` panic.
 
 **Wild readings, after a warm-up**

@@ -93,10 +93,15 @@ fn Settings.limit_for(self, noise: F64) -> F64 {
 // This much of each deviation is forgiven.
 fn allowance_for(smallest_shift: F64) -> F64 { smallest_shift / 2.0 }
 
-// Few decimals are exact as floats, so a number that's just on zero, the limit or the distance can
-// come out a little above it. Without a margin, that would keep a run going, raise an alarm, or
-// make a reading far.
+// Few decimals are exact as floats, so a number that's just on a boundary can come out a little
+// above it. Without a margin, that would keep a run going, raise an alarm, make a reading far, or
+// make a level new.
 fn margin_for(smallest_shift: F64) -> F64 { smallest_shift / 1e6 }
+
+// A level that's this near the baseline's is taken for the one that it already has.
+fn Settings.is_same_level(self, level: F64, baseline: Baseline) -> Bool {
+  (level - baseline.level).abs() <= @smallest_shift / 10.0 + margin_for(@smallest_shift)
+}
 
 // A reading was NaN, infinite, or further from zero than max_magnitude.
 pub data BadReading { position: Int }
@@ -460,11 +465,12 @@ pub fn Detector.relearn(edit self) {
 
 // Gives the baseline a new level, with no warm-up, and leaves its noise and limit alone. The
 // evidence was against the old level, so the totals start again from zero, a real jump is over, and
-// any readings that are held are set aside. If the baseline has that level already, those all carry
-// on.
+// any readings that are held are set aside. If the level is within a tenth of the smallest shift of
+// the baseline's, the baseline keeps its own, and those all carry on.
 pub fn Detector.set_level(edit self, level: F64) fails LevelRefusal {
   spec before = old self
   spec is_usable = -1e100 <= level <= 1e100
+  spec is_near = before.has_level_near(level)
 
   // A bad level is refused as one, even during a warm-up, and a refusal changes nothing.
   claim never panics
@@ -475,28 +481,27 @@ pub fn Detector.set_level(edit self, level: F64) fails LevelRefusal {
 
   claim @position == before.position and identical(@settings, before.settings)
 
-  // The baseline has exactly that level, with the noise and the limit that it had.
-  claim if succeeds and before.baseline() is some(baseline) {
+  // A level that's near the baseline's is a step that sets nothing aside, and that's all.
+  claim if succeeds and is_near { @is_like(before) and @set_aside.is_empty() }
+
+  // The baseline takes any other exactly, with the noise and the limit that it had.
+  claim if succeeds and not is_near and before.baseline() is some(baseline) {
     identical(@baseline(), some(Baseline { ..baseline, level }))
   }
 
   // Nothing that was measured from another level is kept, and nothing else is lost.
-  claim if succeeds and before.baseline() is some(baseline) {
-    if identical(level, baseline.level) {
-      @is_like(before) and @set_aside.is_empty()
-    } else {
-      @total(:up) == 0.0
-        and @total(:down) == 0.0
-        and @jump() is none
-        and @held().is_empty()
-        and @set_aside == before.held()
-    }
+  claim if succeeds and not is_near {
+    @total(:up) == 0.0
+      and @total(:down) == 0.0
+      and @jump() is none
+      and @held().is_empty()
+      and @set_aside == before.held()
   }
 
   if not (level.abs() <= max_magnitude) { fail :bad_level }
   :watching(watch, burst) = edit @phase else fail :no_baseline
 
-  if level.bits() == watch.baseline.level.bits() {
+  if @settings.is_same_level(level, watch.baseline) {
     // Starting again here would let a shift hide from a caller who gives its target every time.
     @set_aside.clear()
   } else {

@@ -167,11 +167,39 @@ test "giving the same level before every reading hides neither a small shift nor
   expect alarms.map(alarm => (alarm.start, alarm.position)) == [(4, 6), (7, 9), (10, 10)]
 }
 
-test "a level is taken exactly, however near it is to the old one" {
+test "a new level is taken exactly, to the last bit" {
   var detector = warmed_up(jars)
-  for level in [500.00000000000006, 5e-324, 0.0, -0.0] {
+  level = each(250.00000000000003, 5e-324, 0.0, -0.0)
+  detector.set_level(level)
+  expect baseline_of(detector).level.bits() == level.bits()
+}
+
+test "a level is new only if it's beyond a tenth of the smallest shift by a millionth of it" {
+  var detector = warmed_up(jars)
+  (excess, is_new) = each((-0.2, false), (1.9e-6, false), (2.1e-6, true))
+  level = 500.0 + each(1.0, -1.0) * (0.2 + excess)
+  detector.set_level(level)
+  expect baseline_of(detector).level == if is_new { level } else { 500.0 }
+}
+
+test "a target that creeps a long way moves the baseline, and still doesn't hide empty jars" {
+  var detector = warmed_up(screened), alarms = List<Alarm>()
+  for jar in 1..=1000 {
+    detector.set_level(500.0 + 0.001 * F64(jar))
+    expect detector.set_aside.is_empty()
+    alarms += feed(edit detector, [0.0]).alarms
+  }
+
+  // Each of the five levels holds two jars before their jump is real, and the rest raise alarms.
+  expect alarms.size == 990 and baseline_of(detector).level.is_near(500.804, 1e-9)
+}
+
+test "a new level every few readings hides even a jump, as README.md warns" {
+  var detector = warmed_up(screened)
+  for level in [500.3, 500.0, 500.3, 500.0] {
+    expect feed(edit detector, [0.0, 0.0]) == Seen {}
     detector.set_level(level)
-    expect baseline_of(detector).level.bits() == level.bits()
+    expect detector.set_aside == [detector.position - 2, detector.position - 1]
   }
 }
 
