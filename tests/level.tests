@@ -245,3 +245,38 @@ test "a level is compared with the baseline's, and not with the last one that wa
   expect baseline_of(detector).level == 500.3
   expect detector.total(:up) == 0.0 and detector.total(:down) == 0.0
 }
+
+test "a changeover soon after an alarm ends the warm-up, with the noise and limit from before" {
+  var detector = warmed_up(Settings { smallest_shift: 2.0, warm_up: 4 })
+  learned = baseline_of(detector)
+  expect learned.noise.is_near(1.1547, 5e-5) and learned.limit.is_near(6.6023, 5e-5)
+  expect feed(edit detector, [504.0, 504.0, 504.0]).alarms == [moved(4, 6, from: 500.0, to: 504.0)]
+
+  expect feed(edit detector, [510.0, 490.0]) == Seen {}
+  detector.set_level(250.0)
+  expect detector.baseline() == Baseline { ..learned, level: 250.0 }
+  expect detector.warm_up_left() == 0 and detector.set_aside.is_empty()
+  expect feed(edit detector, [254.0, 254.0, 254.0]).alarms == [moved(9, 11, from: 250.0, to: 254.0)]
+}
+
+// It has just raised an alarm at position 6, which began a warm-up.
+fn after_alarm(settings: Settings) -> Detector {
+  var detector = warmed_up(settings)
+  expect feed(edit detector, [503.0, 503.0, 503.0]).alarms.size == 1
+  detector
+}
+
+test "a warm-up that an alarm began takes any good level exactly, however near the old one" {
+  var detector = after_alarm(jars)
+  expect detector.set_level(F64.nan()) fails :bad_level
+  expect detector.warm_up_left() == 4
+
+  detector.set_level(500.1)
+  expect baseline_of(detector).level == 500.1
+}
+
+test "a warm-up that was asked for refuses a level, even just after an alarm" {
+  var detector = after_alarm(jars)
+  detector.relearn()
+  expect detector.set_level(250.0) fails :no_baseline
+}
