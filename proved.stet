@@ -309,6 +309,33 @@ pub fn after_near_level(
   (alarms, alarms_if_left_alone)
 }
 
+// Takes any steps with a new detector, and then gives it a level. Returns the last baseline that the
+// caller saw, unless they've asked for a warm-up since, and the baseline that they're left with.
+pub fn changeover(settings: Settings, steps: [Step], level: F64) -> (Baseline?, Baseline?) {
+  proved require -1e100 <= level <= 1e100
+
+  // Whatever alarms there were, the next reading is watched, with that baseline's noise and limit.
+  // Only the first warm-up, or one that the caller asked for, carries on.
+  claim succeeds == settings.are_good()
+  claim if succeeds {
+    if result.0 is some(last) {
+      result.1 is some(now) and identical(now.noise, last.noise) and identical(now.limit, last.limit)
+    } else {
+      result.1 is none
+    }
+  }
+
+  var detector = Detector.new(settings)
+  var last_seen: Baseline? = none
+  for step in steps {
+    _ = follow(edit detector, step)
+    last_seen = if step is :relearn { none } else { detector.baseline() else last_seen }
+  }
+
+  detector.set_level(level) catch _ {}
+  (last_seen, detector.baseline())
+}
+
 // Takes a step, and carries on if it's refused.
 fn follow(edit detector: Detector, step: Step) -> Alarm? {
   match step {

@@ -24,6 +24,8 @@ type Model {
   // The readings that the baseline came from, or just the level that was given. It's empty during a
   // warm-up.
   learned: List<Int> = [],
+  // Whether the latest warm-up was begun by an alarm.
+  follows_alarm: Bool = false,
   // The first position that was compared with the baseline's level.
   level_since: Int = 0,
   held: List<Placed> = [],
@@ -38,6 +40,10 @@ type Model {
 fn Model.parts(self) -> Int { 2 * max(@learned.size, 1) }
 
 fn Model.deviation(self, value: Int) -> Int { @parts() * value - 2 * @learned.sum() }
+
+fn Model.warm_up_left(self) -> Int {
+  if @learned.is_empty() { @warm_up_size - @warm_up.size } else { 0 }
+}
 
 fn Model.level(self) -> F64? {
   if @learned.is_empty() { none } else { F64(@learned.sum()) / F64(@learned.size) }
@@ -116,25 +122,25 @@ fn Model.add(edit self, reading: Int?) -> Expected? {
   new_level = F64(run.sum()) / F64(run.size)
 
   @zero_totals()
-  if @after_alarm == :relearn { (@warm_up, @learned) = ([], []) }
+  if @after_alarm == :relearn { (@warm_up, @learned, @follows_alarm) = ([], [], true) }
   Expected { direction, start, position, old_level, new_level }
 }
 
 fn Model.relearn(edit self) {
   @set_held_aside()
   @zero_totals()
-  (@warm_up, @learned) = ([], [])
+  (@warm_up, @learned, @follows_alarm) = ([], [], false)
 }
 
 // Returns false if the level is refused.
 fn Model.set_level(edit self, level: Int) -> Bool {
-  if @learned.is_empty() { return false }
+  if @learned.is_empty() and not @follows_alarm { return false }
 
   @set_aside.clear()
-  if 10 * @deviation(level).abs() > @parts() * @smallest_shift {
+  if @learned.is_empty() or 10 * @deviation(level).abs() > @parts() * @smallest_shift {
     @set_held_aside()
     @zero_totals()
-    (@learned, @level_since) = ([level], @readings.size)
+    (@warm_up, @learned, @level_since) = ([], [level], @readings.size)
   }
 
   true
@@ -182,7 +188,7 @@ fn compare(steps: [Step], take model: Model) {
     }
 
     expect detector.position == model.readings.size
-    expect detector.warm_up_left() == model.warm_up_size - model.warm_up.size
+    expect detector.warm_up_left() == model.warm_up_left()
     expect detector.set_aside == model.set_aside
 
     (parts, tolerance) = (F64(model.parts()), model.tolerance())
