@@ -4,7 +4,7 @@
 None.
 
 ## Rules that always hold
-1. I get no alarm during warm-up, and the warm-up ends after exactly as many readings as I asked for.
+1. I get no alarm during warm-up, and the warm-up ends after exactly as many readings as I asked for, unless an alarm began it and I give a level first.
 2. My baseline doesn't move while evidence accumulates, so a drift can't hide itself.
 3. I get an alarm exactly when the upward or the downward total crosses the limit.
 4. An alarm's start is exactly the first counted reading after that side's total was last zero.
@@ -21,8 +21,8 @@ None.
 15. I can add the package to a new program as README.md shows, and nothing is reported as not proved.
 16. My program can begin with `must not panic`, call any search, and be released.
 17. My own claim that a search never panics is proved without assuming anything of the package, and the package's claims have no caveat.
-18. A level that's within a tenth of the smallest shift of the baseline's is accepted, and changes no later alarm. Any other level that's accepted is taken exactly, with the noise and the limit that the baseline had, and drops the evidence so far.
-19. A level that's refused changes nothing.
+18. A level that's within a tenth of the smallest shift of the baseline's is accepted, and changes no later alarm. Any other level that's accepted is taken exactly, with the last baseline's noise and limit, and drops the evidence so far.
+19. A usable level is refused only during the first warm-up, or one that I asked for. A level that's refused changes nothing.
 20. If I never give a level, that call makes no difference to any answer, and nothing is slower for it.
 
 ## Other rules

@@ -80,7 +80,9 @@ This prints `from 250 to 253 since reading 4`.
 - **The evidence starts again,** since it was against the old level. Both totals are zero, a real jump is over, and any readings that are held are set aside and listed in `set_aside`.
 - **A level within a tenth of `smallest_shift` of the baseline's isn't a new one,** give or take the margin for rounding. It's accepted, but the baseline keeps its own level, and the totals, the held readings and a jump all carry on. So you can give your target before every reading, even if it creeps: the baseline catches up each time that it's more than a tenth behind.
 - **Larger changes every few readings can hide a shift, and even a jump,** since each one drops the evidence.
-- **To accept a shift,** use `after_alarm: :keep_baseline`, and call `detector.set_level(alarm.new_level())`. With `:relearn`, an alarm starts a warm-up, and a level is refused until that's over.
+- **A level ends a warm-up that an alarm began.** Its readings are forgotten, and not listed. The baseline has exactly your level, however near the old one, with the noise and the limit from before the alarm. So a program that gives its target before every reading never relearns, and its alarm repeats while the shift lasts.
+- **A level is refused during the first warm-up, or one that `relearn()` began.**
+- **To accept a shift,** use `after_alarm: :keep_baseline`, and call `detector.set_level(alarm.new_level())`.
 
 ## How it works
 The warm-up's mean becomes the baseline's level, which is then frozen unless you give a new one. Each later reading's deviation is added to an upward total and subtracted from a downward one. Both forgive half the smallest shift on each reading, and neither goes below zero. When one goes above the limit, you get an `Alarm`:
@@ -106,7 +108,7 @@ Positions start at 0 and count missing readings, so they index your own list of 
 | `total(direction)` | The evidence so far, for a chart |
 | `warm_up_left()` | How many more readings the warm-up needs |
 | `relearn()` | Starts a new warm-up, as after a machine has been adjusted |
-| `set_level(level)` | Gives the baseline that level, unless its own is within a tenth of `smallest_shift`. It takes no position and raises no alarm. It fails with a `LevelRefusal`: `:bad_level` for a NaN or a number beyond ±1e100, or else `:no_baseline` during a warm-up |
+| `set_level(level)` | Gives the baseline that level, unless its own is within a tenth of `smallest_shift`. It takes no position and raises no alarm. It fails with a `LevelRefusal`: `:bad_level` for a NaN or a number beyond ±1e100, or else `:no_baseline` during a warm-up that no alarm began |
 | `set_aside` | A field with the positions that the last step set aside, in order. A step is a reading that's accepted, even a missing one, a level that's accepted, or `relearn()` |
 | `find_shifts(readings, settings)` | Returns all the alarms for a list of numbers. It also fails with `TooShort` if the first warm-up takes them all |
 | `find_shifts_with_gaps(readings, settings)` | The same, for a list in which some are `none` |
@@ -141,7 +143,7 @@ These hold for any settings, any readings and any levels that you give. Arithmet
 - Between calls, a detector holds at most `longest_burst` readings of a burst, and stores fewer than `warm_up` of a warm-up.
 
 **The baseline**
-- No alarm is raised during a warm-up, which takes exactly `warm_up` readings that aren't missing.
+- No alarm is raised during a warm-up, which takes exactly `warm_up` readings that aren't missing, unless a level ends it early.
 - A warm-up sets aside and lists just the readings that "Wild readings" says. The level and the noise come from all the rest of its readings, and no others. The limit is the fixed one, or else the one that the formula in NOTES.md gives.
 - The baseline changes only by `relearn()` or `set_level`, or at an alarm with `after_alarm: :relearn`.
 
@@ -153,9 +155,9 @@ These hold for any settings, any readings and any levels that you give. Arithmet
 
 **Giving a level**
 - A level that's within a tenth of `smallest_shift` of the baseline's, plus the margin, only empties `set_aside`. It changes no later alarm, whatever steps follow.
-- Any other level that's accepted is a new one. The baseline has exactly that level, with the noise and the limit that it had. The position and the settings don't change.
+- Any other level that's accepted is a new one. The baseline has exactly that level, with the last baseline's noise and limit, so no warm-up is left. The position and the settings don't change.
 - A new level zeroes both totals, ends a real jump, and sets aside just the readings that were held.
-- A level is refused with `:bad_level` exactly when it's NaN or beyond ±1e100. Any other is refused with `:no_baseline` exactly when a warm-up is under way. A refusal changes nothing, and no level makes `set_level` panic.
+- A level is refused with `:bad_level` exactly when it's NaN or beyond ±1e100. Any other is refused with `:no_baseline` exactly when the first warm-up is under way, or one that `relearn()` began. A refusal changes nothing, and no level makes `set_level` panic.
 
 **Wild readings, after a warm-up**
 - Readings are held, set aside and counted as a jump exactly as "Wild readings" says. One that's held changes no total and raises no alarm. Without the `wild` setting, none is held or set aside.

@@ -116,7 +116,7 @@ BadReading is Shown {
 pub type LevelRefusal =
   // It was NaN, infinite, or further from zero than max_magnitude.
   | bad_level
-  // It was in range, but a warm-up is under way.
+  // It was in range, but the first warm-up is under way, or one that relearn began.
   | no_baseline
 
 LevelRefusal is Shown {
@@ -235,10 +235,15 @@ fn Watch.add(edit self, value: F64, position: Int, smallest_shift: F64) -> Alarm
   }
 }
 
-// A warm-up's list stays empty without the setting for wild readings.
-type Phase = warming_up(WarmUp, List<Reading>) | watching(Watch, Burst?)
+type Phase =
+  // The list stays empty without the setting for wild readings. If an alarm began this warm-up, it
+  // keeps that alarm's baseline, for set_level.
+  | warming_up(WarmUp, List<Reading>, Baseline?)
+  | watching(Watch, Burst?)
 
-fn Phase.new() -> Phase { :warming_up(WarmUp.new(), []) }
+fn Phase.new(before_alarm: Baseline? = none) -> Phase {
+  :warming_up(WarmUp.new(), [], before_alarm)
+}
 
 pub type Detector {
   pub readonly settings: Settings,
@@ -251,14 +256,14 @@ pub type Detector {
 }
   claim @settings.are_good()
   claim @position >= 0
-  claim if @phase is :warming_up(warm_up, stored) {
+  claim if @phase is :warming_up(warm_up, stored, _) {
     warm_up.count() < @settings.warm_up
       and stored.size == if @settings.wild is none { 0 } else { warm_up.count() }
   }
   claim if @phase is :watching(watch, _) {
     watch.up.run.count <= @position and watch.down.run.count <= @position
   }
-  claim if @phase is :watching(watch, _) { @settings.gives_limit(watch.baseline) }
+  claim if @last_baseline() is some(baseline) { @settings.gives_limit(baseline) }
   claim if @phase is :watching(watch, _) {
     not @settings.crosses(watch.up.total, watch.baseline.limit)
       and not @settings.crosses(watch.down.total, watch.baseline.limit)
@@ -275,6 +280,8 @@ pub fn Detector.new(settings: Settings) -> Detector fails BadSetting {
   claim if succeeds {
     identical(result.settings, settings) and result.position == 0 and result.is_starting_warm_up()
   }
+
+  claim if succeeds { result.last_baseline() is none }
 
   if settings.problem() is some(problem) { fail problem }
   Detector { settings, position: 0, phase: Phase.new(), set_aside: [] }
@@ -322,6 +329,9 @@ pub inline fn Detector.add(edit self, reading: F64?) -> Alarm? fails BadReading 
       identical(@baseline(), before.baseline())
     }
   }
+
+  // A warm-up that an alarm began keeps that alarm's baseline, and no other warm-up has one.
+  claim if @baseline() is none { identical(@last_baseline(), before.last_baseline()) }
 
   // A burst's readings are held until it ends, which sets them aside, or until it's a real jump.
   claim if succeeds and reading is not none and before.baseline() is not none {
@@ -415,7 +425,7 @@ pub inline fn Detector.add(edit self, reading: F64?) -> Alarm? fails BadReading 
   value = try reading
 
   match edit @phase {
-    :warming_up(warm_up, stored) => {
+    :warming_up(warm_up, stored, _) => {
       warm_up.add(value)
       if @settings.wild is not none { stored.push(Reading { position, value }) }
       if warm_up.count() == @settings.warm_up {
@@ -443,7 +453,7 @@ pub inline fn Detector.add(edit self, reading: F64?) -> Alarm? fails BadReading 
 
       alarm = try watch.add(value, position, @settings.smallest_shift)
       match @settings.after_alarm {
-        :relearn => @phase = Phase.new()
+        :relearn => @phase = Phase.new(watch.baseline)
         :keep_baseline => watch = Watch.new(watch.baseline, watch.jump)
       }
 
@@ -455,7 +465,7 @@ pub inline fn Detector.add(edit self, reading: F64?) -> Alarm? fails BadReading 
 // Forgets the baseline and the totals, and starts a new warm-up, as you might after a machine has
 // been adjusted. Positions carry on, and any readings that are held are set aside.
 pub fn Detector.relearn(edit self) {
-  claim @is_starting_warm_up()
+  claim @is_starting_warm_up() and @last_baseline() is none
   claim @set_aside == (old self).held()
   claim @position == old @position and identical(@settings, old @settings)
 
@@ -467,6 +477,9 @@ pub fn Detector.relearn(edit self) {
 // evidence was against the old level, so the totals start again from zero, a real jump is over, and
 // any readings that are held are set aside. If the level is within a tenth of the smallest shift of
 // the baseline's, the baseline keeps its own, and those all carry on.
+//
+// During a warm-up that an alarm began, any level is a new one, for the baseline from before that
+// alarm. It ends the warm-up, whose readings are forgotten. Any other warm-up refuses a level.
 pub fn Detector.set_level(edit self, level: F64) fails LevelRefusal {
   spec before = old self
   spec is_usable = -1e100 <= level <= 1e100
@@ -474,7 +487,7 @@ pub fn Detector.set_level(edit self, level: F64) fails LevelRefusal {
 
   // A bad level is refused as one, even during a warm-up, and a refusal changes nothing.
   claim never panics
-  claim succeeds == (is_usable and before.baseline() is not none)
+  claim succeeds == (is_usable and before.last_baseline() is not none)
   claim if fails refusal {
     refusal == (if is_usable { :no_baseline } else { :bad_level }) and identical(self, before)
   }
@@ -485,7 +498,7 @@ pub fn Detector.set_level(edit self, level: F64) fails LevelRefusal {
   claim if succeeds and is_near { @is_like(before) and @set_aside.is_empty() }
 
   // The baseline takes any other exactly, with the noise and the limit that it had.
-  claim if succeeds and not is_near and before.baseline() is some(baseline) {
+  claim if succeeds and not is_near and before.last_baseline() is some(baseline) {
     identical(@baseline(), some(Baseline { ..baseline, level }))
   }
 
@@ -499,14 +512,20 @@ pub fn Detector.set_level(edit self, level: F64) fails LevelRefusal {
   }
 
   if not (level.abs() <= max_magnitude) { fail :bad_level }
-  :watching(watch, burst) = edit @phase else fail :no_baseline
 
-  if @settings.is_same_level(level, watch.baseline) {
-    // Starting again here would let a shift hide from a caller who gives its target every time.
-    @set_aside.clear()
-  } else {
-    @set_aside = end(edit burst)
-    watch = Watch.new(Baseline { ..watch.baseline, level })
+  match edit @phase {
+    :warming_up(_, _, before_alarm) => {
+      baseline = before_alarm else fail :no_baseline
+      @set_aside.clear()
+      @phase = :watching(Watch.new(Baseline { ..baseline, level }), none)
+    }
+    :watching(watch, burst) => if @settings.is_same_level(level, watch.baseline) {
+      // Starting again here would let a shift hide from a caller who gives its target every time.
+      @set_aside.clear()
+    } else {
+      @set_aside = end(edit burst)
+      watch = Watch.new(Baseline { ..watch.baseline, level })
+    }
   }
 }
 
@@ -535,7 +554,7 @@ pub fn Detector.total(self, direction: Direction) -> F64 {
 pub fn Detector.warm_up_left(self) -> Int {
   claim result >= 0 and (result == 0) == (@baseline() is not none)
 
-  if @phase is :warming_up(warm_up, _) { @settings.warm_up - warm_up.count() } else { 0 }
+  if @phase is :warming_up(warm_up, _, _) { @settings.warm_up - warm_up.count() } else { 0 }
 }
 
 // A series had no reading after its warm-up. An empty list of alarms would say that it was steady,
@@ -665,6 +684,14 @@ pub spec fn Detector.is_starting_warm_up(self) -> Bool {
   @baseline() is none and @warm_up_left() == @settings.warm_up
 }
 
+// The baseline, or during a warm-up that an alarm began, the one from before that alarm.
+pub spec fn Detector.last_baseline(self) -> Baseline? {
+  match @phase {
+    :warming_up(_, _, before_alarm) => before_alarm
+    :watching(watch, _) => watch.baseline
+  }
+}
+
 // There's a baseline, and its level is within a tenth of the smallest shift of this one.
 pub spec fn Detector.has_level_near(self, level: F64) -> Bool {
   @baseline() is some(baseline)
@@ -687,7 +714,7 @@ pub spec fn Settings.sets_aside(self, value: F64, warm_up: [F64], median: F64) -
 
 // The readings that the warm-up under way has stored.
 internal spec fn Detector.stored(self) -> [Reading] {
-  if @phase is :warming_up(_, stored) { stored } else { [] }
+  if @phase is :warming_up(_, stored, _) { stored } else { [] }
 }
 
 internal spec fn Detector.has_sifted(self, readings: [Reading]) -> Bool {
@@ -802,7 +829,7 @@ pub spec fn Detector.has_learned(
   count: Int,
 ) -> Bool {
   match @phase {
-    :warming_up(warm_up, _) => identical(warm_up.mean.first, first)
+    :warming_up(warm_up, _, _) => identical(warm_up.mean.first, first)
       and identical(warm_up.mean.offsets, offsets)
       and identical(warm_up.squared_deviations, squared_deviations)
     :watching(watch, _) => identical(watch.baseline.level, first + offsets / F64(count))

@@ -309,8 +309,9 @@ pub fn after_near_level(
   (alarms, alarms_if_left_alone)
 }
 
-// Takes any steps with a new detector, and then gives it a level. Returns the last baseline that the
-// caller saw, unless they've asked for a warm-up since, and the baseline that they're left with.
+// Takes any steps with a new detector, and then gives it a level. Returns the last baseline that
+// the caller saw, unless they've asked for a warm-up since, and the baseline that they're left
+// with.
 pub fn changeover(settings: Settings, steps: [Step], level: F64) -> (Baseline?, Baseline?) {
   proved require -1e100 <= level <= 1e100
 
@@ -319,7 +320,9 @@ pub fn changeover(settings: Settings, steps: [Step], level: F64) -> (Baseline?, 
   claim succeeds == settings.are_good()
   claim if succeeds {
     if result.0 is some(last) {
-      result.1 is some(now) and identical(now.noise, last.noise) and identical(now.limit, last.limit)
+      result.1 is some(now)
+        and identical(now.noise, last.noise)
+        and identical(now.limit, last.limit)
     } else {
       result.1 is none
     }
@@ -328,6 +331,8 @@ pub fn changeover(settings: Settings, steps: [Step], level: F64) -> (Baseline?, 
   var detector = Detector.new(settings)
   var last_seen: Baseline? = none
   for step in steps {
+    invariant identical(last_seen, detector.last_baseline())
+
     _ = follow(edit detector, step)
     last_seen = if step is :relearn { none } else { detector.baseline() else last_seen }
   }

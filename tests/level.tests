@@ -93,7 +93,7 @@ test "a jump that's accepted is over" {
   expect feed(edit detector, [560.0, 530.0]) == Seen { set_aside: [7] }
 }
 
-test "a level is refused during a warm-up, which carries on" {
+test "a level is refused during the first warm-up, which carries on" {
   var detector = Detector.new(jars)
   _ = feed(edit detector, [499.0, 501.0])
   expect detector.set_level(250.0) fails :no_baseline
@@ -260,14 +260,14 @@ test "a changeover soon after an alarm ends the warm-up, with the noise and limi
 }
 
 // It has just raised an alarm at position 6, which began a warm-up.
-fn after_alarm(settings: Settings) -> Detector {
-  var detector = warmed_up(settings)
-  expect feed(edit detector, [503.0, 503.0, 503.0]).alarms.size == 1
+fn after_alarm() -> Detector {
+  var detector = warmed_up(jars)
+  expect feed(edit detector, [503.0, 503.0, 503.0]).alarms == [moved(4, 6, from: 500.0, to: 503.0)]
   detector
 }
 
 test "a warm-up that an alarm began takes any good level exactly, however near the old one" {
-  var detector = after_alarm(jars)
+  var detector = after_alarm()
   expect detector.set_level(F64.nan()) fails :bad_level
   expect detector.warm_up_left() == 4
 
@@ -276,7 +276,40 @@ test "a warm-up that an alarm began takes any good level exactly, however near t
 }
 
 test "a warm-up that was asked for refuses a level, even just after an alarm" {
-  var detector = after_alarm(jars)
+  var detector = after_alarm()
   detector.relearn()
   expect detector.set_level(250.0) fails :no_baseline
+}
+
+test "a warm-up that's ended early lists nothing, not even what its alarm set aside" {
+  var detector = warmed_up(Settings { ..screened, after_alarm: :relearn })
+  expect feed(edit detector, [0.0, 510.0])
+    == Seen { alarms: [moved(5, 5, from: 500.0, to: 510.0)], set_aside: [4] }
+
+  forgotten: List<F64?> = each([], [510.0, 0.0, 510.0])
+  _ = feed(edit detector, forgotten)
+  detector.set_level(250.0)
+  expect detector.set_aside.is_empty()
+  expect feed(edit detector, [250.0, 250.0, 250.0, 250.0]) == Seen {}
+}
+
+test "a level gets the noise and the limit of the latest baseline, and not of an earlier one" {
+  var detector = warmed_up(Settings { smallest_shift: 2.0, warm_up: 4 })
+  expect detector.add(510.0) is not none
+  _ = feed(edit detector, [501.0, 505.0, 501.0, 505.0])
+  latest = baseline_of(detector)
+  expect latest.noise.is_near(2.3094, 5e-5) and detector.add(600.0) is not none
+
+  detector.set_level(250.0)
+  expect detector.baseline() == Baseline { ..latest, level: 250.0 }
+}
+
+test "a program that gives its target before every reading never relearns" {
+  var detector = warmed_up(jars), alarms = List<Alarm>()
+  for _ in 0..9 {
+    detector.set_level(500.0)
+    alarms += feed(edit detector, [503.0]).alarms
+  }
+
+  expect alarms == [4, 7, 10].map(start => moved(start, start + 2, from: 500.0, to: 503.0))
 }

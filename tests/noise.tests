@@ -221,7 +221,7 @@ test "no accepted reading or level leads to an infinity or a NaN" (
       :other(value) => value
       :miss => none
       :set_level(extreme) => {
-        if detector.baseline() is not none { detector.set_level(extreme.value) }
+        detector.set_level(extreme.value) catch :no_baseline { expect detector.baseline() is none }
         continue
       }
     }
