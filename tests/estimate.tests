@@ -1,0 +1,42 @@
+// Worked examples of an alarm's new level after a sudden jump.
+import cusum { Alarm, Detector, Findings, Settings, Wild }
+
+const jars = Settings { smallest_shift: 2.0, warm_up: 4, limit: :fixed(5.0) }
+const screened = Settings { ..jars, wild: Wild { distance: 20.0 } }
+
+// This gives a level of 500, at positions 0 to 3.
+const steady: List<F64?> = [499.0, 501.0, 499.0, 501.0]
+
+// Adds the readings one by one after a steady warm-up, and checks that a search finds the same.
+fn found_in(readings: [F64?], settings: Settings) -> Findings {
+  series = steady + readings
+  var detector = Detector.new(settings), found = Findings { alarms: [], set_aside: [] }
+  for reading in series {
+    if detector.add(reading) is some(alarm) { found.alarms.push(alarm) }
+    found.set_aside += detector.set_aside
+  }
+
+  expect cusum.search_with_gaps(series, settings) == found
+  found
+}
+
+fn moved(start: Int, position: Int, to: F64) -> Alarm {
+  direction: cusum.Direction = if to > 500.0 { :up } else { :down }
+  Alarm { direction, start, position, old_level: 500.0, shift: to - 500.0, mean: to }
+}
+
+test "a sudden fall's new level leaves out the ordinary jars before it" {
+  alarms = found_in([498.5, 499.0, 498.5, 250.0], jars).alarms
+  expect alarms == [moved(4, 7, to: 250.0)] and alarms[0].new_level() == 250.0
+  expect cusum.find_shifts([499.0, 501.0, 499.0, 501.0, 498.5, 499.0, 498.5, 250.0], jars) == alarms
+}
+
+test "a reading is the new level only if it crosses the limit by itself" {
+  expect found_in([502.0, 507.0], jars).alarms == [moved(4, 5, to: 507.0)]
+  expect found_in([502.0, 506.0], jars).alarms == [moved(4, 5, to: 504.0)]
+}
+
+test "a sudden fall that's held at first has its burst's mean" {
+  expect found_in([498.0, 249.0, 251.0, none, 248.0, 252.0], screened)
+    == Findings { alarms: [moved(4, 9, to: 250.0)], set_aside: [] }
+}
