@@ -410,6 +410,14 @@ pub inline fn Detector.add(edit self, reading: F64?) -> Alarm? fails BadReading 
     identical(alarm.mean, run.first_with(value) + run.offsets_with(value) / F64(run.count + 1))
   }
 
+  // Nothing that came earlier waters down a reading that's enough by itself.
+  claim if succeeds and reading is some(value) and result is some(alarm) and not with_held {
+    before.baseline() is some(baseline)
+      and if @settings.crosses(before.evidence_of(value, alarm.direction), baseline.limit) {
+        alarm.mean == value
+      }
+  }
+
   // A reading never raises an alarm in one direction if it's on the other side of the baseline.
   claim if succeeds and result is some(alarm) {
     reading is some(value) and match alarm.direction {
@@ -787,12 +795,19 @@ pub spec fn Detector.run_total(self, direction: Direction, with_held: Bool) -> F
   @side(direction, with_held).total
 }
 
-// A side's total with one more reading: its deviation is added, less half the smallest shift, and
-// the total is zero unless that leaves more than a millionth of the smallest shift.
-pub spec fn Detector.total_with(self, value: F64, direction: Direction, with_held: Bool) -> F64 {
+// A reading's deviation in that direction, less half the smallest shift.
+pub spec fn Detector.evidence_of(self, value: F64, direction: Direction) -> F64 {
   baseline = @baseline() else return 0.0
   deviation = if direction == :up { value - baseline.level } else { -(value - baseline.level) }
-  total = @run_total(direction, with_held) + (deviation - @settings.smallest_shift / 2.0)
+  deviation - @settings.smallest_shift / 2.0
+}
+
+// A side's total with one more reading: its evidence is added, and the total is zero unless that
+// leaves more than a millionth of the smallest shift.
+pub spec fn Detector.total_with(self, value: F64, direction: Direction, with_held: Bool) -> F64 {
+  if @baseline() is none { return 0.0 }
+
+  total = @run_total(direction, with_held) + @evidence_of(value, direction)
   if total > @settings.smallest_shift / 1e6 { total } else { 0.0 }
 }
 

@@ -91,6 +91,16 @@ fn Model.count_held(edit self) {
   @held.clear()
 }
 
+fn Model.total_from_zero(self, values: [Int], direction: Direction) -> Int {
+  sign = if direction == :up { 1 } else { -1 }
+  var total = 0
+  for value in values {
+    total = max(0, total + sign * @deviation(value) - @parts() * @smallest_shift / 2)
+  }
+
+  total
+}
+
 fn Model.add(edit self, reading: Int?) -> Expected? {
   position = @readings.size
   @set_aside.clear()
@@ -110,6 +120,8 @@ fn Model.add(edit self, reading: Int?) -> Expected? {
   is_short = @wild is some(wild) and @held.size <= wild.longest_burst
   if side != 0 and is_short and not @is_in_jump(side) { return none }
 
+  // This is the reading, or the whole burst that it has just made a real jump.
+  latest = @held.map(each => each.value)
   @count_held()
   (up, down) = (@ups[position], @downs[position])
   if max(up, down) <= @parts() * @limit { return none }
@@ -119,7 +131,8 @@ fn Model.add(edit self, reading: Int?) -> Expected? {
   start = 1 + (totals.find_last_where(total => total == 0) else panic("a warm-up's totals are 0"))
   run = @readings[start..].filter_map(each => each)
   old_level = @level() else panic("the warm-up is over")
-  new_level = F64(run.sum()) / F64(run.size)
+  measured = if @total_from_zero(latest, direction) > @parts() * @limit { latest } else { run }
+  new_level = F64(measured.sum()) / F64(measured.size)
 
   @zero_totals()
   if @after_alarm == :relearn { (@warm_up, @learned, @follows_alarm) = ([], [], true) }
@@ -214,6 +227,7 @@ fn expect_alarm(alarm: Alarm, wanted: Expected, tolerance: F64) {
   expect alarm.direction == wanted.direction and alarm.start == wanted.start
   expect alarm.position == wanted.position and alarm.old_level.is_near(wanted.old_level, tolerance)
   expect alarm.new_level().is_near(wanted.new_level, 1e-12)
+  expect alarm.shift.is_near(wanted.new_level - wanted.old_level, 1e-12)
 }
 
 fn expect_findings(found: Findings, readings: [Reading?], take model: Model) {

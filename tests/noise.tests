@@ -165,6 +165,26 @@ test "a shift the size of the noise is found, dated and measured" {
   expect 1.0 <= sizes.sorted()[100] <= 1.2
 }
 
+type JumpSize = Int where 40 <= it <= 500
+
+test "a large jump's new level is among its own readings, whatever noise came before" (
+  seed: u32,
+  size: JumpSize,
+  direction: Direction,
+) {
+  var rng = random.new(seed)
+  level = normal_level + F64(if direction == :up { size } else { -size })
+  jump = noisy(edit rng, level, 4)
+
+  // Only the jump can cross this limit, but the noise often leaves a total above zero.
+  settings = Settings { ..screened, limit: :fixed(25.0), wild: each(none, screened.wild) }
+  alarms =
+    find_shifts(List.filled(100, normal_level) + noisy(edit rng, normal_level, 3) + jump, settings)
+  expect alarms.size == 1 and alarms[0].direction == direction
+  expect jump.any(value => value <= alarms[0].new_level())
+  expect jump.any(value => value >= alarms[0].new_level())
+}
+
 test "every new level is the mean of the readings since its start, at any scale" {
   var rng = random.new(3)
   scale = each(1e-90, 0.001, 1.0, -1e6, 1e90)
