@@ -8,7 +8,7 @@ None.
 2. My baseline doesn't move while evidence accumulates, so a drift can't hide itself.
 3. I get an alarm exactly when the upward or the downward total crosses the limit.
 4. An alarm's start is exactly the first counted reading after that side's total was last zero.
-5. An alarm's new level is the mean of the counted readings since its start, and its shift points the way that it names.
+5. An alarm's new level is the reading that raised it, or the mean of the burst that it has just made a real jump, if that would have crossed the limit by itself. Otherwise it's the mean of the counted readings since its start. Its shift is the new level less the old, and points the way that it names.
 6. A missing reading adds no evidence, and takes none away.
 7. A reading that isn't a usable number is refused, and can't spoil the detector.
 8. A search of a whole series gives me every alarm that I'd get by adding its readings one by one. If it lists what's set aside, that's every position that those steps set aside, and then any that are still held.

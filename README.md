@@ -93,8 +93,10 @@ The warm-up's mean becomes the baseline's level, which is then frozen unless you
 | `start` | The position of the first counted reading after that side's total was last zero |
 | `position` | The position of the reading that raised the alarm |
 | `old_level` | The baseline's level |
-| `new_level()`, or `mean` | The mean of the counted readings from `start` to `position` |
+| `new_level()`, or `mean` | An estimate of the new level, as below |
 | `shift` | The new level less the old |
+
+If the reading that raised the alarm would have crossed the limit by itself, from a total of zero, the new level is that reading. If it has just made its burst a real jump, the whole burst is tried in that way instead, and gives its mean. Otherwise the new level is the mean of the counted readings from `start` to `position`.
 
 A total that's within a millionth of `smallest_shift` of zero is zero, and one that's as near the limit hasn't crossed it. That margin is for rounding: as floats, 500.1 − 500.0 is a little more than 0.1.
 
@@ -131,7 +133,8 @@ With the defaults, a shift as large as the noise's standard deviation is typical
 - **With `:keep_baseline`, make it four times as long,** since a false alarm doesn't replace an unlucky baseline. With the default warm-up, and a smallest shift of a quarter of the noise, there are about five times as many false alarms as were asked for.
 - **Keep wild readings out of a warm-up.** They're learned as noise, and raise the limit until the next warm-up. With the defaults, one that's off by 20 times the noise makes a shift take ten times as long to find, and one that's off by 100 times can hide it for good. A short burst does the same, since its first reading raises an alarm and the rest fall in the new warm-up. So use the `wild` setting, or look at `baseline()` after each warm-up, and call `relearn()` if its noise is too high.
 - **The rate of false alarms assumes independent, normal noise.** Skewed readings, such as raw response times, or ones with a daily cycle, raise more. One wild reading can cross the limit by itself. Feed in logarithms or the medians of batches, or fix a higher limit.
-- **A shift's size tends to be overestimated,** typically by a tenth or a fifth, since a run that happens to be high crosses first. The next baseline is a better measure.
+- **A small shift's size tends to be overestimated,** typically by a tenth or a fifth, since a run that happens to be high crosses first. The next baseline is a better measure.
+- **A jump that's too small to cross the limit by itself can be understated,** since its mean can take in ordinary readings from before it.
 
 ## What's proved
 These hold for any settings, any readings and any levels that you give. Arithmetic is in floating point. A reading is *counted* when it's added to the totals, and an alarm's *run* is the counted readings from its `start` to its `position`.
@@ -150,7 +153,7 @@ These hold for any settings, any readings and any levels that you give. Arithmet
 **Alarms**
 - After a warm-up, the totals start at zero and follow the rule in "How it works". An alarm is raised exactly when one goes above the limit by more than the margin, and names that side. Both totals are then zero.
 - An alarm's start is exactly the first counted reading after that side's total was last zero, whatever came before.
-- An alarm's shift and new level are averaged over its whole run, and nothing else. That doesn't make them right: a run can begin with ordinary readings, so a large jump is often given as much smaller than it is.
+- An alarm's shift and new level come from just the readings that "How it works" says: the last reading or its burst, if that crosses the limit by itself, and otherwise the whole run. A single reading that's enough by itself is the new level exactly. That doesn't make an estimate right, since it may rest on one noisy reading, or take in ordinary ones.
 - The reading that raises an alarm is on the side of the baseline that the alarm names. The `shift` is never zero, or of the opposite sign.
 
 **Giving a level**
@@ -174,7 +177,7 @@ The claims about one call are in cusum.stet, those about many in proved.stet, an
 
 ### Where the proofs stop
 - **A lasting jump is only sure to count while the baseline stays the same.** With the `wild` setting, if you give a new level at least once every `longest_burst` readings, a jump of any size or length is set aside, with no alarm. And with `:relearn`, what's left of a jump after its alarm goes into the new warm-up, which may set it aside or learn it as normal.
-- **Rounding is bounded only for modest numbers.** A learned level and an alarm's `new_level()` are proved to be within 0.001 of their readings' sum divided by their count. That's for a warm-up or a run of up to 100,000 positions, whose readings are within a million of zero. The same goes for `old_level + shift`, if the old level and `smallest_shift` are that small too. The bound says little if the readings are themselves as small as 0.001. For other numbers, and for the noise, the steps of the calculation are proved, and its accuracy is only tested.
+- **Rounding is bounded only for modest numbers.** A learned level and an alarm's `new_level()` are proved to be within 0.001 of their readings' sum divided by their count. That's for a warm-up, a burst or a run of up to 100,000 positions, whose readings are within a million of zero. The same goes for `old_level + shift`, if the old level and `smallest_shift` are that small too. The bound says little if the readings are themselves as small as 0.001. For other numbers, and for the noise, the steps of the calculation are proved, and its accuracy is only tested.
 - **Positions are Ints.** A detector that has taken 2⁶³ − 1 readings panics at the next. That's checked at run time.
 
 ### What an importing program can rely on
@@ -186,10 +189,11 @@ test/importer.sh adds the package to a new program that mustn't panic, and relea
 
 ### What's only tested
 - That the noise is the sample standard deviation, and that the levels are accurate for tiny and huge readings.
+- That a burst's total by itself, which is proved to be the plain sum of its evidence, is what a total that began at zero would be.
 - That the margin is enough for decimal readings, of up to seven digits, to raise the alarms and set aside the readings that exact arithmetic would.
 - That no total, level, noise, limit or shift overflows or becomes NaN. The prover can't follow the rounding of numbers as large as 1e100.
 - The rate of false alarms, how soon and how well a shift is found, and the advice on warm-ups and the distance.
 - How long a large warm-up or burst takes.
 - The default settings, and the failures' messages.
 
-The tests use worked examples (cusum.tests, tests/wild.tests and tests/level.tests), an exact model (tests/model.tests), seeded noise and extreme numbers (tests/noise.tests), and three million readings (test/largest.stet).
+The tests use worked examples (cusum.tests, tests/wild.tests, tests/level.tests and tests/estimate.tests), an exact model (tests/model.tests), seeded noise and extreme numbers (tests/noise.tests), and three million readings (test/largest.stet).

@@ -7,6 +7,7 @@ must only panic explicitly
 part src/plain, src/wild, proofs/median
 
 import ./src/side { Side }
+import ./src/stretch { Stretch }
 import ./src/warm_up { WarmUp }
 
 // The detector squares readings and divides them by the smallest shift. Within these bounds, that
@@ -158,12 +159,14 @@ pub data Alarm {
   old_level: F64,
   // How far the level is estimated to have moved, which is negative for a downward shift.
   shift: F64,
-  // The mean of the counted readings from start to position. It's old_level + shift but for
-  // rounding, which in that sum would lose a small level after a large one.
+  // The estimated new level. It's old_level + shift but for rounding, which in that sum would lose
+  // a small level after a large one.
   mean: F64,
 }
 
-// The estimated new level, which is the mean of the counted readings from start to position.
+// The estimated new level. It's the reading that raised the alarm, or the mean of the burst that it
+// made a real jump, if that would have crossed the limit by itself. Otherwise it's the mean of the
+// counted readings from start to position.
 pub fn Alarm.new_level(self) -> F64 {
   claim identical(result, @mean)
 
@@ -188,51 +191,92 @@ fn Watch.has_room(self) -> Bool {
   @up.run.count < Int.max_value() and @down.run.count < Int.max_value()
 }
 
+// What a reading adds to one side's total.
+fn Watch.evidence(self, value: F64, direction: Direction, smallest_shift: F64) -> F64 {
+  deviation = value - @baseline.level
+  (if direction == :up { deviation } else { -deviation }) - allowance_for(smallest_shift)
+}
+
 // Adds a reading to the totals, without comparing them with the limit.
 fn Watch.count(edit self, value: F64, position: Int, smallest_shift: F64) {
   require @has_room()
   proved require smallest_shift >= min_shift
 
-  allowance = allowance_for(smallest_shift)
   margin = margin_for(smallest_shift)
-  deviation = value - @baseline.level
-  @up.add(value, deviation - allowance, position, margin)
-  @down.add(value, -deviation - allowance, position, margin)
+  @up.add(value, @evidence(value, :up, smallest_shift), position, margin)
+  @down.add(value, @evidence(value, :down, smallest_shift), position, margin)
 }
 
-fn Watch.add(edit self, value: F64, position: Int, smallest_shift: F64) -> Alarm? {
+// Adds a reading to the totals, and returns the side that's then over the limit, if either is.
+fn Watch.add(edit self, value: F64, position: Int, smallest_shift: F64) -> Direction? {
   require @has_room()
   proved require smallest_shift >= min_shift, not (@baseline.limit < 0.0)
 
-  claim if result is some(alarm) {
-    if alarm.direction == :up { alarm.shift > 0.0 } else { alarm.shift < 0.0 }
+  // A reading can only take its own side's total over the limit.
+  claim if result == :up {
+    value > @baseline.level or @is_over_limit(old @up.total, smallest_shift)
   }
 
+  claim if result == :down {
+    value < @baseline.level or @is_over_limit(old @down.total, smallest_shift)
+  }
+
+  proof halving_keeps_order(min_shift, smallest_shift)
   @count(value, position, smallest_shift)
 
-  allowance = allowance_for(smallest_shift)
-  proof halving_keeps_order(min_shift, smallest_shift)
-
-  margin = margin_for(smallest_shift)
-  old_level = @baseline.level
-
   // One reading, or one burst, can raise only one of the totals, so they can't both cross.
-  if @up.total > @baseline.limit + margin {
-    shift = allowance + @up.mean_evidence()
-    Alarm { direction: :up, start: @up.start, position, old_level, shift, mean: @up.run.level() }
-  } else if @down.total > @baseline.limit + margin {
-    shift = -(allowance + @down.mean_evidence())
-    Alarm {
-      direction: :down,
-      start: @down.start,
-      position,
-      old_level,
-      shift,
-      mean: @down.run.level(),
-    }
+  if @is_over_limit(@up.total, smallest_shift) { return :up }
+  if @is_over_limit(@down.total, smallest_shift) { :down } else { none }
+}
+
+fn Watch.is_over_limit(self, total: F64, smallest_shift: F64) -> Bool {
+  total > @baseline.limit + margin_for(smallest_shift)
+}
+
+// The alarm for a reading that has just taken that side's total over the limit. `released` is the
+// readings that were held, if this one has just made them a real jump.
+fn Watch.alarm(
+  self,
+  direction: Direction,
+  reading: Reading,
+  released: Stretch,
+  smallest_shift: F64,
+) -> Alarm {
+  require released.readings.count < Int.max_value()
+  require (if direction == :up { @up } else { @down }).run.count > 0
+  proved require smallest_shift >= min_shift, not (@baseline.limit < 0.0)
+
+  claim if direction == :up { result.shift > 0.0 } else { result.shift < 0.0 }
+
+  // A run can begin with ordinary readings, which would water down a sudden jump.
+  var latest = released
+  latest.add(reading.value, @evidence(reading.value, direction, smallest_shift))
+  side = if direction == :up { @up } else { @down }
+  (total, readings) = if @is_over_limit(latest.total, smallest_shift) {
+    (latest.total, latest.readings)
   } else {
-    none
+    (side.total, side.run)
   }
+
+  proof halving_keeps_order(min_shift, smallest_shift)
+  size = allowance_for(smallest_shift) + mean_evidence(total, readings.count)
+  Alarm {
+    direction,
+    start: side.start,
+    position: reading.position,
+    old_level: @baseline.level,
+    shift: if direction == :up { size } else { -size },
+    mean: readings.level(),
+  }
+}
+
+// A total that hasn't been raised back to zero is the sum of its readings' evidence.
+fn mean_evidence(total: F64, count: Int) -> F64 {
+  require count > 0
+
+  claim if total >= 0.0 { result >= 0.0 }
+
+  total / F64(count)
 }
 
 type Phase =
@@ -395,27 +439,22 @@ pub inline fn Detector.add(edit self, reading: F64?) -> Alarm? fails BadReading 
     }
   }
 
-  // A shift is what was forgiven, plus the total shared among all the readings of the run.
-  claim if succeeds and reading is some(value) and result is some(alarm) {
-    size = @settings.smallest_shift / 2.0
-      + before.total_with(value, alarm.direction, with_held) / F64(
-        before.run_length(alarm.direction, with_held) + 1
-      )
-    identical(alarm.shift, if alarm.direction == :up { size } else { -size })
+  // A burst that's held is also added up by itself.
+  claim if succeeds and reading is some(value) and is_held and @held_side() is some(direction) {
+    alone = before.alone(with_held)
+    @has_held(
+      before.total_alone_with(value, direction, with_held),
+      alone.readings.first_with(value),
+      alone.readings.offsets_with(value),
+      alone.readings.count + 1,
+    )
   }
 
-  // The new level is the mean of the run, with this reading.
+  // The new level is the mean of this reading and any that it releases, if they cross the limit by
+  // themselves, and otherwise of the whole run. The shift is what was forgiven, plus the total of
+  // the same readings, shared among them.
   claim if succeeds and reading is some(value) and result is some(alarm) {
-    run = before.side(alarm.direction, with_held).run
-    identical(alarm.mean, run.first_with(value) + run.offsets_with(value) / F64(run.count + 1))
-  }
-
-  // Nothing that came earlier waters down a reading that's enough by itself.
-  claim if succeeds and reading is some(value) and result is some(alarm) and not with_held {
-    before.baseline() is some(baseline)
-      and if @settings.crosses(before.evidence_of(value, alarm.direction), baseline.limit) {
-        alarm.mean == value
-      }
+    before.estimates(alarm, value, with_held)
   }
 
   // A reading never raises an alarm in one direction if it's on the other side of the baseline.
@@ -444,12 +483,16 @@ pub inline fn Detector.add(edit self, reading: F64?) -> Alarm? fails BadReading 
       none
     }
     :watching(watch, burst) => {
+      var released = Stretch.new()
       if @settings.wild is not none {
         // Most readings leave `hold` nothing to do, and skipping it saves testing its `require`s.
         side = @settings.far_side(value, watch.baseline.level)
         if burst is not none or side != watch.jump {
           latest = Reading { position, value }
-          if hold(edit burst, edit watch, edit @set_aside, latest, side, @settings) { return none }
+          match hold(edit burst, edit watch, edit @set_aside, latest, side, @settings) {
+            :held => return none
+            :counts_with(earlier) => released = earlier
+          }
         }
       }
 
@@ -459,7 +502,9 @@ pub inline fn Detector.add(edit self, reading: F64?) -> Alarm? fails BadReading 
       prove value < watch.baseline.level
         or not @settings.crosses(watch.down.total, watch.baseline.limit)
 
-      alarm = try watch.add(value, position, @settings.smallest_shift)
+      direction = try watch.add(value, position, @settings.smallest_shift)
+      alarm =
+        watch.alarm(direction, Reading { position, value }, released, @settings.smallest_shift)
       match @settings.after_alarm {
         :relearn => @phase = Phase.new(watch.baseline)
         :keep_baseline => watch = Watch.new(watch.baseline, watch.jump)
@@ -709,6 +754,10 @@ pub spec fn Detector.has_level_near(self, level: F64) -> Bool {
 
 // The side of `from` that a reading is far on, if it's far.
 pub spec fn Settings.side_of(self, value: F64, from: F64) -> Direction? {
+  claim if @are_good() and result is some(side) {
+    if side == :up { value > from } else { value < from }
+  }
+
   wild = @wild else return none
   if value - from > wild.distance + @smallest_shift / 1e6 { return :up }
   if from - value > wild.distance + @smallest_shift / 1e6 { :down } else { none }
@@ -832,6 +881,48 @@ pub spec fn Detector.has_run(
 ) -> Bool {
   run = @side(direction, with_held).run
   @baseline() is not none and identical(run.first, first) and identical(run.offsets, offsets)
+}
+
+// The readings that are held, taken by themselves. Without `with_held`, there are none.
+internal spec fn Detector.alone(self, with_held: Bool) -> Stretch {
+  if with_held and @phase is :watching(_, some(burst)) { burst.alone } else { Stretch.new() }
+}
+
+// Their total from zero, with one more reading.
+internal spec fn Detector.total_alone_with(
+  self,
+  value: F64,
+  direction: Direction,
+  with_held: Bool,
+) -> F64 {
+  @alone(with_held).total + @evidence_of(value, direction)
+}
+
+// The readings that are held have this total from zero, first reading, sum of offsets and count.
+internal spec fn Detector.has_held(self, total: F64, first: F64, offsets: F64, count: Int) -> Bool {
+  alone = @alone(true)
+  identical(alone.total, total)
+    and identical(alone.readings.first, first)
+    and identical(alone.readings.offsets, offsets)
+    and alone.readings.count == count
+}
+
+// The alarm has the shift and the new level that it should, if this reading raises it.
+internal spec fn Detector.estimates(self, alarm: Alarm, value: F64, with_held: Bool) -> Bool {
+  baseline = @baseline() else return false
+  total_alone = @total_alone_with(value, alarm.direction, with_held)
+  (total, earlier) = if @settings.crosses(total_alone, baseline.limit) {
+    (total_alone, @alone(with_held).readings)
+  } else {
+    (@total_with(value, alarm.direction, with_held), @side(alarm.direction, with_held).run)
+  }
+
+  if earlier.count == Int.max_value() { return false }
+
+  count = F64(earlier.count + 1)
+  size = @settings.smallest_shift / 2.0 + total / count
+  identical(alarm.shift, if alarm.direction == :up { size } else { -size })
+    and identical(alarm.mean, earlier.first_with(value) + earlier.offsets_with(value) / count)
 }
 
 // The warm-up that's under way, or the one that gave the baseline, has this first reading, this sum

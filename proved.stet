@@ -3,6 +3,7 @@
 import ./cusum {
   Alarm, Baseline, Detector, Direction, Reading, Settings, are_numbers_in_order, median_of, sift,
 }
+import ./src/stretch { Stretch }
 import ./src/warm_up { WarmUp }
 
 part proofs/missing, proofs/rounding, proofs/runs, proofs/sifting
@@ -11,7 +12,15 @@ pub type Step = add(F64?) | relearn | set_level(F64)
 
 // One position, with one side's total just before it. Its reading is none if it's still held, or
 // was set aside after a warm-up.
-pub data Entry { total_before: F64, reading: F64?, alarm: Alarm? }
+pub data Entry {
+  total_before: F64,
+  reading: F64?,
+  alarm: Alarm?,
+  // The position of the first reading that was held with this one, or else this one's own.
+  since: Int,
+  // The baseline's limit, or 0 during a warm-up.
+  limit: F64,
+}
 
 pub data History {
   // What the caller gave, and got back, at each position.
@@ -27,7 +36,7 @@ pub fn history(settings: Settings, steps: [Step], direction: Direction) -> Histo
   // The start is exactly the first counted reading after that side's total was last zero.
   claim if succeeds { starts_are_exact(result.entries, direction) }
 
-  // The shift and the new level are means over all the counted readings since the start, and no
+  // The shift and the new level are means over all the readings that `measured` gives, and no
   // others.
   claim if succeeds { estimates_are_means(result.entries, settings, direction) }
 
@@ -60,6 +69,7 @@ pub fn history(settings: Settings, steps: [Step], direction: Direction) -> Histo
       == steps[..at].count(takes_a_position)
     invariant explains(entries, detector, direction, with_held: false)
     invariant explains(if_real, detector, direction, with_held: true)
+    invariant explains_held(if_real, detector, direction)
     invariant accounts_for(entries, readings, alarms, listed + detector.held())
     invariant accounts_for(if_real, readings, alarms, listed)
     invariant are_numbers_in_order(listed + detector.held(), readings)
@@ -75,6 +85,7 @@ pub fn history(settings: Settings, steps: [Step], direction: Direction) -> Histo
         spec earlier = if with_held or reading is none { if_real } else { entries }
 
         proof if reading is some(value) {
+          lengthening_a_stretch(earlier, before, value, alarm, direction, with_held)
           counting_a_reading(earlier, before, detector, value, alarm, direction, with_held, is_held)
         } else {
           skipping_a_position(if_real, before, detector, direction, true)
@@ -84,15 +95,10 @@ pub fn history(settings: Settings, steps: [Step], direction: Direction) -> Histo
           skipping_a_position(entries, before, detector, direction, false)
         }
 
-        spec if_real = earlier + [
-          Entry {
-            total_before: before.run_total(direction, with_held or reading is none),
-            reading,
-            alarm,
-          },
-        ]
+        spec if_real =
+          earlier + [entry_for(before, reading, alarm, direction, with_held or reading is none)]
         spec entries = if is_held or reading is none {
-          entries + [Entry { total_before: before.total(direction), reading: none, alarm: none }]
+          entries + [entry_for(before, none, none, direction, false)]
         } else {
           if_real
         }
@@ -117,6 +123,27 @@ pub fn history(settings: Settings, steps: [Step], direction: Direction) -> Histo
   proof estimates_are_near(entries, settings, direction)
   detector.relearn()
   History { readings, alarms, uncounted: listed + detector.set_aside, entries: proof_only(entries) }
+}
+
+// The entry for the detector's next position.
+spec fn entry_for(
+  detector: Detector,
+  reading: F64?,
+  alarm: Alarm?,
+  direction: Direction,
+  with_held: Bool,
+) -> Entry {
+  Entry {
+    total_before: detector.run_total(direction, with_held),
+    reading,
+    alarm,
+    since: held_since(detector, with_held),
+    limit: detector.baseline()?.limit else 0.0,
+  }
+}
+
+spec fn held_since(detector: Detector, with_held: Bool) -> Int {
+  if with_held and detector.held().first() is some(first) { first } else { detector.position }
 }
 
 // The entries have the real alarms, and the real readings but for those at the uncounted positions.
@@ -152,6 +179,20 @@ pub spec fn follows_last_zero(entries: [Entry], start: Int, last: Int) -> Bool {
     and every i in start + 1..=last { entries[i].total_before > 0.0 }
 }
 
+// The readings that an alarm's estimate has to come from. That's the one that raised it, with any
+// that it released, if they cross the limit by themselves. Otherwise it's all since its start.
+pub spec fn measured(entries: [Entry], position: Int, alarm: Alarm, settings: Settings) -> [F64?] {
+  require 0 <= alarm.start <= position < entries.size, 0 <= entries[position].since <= position
+
+  latest = readings_of(entries)[entries[position].since..=position]
+  total = evidence(latest, alarm.old_level, settings.smallest_shift / 2.0, alarm.direction)
+  if settings.crosses(total, entries[position].limit) {
+    latest
+  } else {
+    readings_of(entries)[alarm.start..=position]
+  }
+}
+
 pub spec fn estimates_are_means(
   entries: [Entry],
   settings: Settings,
@@ -160,12 +201,8 @@ pub spec fn estimates_are_means(
   every position, entry in entries {
     if entry.alarm is some(alarm) and alarm.direction == direction {
       0 <= alarm.start <= position
-        and identical(alarm.new_level(), mean_of(readings_of(entries)[alarm.start..=position]))
-        and is_mean_deviation(
-          alarm,
-          readings_of(entries)[alarm.start..=position],
-          settings.smallest_shift / 2.0,
-        )
+        and 0 <= entry.since <= position
+        and is_mean(alarm, measured(entries, position, alarm, settings), settings)
     }
   }
 }
@@ -178,9 +215,17 @@ pub spec fn estimates_are_accurate(
   every position, entry in entries {
     if entry.alarm is some(alarm) and alarm.direction == direction {
       0 <= alarm.start <= position
-        and is_near_mean(alarm, readings_of(entries)[alarm.start..=position], settings)
+        and 0 <= entry.since <= position
+        and is_near_mean(alarm, measured(entries, position, alarm, settings), settings)
     }
   }
+}
+
+pub spec fn is_mean(alarm: Alarm, readings: [F64?], settings: Settings) -> Bool {
+  readings.size <= Int.max_value()
+    and reading_count(readings) > 0
+    and identical(alarm.new_level(), mean_of(readings))
+    and is_mean_deviation(alarm, readings, settings.smallest_shift / 2.0)
 }
 
 pub spec fn is_near_mean(alarm: Alarm, run: [F64?], settings: Settings) -> Bool {
@@ -386,6 +431,23 @@ pub fn lasting_jump(edit detector: Detector, readings: [F64?], side: Direction) 
   }
 
   set_aside
+}
+
+// Gives a detector a reading that lengthens no burst, whatever it has seen before.
+pub fn sudden_jump(edit detector: Detector, value: F64) -> Alarm? {
+  spec before = old detector
+  proved require takes_a_position(:add(value)), not before.lengthens_burst(value)
+
+  // Nothing that came earlier waters down a reading that's enough by itself.
+  claim succeeds
+  claim if succeeds and result is some(alarm) {
+    before.baseline() is some(baseline)
+      and if before.settings.crosses(before.evidence_of(value, alarm.direction), baseline.limit) {
+        alarm.new_level() == value
+      }
+  }
+
+  detector.add(value)
 }
 
 // The other claims are about calls that return, so a reading that made the detector panic would

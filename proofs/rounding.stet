@@ -11,13 +11,9 @@ proof fn mean_is_near_plain_mean(readings: [F64?]) {
 }
 
 proof fn alarm_is_near_plain_mean(alarm: Alarm, run: [F64?], settings: Settings) {
-  require settings.are_good(), run.size > 0 and run[0] is not none
-  require is_mean_deviation(alarm, run, settings.smallest_shift / 2.0)
-  require identical(alarm.new_level(), mean_of(run))
+  require settings.are_good(), is_mean(alarm, run, settings)
 
   claim is_near_mean(alarm, run, settings)
-
-  prove reading_count(run) > 0
 
   if are_modest(run) { mean_is_near_plain_mean(run) }
   if are_modest(run) and alarm.old_level.abs() <= 1e6 and settings.smallest_shift <= 1e6 {
@@ -138,11 +134,11 @@ proof fn estimates_are_near(entries: [Entry], settings: Settings, direction: Dir
 
   prove every position, entry in entries {
     if entry.alarm is some(alarm) and alarm.direction == direction {
-      is_near_mean(alarm, readings_of(entries)[alarm.start..=position], settings)
+      is_near_mean(alarm, measured(entries, position, alarm, settings), settings)
     }
   } by {
     if entry.alarm is some(alarm) and alarm.direction == direction {
-      alarm_is_near_plain_mean(alarm, readings_of(entries)[alarm.start..=position], settings)
+      alarm_is_near_plain_mean(alarm, measured(entries, position, alarm, settings), settings)
     }
   }
 }

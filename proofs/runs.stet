@@ -40,6 +40,78 @@ spec fn is_run(
     )
 }
 
+// The entries account for what the readings that are held on this side come to by themselves.
+spec fn explains_held(entries: [Entry], detector: Detector, direction: Direction) -> Bool {
+  if detector.held_side() == direction {
+    since = held_since(detector, true)
+    0 <= since <= entries.size
+      and is_stretch(readings_of(entries)[since..], detector.alone(true), detector, direction)
+  }
+}
+
+spec fn is_stretch(
+  readings: [F64?],
+  stretch: Stretch,
+  detector: Detector,
+  direction: Direction,
+) -> Bool {
+  detector.baseline() is some(baseline)
+    and stretch.readings.count == reading_count(readings)
+    and identical(stretch.readings.first, first_of(readings))
+    and identical(stretch.readings.offsets, offsets(readings))
+    and identical(
+      stretch.total,
+      evidence(readings, baseline.level, detector.settings.smallest_shift / 2.0, direction),
+    )
+}
+
+// These entries end with a reading, and from the first that it's held with they're its stretch.
+spec fn ends_with_stretch(
+  entries: [Entry],
+  before: Detector,
+  value: F64,
+  direction: Direction,
+  with_held: Bool,
+) -> Bool {
+  since = held_since(before, with_held)
+  if not (0 <= since < entries.size) { return false }
+
+  baseline = before.baseline() else return false
+  latest = readings_of(entries)[since..]
+  earlier = before.alone(with_held).readings
+  reading_count(latest) == earlier.count + 1
+    and identical(first_of(latest), earlier.first_with(value))
+    and identical(offsets(latest), earlier.offsets_with(value))
+    and identical(
+      evidence(latest, baseline.level, before.settings.smallest_shift / 2.0, direction),
+      before.total_alone_with(value, direction, with_held),
+    )
+}
+
+proof fn lengthening_a_stretch(
+  entries: [Entry],
+  before: Detector,
+  value: F64,
+  alarm: Alarm?,
+  direction: Direction,
+  with_held: Bool,
+) {
+  require entries.size == before.position
+  require if with_held { explains_held(entries, before, direction) }
+
+  spec entry = entry_for(before, value, alarm, direction, with_held)
+  claim if before.baseline() is not none and (not with_held or before.held_side() == direction) {
+    ends_with_stretch(entries + [entry], before, value, direction, with_held)
+  }
+
+  if before.baseline() is not none and (not with_held or before.held_side() == direction) {
+    since = held_since(before, with_held)
+    earlier = readings_of(entries)[since..]
+    prove identical(readings_of(entries + [entry])[since..], earlier + [some(value)])
+    prove is_stretch(earlier, before.alone(with_held), before, direction)
+  }
+}
+
 proof fn skipping_a_position(
   entries: [Entry],
   before: Detector,
@@ -51,12 +123,7 @@ proof fn skipping_a_position(
   require identical(after.settings, before.settings), identical(after.baseline(), before.baseline())
   require identical(after.side(direction, with_held), before.side(direction, with_held))
 
-  spec entry = Entry {
-    total_before: before.run_total(direction, with_held),
-    reading: none,
-    alarm: none,
-  }
-
+  spec entry = entry_for(before, none, none, direction, with_held)
   claim explains(entries + [entry], after, direction, with_held)
 
   earlier_alarms_stay(entries, entry, before.settings, direction)
@@ -74,7 +141,7 @@ proof fn counting_a_reading(
 ) {
   spec run = before.side(direction, with_held).run
   spec total = before.total_with(value, direction, with_held)
-  spec size = before.settings.smallest_shift / 2.0 + total / F64(run.count + 1)
+  spec entry = entry_for(before, value, alarm, direction, with_held)
 
   require explains(entries, before, direction, with_held),
     entries.size == before.position < Int.max_value()
@@ -93,14 +160,10 @@ proof fn counting_a_reading(
       and identical(raised.old_level, baseline.level)
       and raised.start == before.run_start(direction, with_held)
       and raised.position == before.position
-      and identical(raised.shift, if direction == :up { size } else { -size })
-      and identical(
-        raised.mean,
-        run.first_with(value) + run.offsets_with(value) / F64(run.count + 1),
-      )
+      and before.estimates(raised, value, with_held)
+      and ends_with_stretch(entries + [entry], before, value, direction, with_held)
   }
 
-  spec entry = Entry { total_before: before.run_total(direction, with_held), reading: value, alarm }
   claim explains(entries + [entry], after, direction, is_held)
 
   earlier_alarms_stay(entries, entry, before.settings, direction)
@@ -136,8 +199,8 @@ proof fn earlier_alarms_stay(
     if entries[position].alarm is some(alarm) and alarm.direction == direction {
       follows_last_zero(entries + [entry], alarm.start, position)
         and identical(
-          readings_of(entries + [entry])[alarm.start..=position],
-          readings_of(entries)[alarm.start..=position],
+          measured(entries + [entry], position, alarm, settings),
+          measured(entries, position, alarm, settings),
         )
     }
   }

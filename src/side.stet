@@ -28,12 +28,3 @@ pub fn Side.add(edit self, value: F64, evidence: F64, position: Int, margin: F64
     self = Side.new()
   }
 }
-
-// The total hasn't been raised back to zero during the run, so it's the sum of the run's evidence.
-pub fn Side.mean_evidence(self) -> F64 {
-  require @run.count > 0
-
-  claim result >= 0.0
-
-  @total / F64(@run.count)
-}

@@ -3,6 +3,10 @@ part of cusum
 
 // The side of `from` that a reading is far on, if it's far. Without the setting, none is.
 fn Settings.far_side(self, value: F64, from: F64) -> Direction? {
+  claim if @are_good() and result is some(side) {
+    if side == :up { value > from } else { value < from }
+  }
+
   wild = try @wild
   reach = wild.distance + margin_for(@smallest_shift)
   if value - from > reach { :up } else if from - value > reach { :down } else { none }
@@ -58,6 +62,21 @@ type Burst {
   held: List<Int>,
   // The evidence as it will be if they turn out to count.
   if_real: Watch,
+  // What they'd give a total of zero.
+  alone: Stretch,
+}
+
+fn Burst.has_room(self) -> Bool {
+  @if_real.has_room() and @alone.readings.count < Int.max_value()
+}
+
+fn Burst.add(edit self, reading: Reading, smallest_shift: F64) {
+  require @has_room()
+  proved require smallest_shift >= min_shift
+
+  @held.push(reading.position)
+  @if_real.count(reading.value, reading.position, smallest_shift)
+  @alone.add(reading.value, @if_real.evidence(reading.value, @direction, smallest_shift))
 }
 
 // What's true of a burst that's being held against this watch, before that position.
@@ -65,6 +84,7 @@ spec fn Burst.fits(self, watch: Watch, settings: Settings, position: Int) -> Boo
   other_side = if @direction == :up { @if_real.down } else { @if_real.up }
   settings.wild is some(wild)
     and 1 <= @held.size <= wild.longest_burst
+    and @alone.readings.count == @held.size
     and watch.jump != @direction
     and identical(@if_real.baseline, watch.baseline)
     and @if_real.up.run.count <= position
@@ -77,9 +97,13 @@ fn end(edit burst: Burst?) -> List<Int> {
   if burst.take() is some(ended) { ended.held } else { [] }
 }
 
-// Decides what becomes of a reading after the warm-up, and of any that are held. Returns true if
-// it's held too. Otherwise it's to be counted, and any held readings that count are in the watch.
-// `side` is the side of the baseline that the reading is far on, if any.
+type Fate =
+  | held
+  // It's to be counted. These are any held readings that count with it, which are now in the watch.
+  | counts_with(Stretch)
+
+// Decides what becomes of a reading after the warm-up, and of any that are held. `side` is the side
+// of the baseline that the reading is far on, if any.
 fn hold(
   edit burst: Burst?,
   edit watch: Watch,
@@ -87,34 +111,34 @@ fn hold(
   reading: Reading,
   side: Direction?,
   settings: Settings,
-) -> Bool {
+) -> Fate {
   require watch.has_room()
-  require if burst is some(earlier) { earlier.if_real.has_room() }
+  require if burst is some(earlier) { earlier.has_room() }
   proved require settings.are_good()
 
-  wild = settings.wild else return false
+  var released = Stretch.new()
+  wild = settings.wild else return :counts_with(released)
   if burst is some(earlier) and side != earlier.direction { set_aside = end(edit burst) }
 
   // Holding a reading leaves the watch alone, even its jump, so that one that's set aside has no
   // more effect than a missing one.
   if side is some(direction) and side != watch.jump {
     edit longer = burst else {
-      var first = Burst { direction, held: [reading.position], if_real: watch }
-      first.if_real.count(reading.value, reading.position, settings.smallest_shift)
+      var first = Burst { direction, held: [], if_real: watch, alone: Stretch.new() }
+      first.add(reading, settings.smallest_shift)
       burst = first
-      return true
+      return :held
     }
 
     if longer.held.size < wild.longest_burst {
-      longer.held.push(reading.position)
-      longer.if_real.count(reading.value, reading.position, settings.smallest_shift)
-      return true
+      longer.add(reading, settings.smallest_shift)
+      return :held
     }
 
-    watch = longer.if_real
+    (watch, released) = (longer.if_real, longer.alone)
     burst = none
   }
 
   watch.jump = side
-  false
+  :counts_with(released)
 }

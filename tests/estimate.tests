@@ -40,3 +40,29 @@ test "a sudden fall that's held at first has its burst's mean" {
   expect found_in([498.0, 249.0, 251.0, none, 248.0, 252.0], screened)
     == Findings { alarms: [moved(4, 9, to: 250.0)], set_aside: [] }
 }
+
+test "a reading has to cross the limit by a millionth of the smallest shift to be the new level" {
+  (excess, is_enough) = each((1.9e-6, false), (2.1e-6, true))
+  sign = each(1.0, -1.0)
+  (first, last) = (500.0 + sign * 2.0, 500.0 + sign * (6.0 + excess))
+  [alarm] = found_in([first, last], jars).alarms else panic("one alarm")
+  expect alarm.new_level().is_near(if is_enough { last } else { (first + last) / 2.0 }, 1e-9)
+}
+
+test "a burst that's set aside is no part of the new level" {
+  expect found_in([502.0, 530.0, 530.0, 510.0], screened)
+    == Findings { alarms: [moved(4, 7, to: 510.0)], set_aside: [5, 6] }
+  expect found_in([502.0, 0.0, 530.0, 532.0, 534.0, 536.0], screened)
+    == Findings { alarms: [moved(4, 9, to: 533.0)], set_aside: [5] }
+}
+
+test "a later reading of a real jump is tried by itself, and not with its burst" {
+  settings = Settings { ..screened, limit: :fixed(120.0) }
+  burst: List<F64?> = [506.0, 525.0, 525.0, 525.0, 525.0]
+  expect found_in(burst + [some(700.0)], settings).alarms == [moved(4, 9, to: 700.0)]
+  expect found_in(burst + [some(544.0)], settings).alarms == [moved(4, 9, to: 525.0)]
+}
+
+test "a smaller jump can still be understated, as README.md warns" {
+  expect found_in([501.5, 501.5, 501.5, 505.5], jars).alarms == [moved(4, 7, to: 502.5)]
+}

@@ -185,7 +185,7 @@ test "a large jump's new level is among its own readings, whatever noise came be
   expect jump.any(value => value >= alarms[0].new_level())
 }
 
-test "every new level is the mean of the readings since its start, at any scale" {
+test "a gradual shift's new level is the mean of the readings since its start, at any scale" {
   var rng = random.new(3)
   scale = each(1e-90, 0.001, 1.0, -1e6, 1e90)
 

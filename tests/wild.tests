@@ -137,9 +137,11 @@ test "a short burst inside a run is set aside, and changes no total" {
 }
 
 test "a longer burst is a real jump, and all of it counts" {
-  var detector = warmed_up()
+  // Only with the first reading does the burst cross the higher limit.
+  (limit, to) = each((5.0, 530.0), (87.0, 523.0))
+  var detector = warmed_up(Settings { ..jars, limit: :fixed(limit) })
   expect feed(edit detector, [502.0, 530.0, none, 530.0, 530.0])
-    == Trace { alarms: [rise(5, 9, to: 523.0)] }
+    == Trace { alarms: [rise(5, 9, to)] }
 }
 
 test "a far reading on the other side begins a new burst, and one at the distance isn't far" {
