@@ -82,7 +82,8 @@ This prints `from 250 to 253 since reading 4`.
 - **Larger changes every few readings can hide a shift, and even a jump,** since each one drops the evidence.
 - **A level ends a warm-up that an alarm began.** Its readings are forgotten, and not listed. The baseline has exactly your level, however near the old one, with the noise and the limit from before the alarm. So a program that gives its target before every reading never relearns, and its alarm repeats while the shift lasts.
 - **A level is refused during the first warm-up, or one that `relearn()` began.**
-- **To accept a shift,** use `after_alarm: :keep_baseline`, and call `detector.set_level(alarm.new_level())`.
+
+**To accept a shift, start a warm-up.** The default `after_alarm: :relearn` does that for you, and with `:keep_baseline` you call `relearn()`. Don't give `alarm.new_level()` as the level. It's a rough estimate from a few readings, so its error is often reported as another shift. With a noise and a smallest shift of 2 g, and a warm-up of 400, one rise of 6 g then gave several alarms in over half of the trials, against about 2% with a warm-up.
 
 ## How it works
 The warm-up's mean becomes the baseline's level, which is then frozen unless you give a new one. Each later reading's deviation is added to an upward total and subtracted from a downward one. Both forgive half the smallest shift on each reading, and neither goes below zero. When one goes above the limit, you get an `Alarm`:
@@ -93,7 +94,7 @@ The warm-up's mean becomes the baseline's level, which is then frozen unless you
 | `start` | The position of the first counted reading after that side's total was last zero |
 | `position` | The position of the reading that raised the alarm |
 | `old_level` | The baseline's level |
-| `new_level()`, or `mean` | An estimate of the new level, as below |
+| `new_level()`, or `mean` | A rough estimate of the new level, as below |
 | `shift` | The new level less the old |
 
 If the reading that raised the alarm would have crossed the limit by itself, from a total of zero, the new level is that reading. If it has just made its burst a real jump, the whole burst is tried in that way instead, and gives its mean. Otherwise the new level is the mean of the counted readings from `start` to `position`.
@@ -192,7 +193,7 @@ test/importer.sh adds the package to a new program that mustn't panic, and relea
 - That a burst's total by itself, which is proved to be the plain sum of its evidence, is what a total that began at zero would be.
 - That the margin is enough for decimal readings, of up to seven digits, to raise the alarms and set aside the readings that exact arithmetic would.
 - That no total, level, noise, limit or shift overflows or becomes NaN. The prover can't follow the rounding of numbers as large as 1e100.
-- The rate of false alarms, how soon and how well a shift is found, and the advice on warm-ups and the distance.
+- The rate of false alarms, how soon and how well a shift is found, and the advice on warm-ups, the distance and accepting a shift.
 - How long a large warm-up or burst takes.
 - The default settings, and the failures' messages.
 

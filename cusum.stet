@@ -167,6 +167,8 @@ pub data Alarm {
 // The estimated new level. It's the reading that raised the alarm, or the mean of the burst that it
 // made a real jump, if that would have crossed the limit by itself. Otherwise it's the mean of the
 // counted readings from start to position.
+//
+// It's too rough to give to set_level. To accept a shift, start a warm-up.
 pub fn Alarm.new_level(self) -> F64 {
   claim identical(result, @mean)
 

@@ -55,7 +55,7 @@ test "a filler that was set wrong is caught, and the next warm-up learns its own
   expect baseline_of(detector).level == 253.0
 }
 
-test "a shift that's accepted isn't reported again, and the next is measured from it" {
+test "a shift whose exact level is given isn't reported again, and the next is measured from it" {
   var detector = warmed_up(kept)
   alarms = feed(edit detector, [503.0, 503.0, 503.0]).alarms
   expect alarms == [moved(4, 6, from: 500.0, to: 503.0)]

@@ -165,6 +165,38 @@ test "a shift the size of the noise is found, dated and measured" {
   expect 1.0 <= sizes.sorted()[100] <= 1.2
 }
 
+type Response = start_warm_up | give_estimate
+
+// In how many of 200 trials one rise of 6 g raises several alarms, against a kept baseline.
+fn trials_with_several_alarms(response: Response) -> Int {
+  var rng = random.new(12), several = 0
+  settings = Settings { smallest_shift: noise, warm_up: 400, after_alarm: :keep_baseline }
+  for _ in 0..200 {
+    var detector = Detector.new(settings), alarms = 0
+    for value in noisy(edit rng, normal_level, 450) + noisy(edit rng, normal_level + 6.0, 1000) {
+      alarm = detector.add(value) else continue
+      alarms += 1
+      match response {
+        :start_warm_up => detector.relearn()
+        :give_estimate => detector.set_level(alarm.new_level())
+      }
+    }
+
+    expect alarms >= 1
+    if alarms > 1 { several += 1 }
+  }
+
+  several
+}
+
+test "a shift that's accepted by a warm-up, as README.md advises, is seldom reported again" {
+  expect trials_with_several_alarms(:start_warm_up) <= 8
+}
+
+test "an alarm's estimate is too rough to give as the level, as README.md warns" {
+  expect trials_with_several_alarms(:give_estimate) > 100
+}
+
 type JumpSize = Int where 40 <= it <= 500
 
 test "a large jump's new level is among its own readings, whatever noise came before" (
