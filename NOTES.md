@@ -26,7 +26,7 @@ None.
 20. If I never give a level, that call makes no difference to any answer, and nothing is slower for it.
 
 ## Other rules
-- The limit that's worked out is noise² ÷ smallest_shift × ln(2 × count), where noise is the warm-up's sample standard deviation. It's never less than smallest_shift, so a warm-up with no noise doesn't make the detector hair-trigger.
+- The limit that's worked out is noise² ÷ smallest_shift × ln(2 × count), where noise is the warm-up's sample standard deviation. It's never less than smallest_shift. So after a warm-up with no noise, one reading raises an alarm by itself if it's off by more than 1.5 × smallest_shift, which can be a single step of a coarse scale.
 - A total that's just at the limit hasn't crossed it.
 - The margin for rounding (README.md) is enough while level ÷ smallest_shift × the run's length is under about a billion. Past that, decimals that cancel on paper can leave a total above zero, and then the run goes on.
 - A noise below about 1e-154 loses digits, and can be given as 0, since its square is too small for an F64. That changes no limit.

@@ -133,6 +133,7 @@ With the defaults, a shift as large as the noise's standard deviation is typical
 - **Give a small shift a long warm-up,** of about 100 × (noise ÷ smallest_shift)² steady readings, and at least 100. With fewer, the error in the baseline can look like a shift.
 - **With `:keep_baseline`, make it four times as long,** since a false alarm doesn't replace an unlucky baseline. With the default warm-up, and a smallest shift of a quarter of the noise, there are about five times as many false alarms as were asked for.
 - **Keep wild readings out of a warm-up.** They're learned as noise, and raise the limit until the next warm-up. With the defaults, one that's off by 20 times the noise makes a shift take ten times as long to find, and one that's off by 100 times can hide it for good. A short burst does the same, since its first reading raises an alarm and the rest fall in the new warm-up. So use the `wild` setting, or look at `baseline()` after each warm-up, and call `relearn()` if its noise is too high.
+- **Make the smallest shift at least two steps of your scale,** as in 2 g for one that shows whole grams. A coarse scale can hide the noise from a warm-up, and then one step looks like a shift. With whole grams, a noise of 0.2 g and a smallest shift of 0.5, there are about 25 times as many false alarms as were asked for.
 - **The rate of false alarms assumes independent, normal noise.** Skewed readings, such as raw response times, or ones with a daily cycle, raise more. One wild reading can cross the limit by itself. Feed in logarithms or the medians of batches, or fix a higher limit.
 - **A small shift's size tends to be overestimated,** typically by a tenth or a fifth, since a run that happens to be high crosses first. The next baseline is a better measure.
 - **A jump that's too small to cross the limit by itself can be understated,** since its mean can take in ordinary readings from before it.
@@ -193,7 +194,7 @@ test/importer.sh adds the package to a new program that mustn't panic, and relea
 - That a burst's total by itself, which is proved to be the plain sum of its evidence, is what a total that began at zero would be.
 - That the margin is enough for decimal readings, of up to seven digits, to raise the alarms and set aside the readings that exact arithmetic would.
 - That no total, level, noise, limit or shift overflows or becomes NaN. The prover can't follow the rounding of numbers as large as 1e100.
-- The rate of false alarms, how soon and how well a shift is found, and the advice on warm-ups, the distance and accepting a shift.
+- The rate of false alarms, how soon and how well a shift is found, and the advice on warm-ups, the distance, a coarse scale and accepting a shift.
 - How long a large warm-up or burst takes.
 - The default settings, and the failures' messages.
 

@@ -47,6 +47,12 @@ test "after a warm-up with little or no noise, the limit is the smallest shift" 
   expect limit_after([0.1, 0.2, 0.3], 2.0, :false_alarm_every(10_000)) == 2.0
 }
 
+test "after a warm-up with no noise, one reading is an alarm beyond 1.5 times the smallest shift" {
+  (value, alarms) = each((503.0, 0), (503.1, 1))
+  expect find_shifts([500.0, 500.0, value], Settings { smallest_shift: 2.0, warm_up: 2 }).size
+    == alarms
+}
+
 test "a fixed limit is used as it's given" {
   limit = each(5e-324, 0.5, 1e100)
   expect limit_after([8.0, 10.0, 12.0], 2.0, :fixed(limit)) == limit

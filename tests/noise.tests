@@ -78,6 +78,24 @@ test "other rates of false alarms are kept to, and the limit isn't so high that 
   expect allowed / 50 <= find_shifts(readings, settings).size <= allowed
 }
 
+// How many alarms 300,000 steady jars raise on a scale that shows whole grams. The default settings
+// ask for at most 30.
+fn alarms_in_whole_grams(level: F64, spread: F64, smallest_shift: F64) -> Int {
+  var rng = random.new(13)
+  readings = List.filled_by(300_000, _ => (level + spread * rng.normal()).round())
+  find_shifts(readings, Settings { smallest_shift }).size
+}
+
+test "a smallest shift of two steps of the scale keeps to the false alarms, as README.md advises" {
+  (level, spread) = (each(500.0, 500.25, 500.5), each(0.1, 0.2, 0.3, 0.5, 1.0))
+  expect alarms_in_whole_grams(level, spread, smallest_shift: 2.0) <= 30
+}
+
+test "a smallest shift of one step or less can raise too many, as README.md warns" {
+  expect alarms_in_whole_grams(500.0, 0.2, smallest_shift: 0.5) > 600
+  expect alarms_in_whole_grams(500.0, 0.3, smallest_shift: 1.0) > 30
+}
+
 // The rate depends on the luck of the one warm-up, so this takes the average of many detectors.
 test "a kept baseline keeps to the rate of false alarms with the warm-up that README.md advises" {
   set_time_limit(120s)
