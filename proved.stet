@@ -62,7 +62,6 @@ pub fn history(settings: Settings, steps: [Step], direction: Direction) -> Histo
   spec var entries: [Entry] = []
   spec var if_real: [Entry] = []
   for at, step in steps {
-    invariant identical(detector.settings, settings)
     invariant entries.size
       == if_real.size
       == detector.position

@@ -108,7 +108,6 @@ proof fn lengthening_a_stretch(
     since = held_since(before, with_held)
     earlier = readings_of(entries)[since..]
     prove identical(readings_of(entries + [entry])[since..], earlier + [some(value)])
-    prove is_stretch(earlier, before.alone(with_held), before, direction)
   }
 }
 
