@@ -21,7 +21,7 @@ None.
 15. I can add the package to a new program as README.md shows, and nothing is reported as not proved.
 16. My program can begin with `must not panic`, call any search, and be released.
 17. My own claim that a search never panics is proved without assuming anything of the package, and the package's claims have no caveat.
-18. A level that's within a tenth of the smallest shift of the baseline's is accepted, and changes no later alarm. Any other level that's accepted is taken exactly, with the last baseline's noise and limit, and drops the evidence so far.
+18. A level that's within a tenth of the smallest shift of the baseline's is accepted, and changes no later alarm. Any other level that's accepted, which includes any that ends a warm-up, is taken exactly, with the last baseline's noise and limit, and drops the evidence so far.
 19. A usable level is refused only during the first warm-up, or one that I asked for. A level that's refused changes nothing.
 20. If I never give a level, that call makes no difference to any answer, and nothing is slower for it.
 

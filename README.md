@@ -78,7 +78,7 @@ This prints `from 250 to 253 since reading 4`.
 
 - **The noise and the limit stay as they were.** If the noise has changed too, call `relearn()` instead. The next warm-up learns its own level, as usual.
 - **The evidence starts again,** since it was against the old level. Both totals are zero, a real jump is over, and any readings that are held are set aside and listed in `set_aside`.
-- **A level within a tenth of `smallest_shift` of the baseline's isn't a new one,** give or take the margin for rounding. It's accepted, but the baseline keeps its own level, and the totals, the held readings and a jump all carry on. So you can give your target before every reading, even if it creeps: the baseline catches up each time that it's more than a tenth behind.
+- **A level within a tenth of `smallest_shift` of the baseline's isn't a new one,** give or take the margin for rounding. It's accepted, but the baseline keeps its own level, and the totals, the held readings and a jump all carry on. So you can give your target before every reading, even if it creeps: the baseline catches up, and the evidence starts again, only when it's more than a tenth behind.
 - **Larger changes every few readings can hide a shift, and even a jump,** since each one drops the evidence.
 - **A level ends a warm-up that an alarm began.** Its readings are forgotten, and not listed. The baseline has exactly your level, however near the old one, with the noise and the limit from before the alarm. So a program that gives its target before every reading never relearns, and its alarm repeats while the shift lasts.
 - **A level is refused during the first warm-up, or one that `relearn()` began.**
