@@ -193,6 +193,10 @@ fn Watch.has_room(self) -> Bool {
   @up.run.count < Int.max_value() and @down.run.count < Int.max_value()
 }
 
+fn Watch.side(self, direction: Direction) -> Side {
+  if direction == :up { @up } else { @down }
+}
+
 // What a reading adds to one side's total.
 fn Watch.evidence(self, value: F64, direction: Direction, smallest_shift: F64) -> F64 {
   deviation = value - @baseline.level
@@ -235,41 +239,32 @@ fn Watch.is_over_limit(self, total: F64, smallest_shift: F64) -> Bool {
   total > @baseline.limit + margin_for(smallest_shift)
 }
 
-// The alarm for a reading that has just taken that side's total over the limit. `released` is the
-// readings that were held, if this one has just made them a real jump.
-fn Watch.alarm(
+// The shift and the new level, for a reading that has just taken that side's total over the limit.
+// `released` is the readings that were held, if this one has just made them a real jump.
+fn Watch.estimate(
   self,
   direction: Direction,
-  reading: Reading,
+  value: F64,
   released: Stretch,
   smallest_shift: F64,
-) -> Alarm {
-  require released.readings.count < Int.max_value()
-  require (if direction == :up { @up } else { @down }).run.count > 0
+) -> (F64, F64) {
+  require released.readings.count < Int.max_value(), @side(direction).run.count > 0
   proved require smallest_shift >= min_shift, not (@baseline.limit < 0.0)
 
-  claim if direction == :up { result.shift > 0.0 } else { result.shift < 0.0 }
+  claim if direction == :up { result.0 > 0.0 } else { result.0 < 0.0 }
 
   // A run can begin with ordinary readings, which would water down a sudden jump.
   var latest = released
-  latest.add(reading.value, @evidence(reading.value, direction, smallest_shift))
-  side = if direction == :up { @up } else { @down }
+  latest.add(value, @evidence(value, direction, smallest_shift))
   (total, readings) = if @is_over_limit(latest.total, smallest_shift) {
     (latest.total, latest.readings)
   } else {
-    (side.total, side.run)
+    (@side(direction).total, @side(direction).run)
   }
 
   proof halving_keeps_order(min_shift, smallest_shift)
   size = allowance_for(smallest_shift) + mean_evidence(total, readings.count)
-  Alarm {
-    direction,
-    start: side.start,
-    position: reading.position,
-    old_level: @baseline.level,
-    shift: if direction == :up { size } else { -size },
-    mean: readings.level(),
-  }
+  (if direction == :up { size } else { -size }, readings.level())
 }
 
 // A total that hasn't been raised back to zero is the sum of its readings' evidence.
@@ -505,14 +500,14 @@ pub inline fn Detector.add(edit self, reading: F64?) -> Alarm? fails BadReading 
         or not @settings.crosses(watch.down.total, watch.baseline.limit)
 
       direction = try watch.add(value, position, @settings.smallest_shift)
-      alarm =
-        watch.alarm(direction, Reading { position, value }, released, @settings.smallest_shift)
+      (shift, mean) = watch.estimate(direction, value, released, @settings.smallest_shift)
+      (start, old_level) = (watch.side(direction).start, watch.baseline.level)
       match @settings.after_alarm {
         :relearn => @phase = Phase.new(watch.baseline)
         :keep_baseline => watch = Watch.new(watch.baseline, watch.jump)
       }
 
-      alarm
+      Alarm { direction, start, position, old_level, shift, mean }
     }
   }
 }
@@ -686,8 +681,9 @@ fn findings_in<T>(items: [T], settings: Settings, reading_of: fn(T) -> F64?) -> 
 }
 
 // This is just add, which is too long for the prover to check for panics from inside a loop. Keep
-// its `require` a plain one: with `proved require`, a program that mustn't panic can't search.
-inline fn Detector.add_safely(edit self, reading: F64?) -> Alarm? fails BadReading {
+// its `require` a plain one: with `proved require`, a program that mustn't panic can't search. And
+// don't make it `inline`, or the prover goes through add in each loop after all.
+fn Detector.add_safely(edit self, reading: F64?) -> Alarm? fails BadReading {
   require @position < Int.max_value()
 
   claim never panics

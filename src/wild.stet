@@ -3,7 +3,7 @@ part of cusum
 
 // The side of `from` that a reading is far on, if it's far. Without the setting, none is.
 fn Settings.far_side(self, value: F64, from: F64) -> Direction? {
-  // Without this, the proof that a search never panics takes too long.
+  // Without this, an importer takes twice as long to prove that its search never panics.
   claim if @are_good() and result is some(side) {
     if side == :up { value > from } else { value < from }
   }
