@@ -1,3 +1,5 @@
+import ./tests/helpers { baseline_of, feed, kept, moved, warmed_up }
+
 test "the warm-up learns the mean and the noise of the readings that aren't missing" {
   var detector = Detector.new(Settings { smallest_shift: 1.0, warm_up: 3 })
   _ = detector.add(8.0)
@@ -21,7 +23,7 @@ test "the later readings of a warm-up aren't lost on a large level" {
   var detector = Detector.new(Settings { smallest_shift: 1.0, warm_up: 2 * half })
   for value in List.filled(half, level) + List.filled(half, level + 2.0) { _ = detector.add(value) }
 
-  baseline = detector.baseline() else panic("the warm-up is over")
+  baseline = baseline_of(detector)
   expect baseline.level == level + 1.0
   expect baseline.noise.is_near((F64(2 * half) / F64(2 * half - 1)).sqrt(), 1e-12)
 }
@@ -29,7 +31,7 @@ test "the later readings of a warm-up aren't lost on a large level" {
 fn limit_after(warm_up: [F64], smallest_shift: F64, limit: Limit) -> F64 {
   var detector = Detector.new(Settings { smallest_shift, warm_up: warm_up.size, limit })
   for value in warm_up { _ = detector.add(value) }
-  detector.baseline()?.limit else panic("the warm-up is over")
+  baseline_of(detector).limit
 }
 
 test "the limit grows with the noise, and with the wait between false alarms" {
@@ -121,7 +123,7 @@ test "the very ends of the range are accepted, and the next numbers aren't" {
   var detector = Detector.new(Settings { smallest_shift: 1.0, warm_up: 2 })
   edge = each(1e100, -1e100)
   expect detector.add(F64.from_bits(edge.bits() + 1)) fails BadReading { position: 0 }
-  expect alarms_of(edit detector, [edge, edge]).is_empty()
+  expect feed(edit detector, [edge, edge]).alarms.is_empty()
   expect detector.baseline()?.level == edge
 }
 
@@ -132,50 +134,34 @@ test "a failure says what would be accepted" {
   expect "{BadReading { position: 7 }}" == "reading 7 must be a number from -1e+100 to 1e+100"
 }
 
-// Its baseline is 10, it forgives 1 of each deviation, and its limit is 4. Its next position is 2.
-fn watching_ten(after_alarm: AfterAlarm = :keep_baseline) -> Detector {
-  settings = Settings { smallest_shift: 2.0, warm_up: 2, limit: :fixed(4.0), after_alarm }
-  var detector = Detector.new(settings)
-  for value in [9.0, 11.0] { _ = detector.add(value) }
-  detector
-}
-
-fn alarms_of(edit detector: Detector, readings: [F64?]) -> List<Alarm> {
-  var alarms = List<Alarm>()
-  for reading in readings {
-    if detector.add(reading) is some(alarm) { alarms.push(alarm) }
-  }
-
-  alarms
-}
+// A total forgives 1 of each deviation, and has to go above 4. The warm-up takes positions 0 and 1.
+const brief = Settings { smallest_shift: 2.0, warm_up: 2, limit: :fixed(4.0) }
 
 test "a rise is dated from the first reading after the total was last zero" {
-  var detector = watching_ten()
+  var detector = warmed_up(kept(brief), level: 10.0)
 
   // The upward total goes 2, 0, 2, 1, 3, 6.
-  alarms = alarms_of(edit detector, [13.0, 9.0, 13.0, 10.0, 13.0, 14.0])
-  expect alarms
-    == [Alarm { direction: :up, start: 4, position: 7, old_level: 10.0, shift: 2.5, mean: 12.5 }]
+  alarms = feed(edit detector, [13.0, 9.0, 13.0, 10.0, 13.0, 14.0]).alarms
+  expect alarms == [moved(4, 7, from: 10.0, to: 12.5)]
   expect alarms[0].new_level() == 12.5
   expect detector.total(:up) == 0.0
 }
 
 test "a fall is the mirror of a rise" {
-  var detector = watching_ten()
-  alarms = alarms_of(edit detector, [7.0, 11.0, 7.0, 10.0, 7.0, 6.0])
-  expect alarms
-    == [Alarm { direction: :down, start: 4, position: 7, old_level: 10.0, shift: -2.5, mean: 7.5 }]
+  var detector = warmed_up(kept(brief), level: 10.0)
+  alarms = feed(edit detector, [7.0, 11.0, 7.0, 10.0, 7.0, 6.0]).alarms
+  expect alarms == [moved(4, 7, from: 10.0, to: 7.5)]
   expect alarms[0].new_level() == 7.5
 }
 
 test "a total that only reaches the limit hasn't crossed it" {
-  var detector = watching_ten()
+  var detector = warmed_up(kept(brief), level: 10.0)
   expect detector.add(15.0) is none and detector.total(:up) == 4.0
   expect detector.add(5.0) is none and detector.total(:down) == 4.0
 }
 
 test "a deviation of half the smallest shift is forgiven forever" {
-  var detector = watching_ten()
+  var detector = warmed_up(kept(brief), level: 10.0)
   value = each(9.0, 11.0)
   for _ in 0..1000 { expect detector.add(value) is none }
   expect detector.total(:up) == 0.0 and detector.total(:down) == 0.0
@@ -197,28 +183,28 @@ test "only a millionth of the smallest shift is taken for rounding" {
   (direction, sign) = each((Direction.up, 1.0), (Direction.down, -1.0))
   (excess, is_evidence) = each((1.9e-6, false), (2.1e-6, true))
 
-  var near_zero = watching_ten(), near_limit = watching_ten()
+  var near_zero = warmed_up(kept(brief), level: 10.0)
+  var near_limit = warmed_up(kept(brief), level: 10.0)
   _ = near_zero.add(10.0 + sign * (1.0 + excess))
   expect (near_zero.total(direction) > 0.0) == is_evidence
   expect (near_limit.add(10.0 + sign * (5.0 + excess)) is not none) == is_evidence
 }
 
 test "a missing reading takes a position, but is no start and no part of the new level" {
-  var detector = watching_ten()
-  alarms = alarms_of(edit detector, [none, 13.0, none, none, 14.0])
-  expect alarms
-    == [Alarm { direction: :up, start: 3, position: 6, old_level: 10.0, shift: 3.5, mean: 13.5 }]
+  var detector = warmed_up(kept(brief), level: 10.0)
+  alarms = feed(edit detector, [none, 13.0, none, none, 14.0]).alarms
+  expect alarms == [moved(3, 6, from: 10.0, to: 13.5)]
 }
 
 test "no reading of the warm-up raises an alarm, or counts as evidence" {
   var detector = Detector.new(Settings { smallest_shift: 2.0, warm_up: 4, limit: :fixed(4.0) })
-  expect alarms_of(edit detector, [0.0, 0.0, -1000.0, 1000.0]).is_empty()
+  expect feed(edit detector, [0.0, 0.0, -1000.0, 1000.0]).alarms.is_empty()
   expect detector.total(:up) == 0.0 and detector.total(:down) == 0.0
 }
 
 test "a very slow drift can't hide" {
-  var detector = watching_ten()
-  alarms = alarms_of(edit detector, List.filled_by(1200, i => some(10.0 + F64(i) / 1024.0)))
+  var detector = warmed_up(kept(brief), level: 10.0)
+  alarms = feed(edit detector, List.filled_by(1200, i => some(10.0 + F64(i) / 1024.0))).alarms
   expect alarms[0].direction == :up and alarms[0].old_level == 10.0
 
   // The 1,026th reading is the first that's more than 1 too high, and 1 + 2 + … + 91 > 4 * 1024.
@@ -236,7 +222,7 @@ test "the new level of a long run is the mean of all its readings" {
 
   var alarms = List<Alarm>()
   for _ in 0..pairs {
-    alarms += alarms_of(edit detector, [-5000.0 + sign * 1.5, none, -5000.0 + sign * 2.5])
+    alarms += feed(edit detector, [-5000.0 + sign * 1.5, none, -5000.0 + sign * 2.5]).alarms
   }
 
   expect alarms == [
@@ -253,35 +239,32 @@ test "the new level of a long run is the mean of all its readings" {
 }
 
 test "after relearning, a shift is reported once, and the next is measured from its level" {
-  var detector = watching_ten(:relearn)
-  expect alarms_of(edit detector, [14.0, 14.0, 14.0, 14.0, 14.0, 14.0, 10.0, 10.0]) == [
-    Alarm { direction: :up, start: 2, position: 3, old_level: 10.0, shift: 4.0, mean: 14.0 },
-    Alarm { direction: :down, start: 8, position: 9, old_level: 14.0, shift: -4.0, mean: 10.0 },
-  ]
+  var detector = warmed_up(brief, level: 10.0)
+  expect feed(edit detector, [14.0, 14.0, 14.0, 14.0, 14.0, 14.0, 10.0, 10.0]).alarms
+    == [moved(2, 3, from: 10.0, to: 14.0), moved(8, 9, from: 14.0, to: 10.0)]
 }
 
 test "against a kept baseline, the alarm repeats until the shift is over" {
-  var detector = watching_ten(:keep_baseline)
-  expect alarms_of(edit detector, [14.0, 14.0, 14.0, 14.0, 10.0, 10.0, 10.0]) == [
-    Alarm { direction: :up, start: 2, position: 3, old_level: 10.0, shift: 4.0, mean: 14.0 },
-    Alarm { direction: :up, start: 4, position: 5, old_level: 10.0, shift: 4.0, mean: 14.0 },
-  ]
+  var detector = warmed_up(kept(brief), level: 10.0)
+  expect feed(edit detector, [14.0, 14.0, 14.0, 14.0, 10.0, 10.0, 10.0]).alarms
+    == [moved(2, 3, from: 10.0, to: 14.0), moved(4, 5, from: 10.0, to: 14.0)]
 }
 
 test "relearn forgets everything but the position" {
-  var detector = watching_ten()
+  var detector = warmed_up(kept(brief), level: 10.0)
   _ = detector.add(14.0)
   detector.relearn()
   expect detector.baseline() is none and detector.warm_up_left() == 2
   expect detector.total(:up) == 0.0 and detector.position == 3
 
-  expect alarms_of(edit detector, [50.0, 52.0]).is_empty()
+  expect feed(edit detector, [50.0, 52.0]).alarms.is_empty()
   expect detector.baseline()?.level == 51.0
 }
 
 test "the example in README.md finds the shift that it says" {
   var detector = Detector.new(Settings { smallest_shift: 2.0, warm_up: 4 })
-  alarms = alarms_of(edit detector, [499.0, 501.0, 500.0, 500.0, 500.5, 502.0, none, 503.0, 502.5])
+  alarms =
+    feed(edit detector, [499.0, 501.0, 500.0, 500.0, 500.5, 502.0, none, 503.0, 502.5]).alarms
   expect alarms.map(alarm => "{alarm.direction} to {alarm.new_level()} since reading {alarm.start}")
     == ["up to 502.5 since reading 5"]
 }
@@ -289,23 +272,22 @@ test "the example in README.md finds the shift that it says" {
 test "a whole series can be searched at once" {
   settings = Settings { smallest_shift: 2.0, warm_up: 2 }
   expect find_shifts([10.0, 10.0, 10.0, 12.0, 12.0, 12.0, 12.0], settings)
-    == [Alarm { direction: :up, start: 3, position: 5, old_level: 10.0, shift: 2.0, mean: 12.0 }]
+    == [moved(3, 5, from: 10.0, to: 12.0)]
 
   expect find_shifts_with_gaps([10.0, none, 10.0, 8.0, none, 8.0, 8.0], settings)
-    == [Alarm { direction: :down, start: 3, position: 6, old_level: 10.0, shift: -2.0, mean: 8.0 }]
+    == [moved(3, 6, from: 10.0, to: 8.0)]
 }
 
 test "a search returns every alarm, in order" {
-  settings = Settings { smallest_shift: 2.0, warm_up: 2, limit: :fixed(4.0) }
   readings = [0.0, 0.0, 6.0, 6.0, 6.0, 0.0, 0.0, 0.0, -4.0, -4.0]
   expected = [
-    Alarm { direction: :up, start: 2, position: 2, old_level: 0.0, shift: 6.0, mean: 6.0 },
-    Alarm { direction: :down, start: 5, position: 5, old_level: 6.0, shift: -6.0, mean: 0.0 },
-    Alarm { direction: :down, start: 8, position: 9, old_level: 0.0, shift: -4.0, mean: -4.0 },
+    moved(2, 2, from: 0.0, to: 6.0),
+    moved(5, 5, from: 6.0, to: 0.0),
+    moved(8, 9, from: 0.0, to: -4.0),
   ]
 
-  expect find_shifts(readings, settings) == expected
-  expect find_shifts_with_gaps(readings.map(value => some(value)) + [none], settings) == expected
+  expect find_shifts(readings, brief) == expected
+  expect find_shifts_with_gaps(readings.map(value => some(value)) + [none], brief) == expected
 }
 
 test "a search fails at a bad setting, or at the first bad reading" {

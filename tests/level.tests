@@ -1,37 +1,7 @@
 // Worked examples of giving the baseline a new level.
-import cusum { Alarm, Baseline, Detector, LevelRefusal, Settings, Wild }
-
-const jars = Settings { smallest_shift: 2.0, warm_up: 4, limit: :fixed(5.0) }
-const kept = Settings { ..jars, after_alarm: :keep_baseline }
-const screened = Settings { ..kept, wild: Wild { distance: 20.0, longest_burst: 2 } }
-
-// Its level is 500, its noise is 1.1547, and its next position is 4.
-fn warmed_up(settings: Settings) -> Detector {
-  var detector = Detector.new(settings)
-  for value in [499.0, 501.0, 499.0, 501.0] { _ = detector.add(value) }
-  detector
-}
-
-// The alarms that some readings raised, and the positions that they set aside.
-data Seen { alarms: List<Alarm> = [], set_aside: List<Int> = [] }
-
-fn feed(edit detector: Detector, readings: [F64?]) -> Seen {
-  var seen = Seen {}
-  for reading in readings {
-    if detector.add(reading) is some(alarm) { seen.alarms.push(alarm) }
-    seen.set_aside += detector.set_aside
-  }
-
-  seen
-}
-
-fn moved(start: Int, position: Int, from: F64, to: F64) -> Alarm {
-  direction: cusum.Direction = if to > from { :up } else { :down }
-  Alarm { direction, start, position, old_level: from, shift: to - from, mean: to }
-}
-
-fn baseline_of(detector: Detector) -> Baseline {
-  detector.baseline() else panic("the warm-up is over")
+import cusum { Alarm, Baseline, Detector, LevelRefusal, Settings }
+import ./helpers {
+  Seen, baseline_of, feed, ignoring_three, ignoring_two, jars, kept, moved, warmed_up,
 }
 
 test "a changeover keeps the noise and the limit, and needs no warm-up" {
@@ -56,9 +26,9 @@ test "a filler that was set wrong is caught, and the next warm-up learns its own
 }
 
 test "a shift whose exact level is given isn't reported again, and the next is measured from it" {
-  var detector = warmed_up(kept)
+  var detector = warmed_up(kept(jars))
   alarms = feed(edit detector, [503.0, 503.0, 503.0]).alarms
-  expect alarms == [moved(4, 6, from: 500.0, to: 503.0)]
+  expect alarms == [moved(4, 6, to: 503.0)]
 
   detector.set_level(alarms[0].new_level())
   expect feed(edit detector, [503.0, 503.0, 507.0, 507.0]).alarms
@@ -79,18 +49,18 @@ test "a limit that was worked out stays, even by way of the largest level" {
 }
 
 test "a stray jar of the old size is far from the new level" {
-  var detector = warmed_up(Settings { ..jars, wild: Wild { distance: 20.0 } })
+  var detector = warmed_up(ignoring_three)
   detector.set_level(250.0)
-  expect feed(edit detector, [250.0, 500.0, 250.0]) == Seen { set_aside: [5] }
+  expect feed(edit detector, [250.0, 500.0, 250.0]) == Seen { listed: [(6, [5])] }
 }
 
 test "a jump that's accepted is over" {
-  var detector = warmed_up(screened)
+  var detector = warmed_up(kept(ignoring_two))
   alarms = feed(edit detector, [530.0, 530.0, 530.0]).alarms
-  expect alarms == [moved(4, 6, from: 500.0, to: 530.0)]
+  expect alarms == [moved(4, 6, to: 530.0)]
 
   detector.set_level(alarms[0].new_level())
-  expect feed(edit detector, [560.0, 530.0]) == Seen { set_aside: [7] }
+  expect feed(edit detector, [560.0, 530.0]) == Seen { listed: [(8, [7])] }
 }
 
 test "a level is refused during the first warm-up, which carries on" {
@@ -113,7 +83,7 @@ test "a bad level is refused" {
 }
 
 test "a refusal leaves the totals, the held readings and the list of what was set aside" {
-  var watching = warmed_up(screened)
+  var watching = warmed_up(kept(ignoring_two))
   _ = feed(edit watching, [503.0, 0.0, 530.0])
   before = copy watching
   expect watching.set_level(F64.nan()) fails :bad_level
@@ -142,7 +112,7 @@ test "evidence against the old level is no part of an alarm against the new one"
 }
 
 test "a new level sets aside the readings that are held, and lists them once" {
-  var detector = warmed_up(screened)
+  var detector = warmed_up(kept(ignoring_two))
   expect feed(edit detector, [530.0, none, 530.0]) == Seen {}
   detector.set_level(250.0)
   expect detector.set_aside == [4, 6]
@@ -156,7 +126,9 @@ test "a new level sets aside the readings that are held, and lists them once" {
 }
 
 test "giving the same level before every reading hides neither a small shift nor a jump" {
-  var told = warmed_up(screened), left_alone = warmed_up(screened), alarms = List<Alarm>()
+  var told = warmed_up(kept(ignoring_two))
+  var left_alone = warmed_up(kept(ignoring_two))
+  var alarms = List<Alarm>()
   for value in [503.0, 503.0, 503.0, 530.0, 530.0, 530.0, 530.0, 0.0, 500.0] {
     told.set_level(500.0)
     seen = feed(edit told, [value])
@@ -183,7 +155,7 @@ test "a level is new only if it's beyond a tenth of the smallest shift by a mill
 }
 
 test "a target that creeps a long way moves the baseline, and still doesn't hide empty jars" {
-  var detector = warmed_up(screened), alarms = List<Alarm>()
+  var detector = warmed_up(kept(ignoring_two)), alarms = List<Alarm>()
   for jar in 1..=1000 {
     detector.set_level(500.0 + 0.001 * F64(jar))
     expect detector.set_aside.is_empty()
@@ -195,7 +167,7 @@ test "a target that creeps a long way moves the baseline, and still doesn't hide
 }
 
 test "a new level every few readings hides even a jump, as README.md warns" {
-  var detector = warmed_up(screened)
+  var detector = warmed_up(kept(ignoring_two))
   for level in [500.3, 500.0, 500.3, 500.0] {
     expect feed(edit detector, [0.0, 0.0]) == Seen {}
     detector.set_level(level)
@@ -204,22 +176,21 @@ test "a new level every few readings hides even a jump, as README.md warns" {
 }
 
 test "a target that creeps doesn't hide empty jars" {
-  var detector = warmed_up(Settings { ..jars, wild: Wild { distance: 20.0 } })
+  var detector = warmed_up(ignoring_three)
   var alarms = List<Alarm>()
   for level in [500.001, 500.002, 500.003, 500.004] {
     detector.set_level(level)
     expect detector.set_aside.is_empty()
     seen = feed(edit detector, [0.0])
-    expect seen.set_aside.is_empty()
+    expect seen.listed.is_empty()
     alarms += seen.alarms
   }
 
-  expect alarms == [moved(4, 7, from: 500.0, to: 0.0)]
+  expect alarms == [moved(4, 7, to: 0.0)]
 }
 
 test "giving 0 and -0 by turns doesn't hide a shift" {
-  var detector = Detector.new(jars), alarms = List<Alarm>()
-  _ = feed(edit detector, [-1.0, 1.0, -1.0, 1.0])
+  var detector = warmed_up(jars, level: 0.0), alarms = List<Alarm>()
   for level in [0.0, -0.0, 0.0] {
     detector.set_level(level)
     alarms += feed(edit detector, [3.0]).alarms
@@ -232,7 +203,7 @@ test "a level that's just a tenth of the smallest shift away keeps the evidence"
   var detector = warmed_up(jars)
   _ = feed(edit detector, [503.0, 503.0])
   detector.set_level(500.2)
-  expect feed(edit detector, [503.0]).alarms == [moved(4, 6, from: 500.0, to: 503.0)]
+  expect feed(edit detector, [503.0]).alarms == [moved(4, 6, to: 503.0)]
 }
 
 test "a level is compared with the baseline's, and not with the last one that was given" {
@@ -250,7 +221,7 @@ test "a changeover soon after an alarm ends the warm-up, with the noise and limi
   var detector = warmed_up(Settings { smallest_shift: 2.0, warm_up: 4 })
   learned = baseline_of(detector)
   expect learned.noise.is_near(1.1547, 5e-5) and learned.limit.is_near(6.6023, 5e-5)
-  expect feed(edit detector, [504.0, 504.0, 504.0]).alarms == [moved(4, 6, from: 500.0, to: 504.0)]
+  expect feed(edit detector, [504.0, 504.0, 504.0]).alarms == [moved(4, 6, to: 504.0)]
 
   expect feed(edit detector, [510.0, 490.0]) == Seen {}
   detector.set_level(250.0)
@@ -262,7 +233,7 @@ test "a changeover soon after an alarm ends the warm-up, with the noise and limi
 // It has just raised an alarm at position 6, which began a warm-up.
 fn after_alarm() -> Detector {
   var detector = warmed_up(jars)
-  expect feed(edit detector, [503.0, 503.0, 503.0]).alarms == [moved(4, 6, from: 500.0, to: 503.0)]
+  expect feed(edit detector, [503.0, 503.0, 503.0]).alarms == [moved(4, 6, to: 503.0)]
   detector
 }
 
@@ -282,9 +253,9 @@ test "a warm-up that was asked for refuses a level, even just after an alarm" {
 }
 
 test "a warm-up that's ended early lists nothing, not even what its alarm set aside" {
-  var detector = warmed_up(Settings { ..screened, after_alarm: :relearn })
+  var detector = warmed_up(ignoring_two)
   expect feed(edit detector, [0.0, 510.0])
-    == Seen { alarms: [moved(5, 5, from: 500.0, to: 510.0)], set_aside: [4] }
+    == Seen { alarms: [moved(5, 5, to: 510.0)], listed: [(5, [4])] }
 
   forgotten: List<F64?> = each([], [510.0, 0.0, 510.0])
   _ = feed(edit detector, forgotten)
@@ -311,5 +282,5 @@ test "a program that gives its target before every reading never relearns" {
     alarms += feed(edit detector, [503.0]).alarms
   }
 
-  expect alarms == [4, 7, 10].map(start => moved(start, start + 2, from: 500.0, to: 503.0))
+  expect alarms == [4, 7, 10].map(start => moved(start, start + 2, to: 503.0))
 }

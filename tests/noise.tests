@@ -1,6 +1,7 @@
 // Tries the default settings on seeded normal noise, and on extreme numbers.
 import cusum { AfterAlarm, Detector, Direction, Limit, Settings, Wild, find_shifts }
 import random
+import ./helpers { baseline_of }
 
 const normal_level = 500.0
 const noise = 2.0
@@ -28,7 +29,7 @@ test "a warm-up of any length learns the mean and the noise of all its readings,
     expect detector.add(none) is none and detector.add(value) is none
   }
 
-  baseline = detector.baseline() else panic("the warm-up is over")
+  baseline = baseline_of(detector)
   expect baseline.level.is_near(mean, 1e-12 * scale.abs())
   expect baseline.noise.is_near(deviation, 1e-12 * scale.abs())
 }
@@ -51,7 +52,7 @@ test "raising every reading raises the baseline's level by as much, and leaves i
   var detector = Detector.new(Settings { smallest_shift: 1.0, warm_up: count })
   for value in readings { _ = detector.add(raise + value) }
 
-  baseline = detector.baseline() else panic("the warm-up is over")
+  baseline = baseline_of(detector)
   expect (baseline.level - raise).is_near(mean, F64.epsilon() * raise.abs() + 1e-12)
   expect baseline.noise.is_near(deviation, 1e-12)
 }
@@ -134,7 +135,7 @@ test "a wild reading in a warm-up shows in the baseline's noise, and relearning 
 }
 
 // README.md advises a distance of at least five times the noise.
-const screened = Settings { smallest_shift: noise, wild: Wild { distance: 5.0 * noise } }
+const advised_distance = Settings { smallest_shift: noise, wild: Wild { distance: 5.0 * noise } }
 
 test "with the setting, empty jars neither raise an alarm nor hide a small shift" {
   var rng = random.new(9)
@@ -142,7 +143,7 @@ test "with the setting, empty jars neither raise an alarm nor hide a small shift
   empty: List<Int> = [0, 40, 41, 150, 197, 198, 199, 203]
   for at in empty { readings[at] = 0.0 }
 
-  found = cusum.search(readings, screened)
+  found = cusum.search(readings, advised_distance)
   [alarm] = found.alarms else panic("one alarm")
   expect alarm.direction == :up and 200 <= alarm.position < 250
   expect found.set_aside == empty
@@ -151,14 +152,14 @@ test "with the setting, empty jars neither raise an alarm nor hide a small shift
 test "the advised distance sets aside hardly any normal noise, and keeps to the false alarms" {
   var rng = random.new(10)
   readings = noisy(edit rng, normal_level, 500_000)
-  found = cusum.search(readings, screened)
+  found = cusum.search(readings, advised_distance)
   expect found.set_aside.size <= 2 and found.alarms.size <= readings.size / 10_000
 }
 
 test "a distance as small as the noise sets ordinary readings aside, and raises false alarms" {
   var rng = random.new(11)
   readings = noisy(edit rng, normal_level, 500_000)
-  found = cusum.search(readings, Settings { ..screened, wild: Wild { distance: noise } })
+  found = cusum.search(readings, Settings { ..advised_distance, wild: Wild { distance: noise } })
   expect found.set_aside.size > readings.size / 4 and found.alarms.size > readings.size / 10_000
 }
 
@@ -227,7 +228,12 @@ test "a large jump's new level is among its own readings, whatever noise came be
   jump = noisy(edit rng, level, 4)
 
   // Only the jump can cross this limit, but the noise often leaves a total above zero.
-  settings = Settings { ..screened, limit: :fixed(25.0), wild: each(none, screened.wild) }
+  settings = Settings {
+    ..advised_distance,
+    limit: :fixed(25.0),
+    wild: each(none, advised_distance.wild),
+  }
+
   alarms =
     find_shifts(List.filled(100, normal_level) + noisy(edit rng, normal_level, 3) + jump, settings)
   expect alarms.size == 1 and alarms[0].direction == direction
