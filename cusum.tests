@@ -1,69 +1,10 @@
-import ./tests/helpers { baseline_of, feed, kept, moved, warmed_up }
+// Worked examples of a detector and a search, with every reading counted.
+import ./tests/helpers { baseline_of, feed, kept, limit_after, moved, warmed_up }
 
-test "the warm-up learns the mean and the noise of the readings that aren't missing" {
-  var detector = Detector.new(Settings { smallest_shift: 1.0, warm_up: 3 })
-  _ = detector.add(8.0)
-  _ = detector.add(none)
-  _ = detector.add(12.0)
-  expect detector.baseline() is none and detector.warm_up_left() == 1
+// A total forgives 1 of each deviation, and has to go above 4. The warm-up takes positions 0 and 1.
+const brief = Settings { smallest_shift: 2.0, warm_up: 2, limit: :fixed(4.0) }
 
-  _ = detector.add(10.0)
-  expect detector.baseline()?.level == 10.0 and detector.baseline()?.noise == 2.0
-  expect detector.warm_up_left() == 0 and detector.position == 4
-}
-
-test "small noise isn't lost on a large level" {
-  var detector = Detector.new(Settings { smallest_shift: 1.0, warm_up: 3 })
-  for offset in [-2.0, 2.0, 0.0] { _ = detector.add(1e15 + offset) }
-  expect detector.baseline()?.level == 1e15 and detector.baseline()?.noise == 2.0
-}
-
-test "the later readings of a warm-up aren't lost on a large level" {
-  (level, half) = each((1e15, 50), (1e12, 50_000))
-  var detector = Detector.new(Settings { smallest_shift: 1.0, warm_up: 2 * half })
-  for value in List.filled(half, level) + List.filled(half, level + 2.0) { _ = detector.add(value) }
-
-  baseline = baseline_of(detector)
-  expect baseline.level == level + 1.0
-  expect baseline.noise.is_near((F64(2 * half) / F64(2 * half - 1)).sqrt(), 1e-12)
-}
-
-fn limit_after(warm_up: [F64], smallest_shift: F64, limit: Limit) -> F64 {
-  var detector = Detector.new(Settings { smallest_shift, warm_up: warm_up.size, limit })
-  for value in warm_up { _ = detector.add(value) }
-  baseline_of(detector).limit
-}
-
-test "the limit grows with the noise, and with the wait between false alarms" {
-  // These are noise² / smallest_shift * ln(2 * count), from a calculator.
-  expect limit_after([8.0, 10.0, 12.0], 2.0, :false_alarm_every(10_000)).is_near(19.806975, 1e-6)
-  expect limit_after([6.0, 10.0, 14.0], 2.0, :false_alarm_every(10_000)).is_near(79.227900, 1e-6)
-  expect limit_after([8.0, 10.0, 12.0], 2.0, :false_alarm_every(50)).is_near(9.210340, 1e-6)
-  expect limit_after([6.0, 10.0, 14.0], 2.0, :false_alarm_every(1)).is_near(5.545177, 1e-6)
-  expect limit_after([-100.0, 0.0, 100.0], 2.0, :false_alarm_every(1_000_000_000))
-    .is_near(107_082.065088, 1e-6)
-}
-
-test "after a warm-up with little or no noise, the limit is the smallest shift" {
-  expect limit_after([0.1, 0.1, 0.1], 2.0, :false_alarm_every(10_000)) == 2.0
-  expect limit_after([0.1, 0.2, 0.3], 2.0, :false_alarm_every(10_000)) == 2.0
-}
-
-test "after a warm-up with no noise, one reading is an alarm beyond 1.5 times the smallest shift" {
-  (value, alarms) = each((503.0, 0), (503.1, 1))
-  expect find_shifts([500.0, 500.0, value], Settings { smallest_shift: 2.0, warm_up: 2 }).size
-    == alarms
-}
-
-test "a fixed limit is used as it's given" {
-  limit = each(5e-324, 0.5, 1e100)
-  expect limit_after([8.0, 10.0, 12.0], 2.0, :fixed(limit)) == limit
-}
-
-test "the largest limit that can be asked for is finite" {
-  widest = [max_magnitude, -max_magnitude]
-  expect limit_after(widest, min_shift, :false_alarm_every(Int.max_value())).is_finite()
-}
+// Settings and refused readings
 
 test "the defaults are the ones that README.md gives" {
   defaults = Settings { smallest_shift: 1.0 }
@@ -134,8 +75,61 @@ test "a failure says what would be accepted" {
   expect "{BadReading { position: 7 }}" == "reading 7 must be a number from -1e+100 to 1e+100"
 }
 
-// A total forgives 1 of each deviation, and has to go above 4. The warm-up takes positions 0 and 1.
-const brief = Settings { smallest_shift: 2.0, warm_up: 2, limit: :fixed(4.0) }
+// The warm-up and the limit
+
+test "the warm-up learns the mean and the noise of the readings that aren't missing" {
+  var detector = Detector.new(Settings { smallest_shift: 1.0, warm_up: 3 })
+  _ = detector.add(8.0)
+  _ = detector.add(none)
+  _ = detector.add(12.0)
+  expect detector.baseline() is none and detector.warm_up_left() == 1
+
+  _ = detector.add(10.0)
+  expect detector.baseline()?.level == 10.0 and detector.baseline()?.noise == 2.0
+  expect detector.warm_up_left() == 0 and detector.position == 4
+}
+
+test "no reading of the warm-up raises an alarm, or counts as evidence" {
+  var detector = Detector.new(Settings { smallest_shift: 2.0, warm_up: 4, limit: :fixed(4.0) })
+  expect feed(edit detector, [0.0, 0.0, -1000.0, 1000.0]).alarms.is_empty()
+  expect detector.total(:up) == 0.0 and detector.total(:down) == 0.0
+}
+
+test "the limit grows with the noise, and with the wait between false alarms" {
+  // These are noise² / smallest_shift * ln(2 * count), from a calculator.
+  expect limit_after([8.0, 10.0, 12.0], 2.0, :false_alarm_every(10_000)).is_near(19.806975, 1e-6)
+  expect limit_after([6.0, 10.0, 14.0], 2.0, :false_alarm_every(10_000)).is_near(79.227900, 1e-6)
+  expect limit_after([8.0, 10.0, 12.0], 2.0, :false_alarm_every(50)).is_near(9.210340, 1e-6)
+  expect limit_after([6.0, 10.0, 14.0], 2.0, :false_alarm_every(1)).is_near(5.545177, 1e-6)
+  expect limit_after([-100.0, 0.0, 100.0], 2.0, :false_alarm_every(1_000_000_000))
+    .is_near(107_082.065088, 1e-6)
+}
+
+test "after a warm-up with little or no noise, the limit is the smallest shift" {
+  expect limit_after([0.1, 0.1, 0.1], 2.0, :false_alarm_every(10_000)) == 2.0
+  expect limit_after([0.1, 0.2, 0.3], 2.0, :false_alarm_every(10_000)) == 2.0
+}
+
+test "after a warm-up with no noise, one reading is an alarm beyond 1.5 times the smallest shift" {
+  (value, alarms) = each((503.0, 0), (503.1, 1))
+  expect find_shifts([500.0, 500.0, value], Settings { smallest_shift: 2.0, warm_up: 2 }).size
+    == alarms
+}
+
+test "a fixed limit is used as it's given" {
+  limit = each(5e-324, 0.5, 1e100)
+  expect limit_after([8.0, 10.0, 12.0], 2.0, :fixed(limit)) == limit
+}
+
+// Totals and alarms
+
+test "the example in README.md finds the shift that it says" {
+  var detector = Detector.new(Settings { smallest_shift: 2.0, warm_up: 4 })
+  alarms =
+    feed(edit detector, [499.0, 501.0, 500.0, 500.0, 500.5, 502.0, none, 503.0, 502.5]).alarms
+  expect alarms.map(alarm => "{alarm.direction} to {alarm.new_level()} since reading {alarm.start}")
+    == ["up to 502.5 since reading 5"]
+}
 
 test "a rise is dated from the first reading after the total was last zero" {
   var detector = warmed_up(kept(brief), level: 10.0)
@@ -167,39 +161,10 @@ test "a deviation of half the smallest shift is forgiven forever" {
   expect detector.total(:up) == 0.0 and detector.total(:down) == 0.0
 }
 
-test "a total that's zero in the user's decimals starts no run" {
-  // As floats, 500.1 - 500.0 is a little more than the 0.1 that's forgiven.
-  weights = List.filled(100, 500.0) + List.filled(1000, 500.1) + [500.4]
-  [alarm] = find_shifts(weights, Settings { smallest_shift: 0.2 }) else panic("one alarm")
-  expect alarm.start == 1100 and alarm.new_level() == 500.4
-}
-
-test "a total that only reaches the limit in the user's decimals hasn't crossed it" {
-  settings = Settings { smallest_shift: 0.2, warm_up: 2, limit: :fixed(0.2) }
-  expect find_shifts([500.0, 500.0, each(500.3, 499.7)], settings).is_empty()
-}
-
-test "only a millionth of the smallest shift is taken for rounding" {
-  (direction, sign) = each((Direction.up, 1.0), (Direction.down, -1.0))
-  (excess, is_evidence) = each((1.9e-6, false), (2.1e-6, true))
-
-  var near_zero = warmed_up(kept(brief), level: 10.0)
-  var near_limit = warmed_up(kept(brief), level: 10.0)
-  _ = near_zero.add(10.0 + sign * (1.0 + excess))
-  expect (near_zero.total(direction) > 0.0) == is_evidence
-  expect (near_limit.add(10.0 + sign * (5.0 + excess)) is not none) == is_evidence
-}
-
 test "a missing reading takes a position, but is no start and no part of the new level" {
   var detector = warmed_up(kept(brief), level: 10.0)
   alarms = feed(edit detector, [none, 13.0, none, none, 14.0]).alarms
   expect alarms == [moved(3, 6, from: 10.0, to: 13.5)]
-}
-
-test "no reading of the warm-up raises an alarm, or counts as evidence" {
-  var detector = Detector.new(Settings { smallest_shift: 2.0, warm_up: 4, limit: :fixed(4.0) })
-  expect feed(edit detector, [0.0, 0.0, -1000.0, 1000.0]).alarms.is_empty()
-  expect detector.total(:up) == 0.0 and detector.total(:down) == 0.0
 }
 
 test "a very slow drift can't hide" {
@@ -238,6 +203,33 @@ test "the new level of a long run is the mean of all its readings" {
   expect alarms[0].new_level() == -5000.0 + sign * 2.0
 }
 
+// The margin for rounding
+
+test "a total that's zero in the user's decimals starts no run" {
+  // As floats, 500.1 - 500.0 is a little more than the 0.1 that's forgiven.
+  weights = List.filled(100, 500.0) + List.filled(1000, 500.1) + [500.4]
+  [alarm] = find_shifts(weights, Settings { smallest_shift: 0.2 }) else panic("one alarm")
+  expect alarm.start == 1100 and alarm.new_level() == 500.4
+}
+
+test "a total that only reaches the limit in the user's decimals hasn't crossed it" {
+  settings = Settings { smallest_shift: 0.2, warm_up: 2, limit: :fixed(0.2) }
+  expect find_shifts([500.0, 500.0, each(500.3, 499.7)], settings).is_empty()
+}
+
+test "only a millionth of the smallest shift is taken for rounding" {
+  (direction, sign) = each((Direction.up, 1.0), (Direction.down, -1.0))
+  (excess, is_evidence) = each((1.9e-6, false), (2.1e-6, true))
+
+  var near_zero = warmed_up(kept(brief), level: 10.0)
+  var near_limit = warmed_up(kept(brief), level: 10.0)
+  _ = near_zero.add(10.0 + sign * (1.0 + excess))
+  expect (near_zero.total(direction) > 0.0) == is_evidence
+  expect (near_limit.add(10.0 + sign * (5.0 + excess)) is not none) == is_evidence
+}
+
+// After an alarm
+
 test "after relearning, a shift is reported once, and the next is measured from its level" {
   var detector = warmed_up(brief, level: 10.0)
   expect feed(edit detector, [14.0, 14.0, 14.0, 14.0, 14.0, 14.0, 10.0, 10.0]).alarms
@@ -261,13 +253,7 @@ test "relearn forgets everything but the position" {
   expect detector.baseline()?.level == 51.0
 }
 
-test "the example in README.md finds the shift that it says" {
-  var detector = Detector.new(Settings { smallest_shift: 2.0, warm_up: 4 })
-  alarms =
-    feed(edit detector, [499.0, 501.0, 500.0, 500.0, 500.5, 502.0, none, 503.0, 502.5]).alarms
-  expect alarms.map(alarm => "{alarm.direction} to {alarm.new_level()} since reading {alarm.start}")
-    == ["up to 502.5 since reading 5"]
-}
+// Searches
 
 test "a whole series can be searched at once" {
   settings = Settings { smallest_shift: 2.0, warm_up: 2 }
@@ -308,13 +294,4 @@ test "a series that's all warm-up isn't called steady" {
   expect find_shifts([1.0, 1.0, 1.0], settings).is_empty()
   expect "{TooShort { readings: 80, warm_up: 100 }}"
     == "the series has 80 readings, and warm_up takes 100"
-}
-
-test "a shift that's too small to show in the new level still has a size" {
-  // Floats near this level are 2 apart.
-  level = 1e16
-  settings = Settings { smallest_shift: 0.25, warm_up: 2, limit: :fixed(3.0) }
-  [alarm] = find_shifts([level, level, level + 2.0, level, level, level, level + 2.0], settings)
-    else panic("one alarm")
-  expect alarm.new_level() == level and alarm.shift.is_near(0.8, 1e-12)
 }

@@ -1,5 +1,5 @@
 // What the tests share: jars of 500 g, and ways to prepare a detector and see what it does.
-import cusum { Alarm, Baseline, Detector, Direction, Findings, Settings, Wild }
+import cusum { Alarm, Baseline, Detector, Direction, Findings, Limit, Settings, Wild }
 
 // Every reading counts. A total forgives 1 of each deviation, and has to go above 5.
 pub const jars = Settings { smallest_shift: 2.0, warm_up: 4, limit: :fixed(5.0) }
@@ -27,6 +27,12 @@ pub fn warmed_up(settings: Settings, level: F64 = 500.0) -> Detector {
 
 pub fn baseline_of(detector: Detector) -> Baseline {
   detector.baseline() else panic("the warm-up is over")
+}
+
+pub fn limit_after(warm_up: [F64], smallest_shift: F64, limit: Limit) -> F64 {
+  var detector = Detector.new(Settings { smallest_shift, warm_up: warm_up.size, limit })
+  for value in warm_up { _ = detector.add(value) }
+  baseline_of(detector).limit
 }
 
 // The alarms that some readings raised, and the position of each one that set any aside, with the

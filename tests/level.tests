@@ -4,6 +4,15 @@ import ./helpers {
   Seen, baseline_of, feed, ignoring_three, ignoring_two, jars, kept, moved, warmed_up,
 }
 
+// It has just raised an alarm at position 6, which began a warm-up.
+fn after_alarm() -> Detector {
+  var detector = warmed_up(jars)
+  expect feed(edit detector, [503.0, 503.0, 503.0]).alarms == [moved(4, 6, to: 503.0)]
+  detector
+}
+
+// A new level
+
 test "a changeover keeps the noise and the limit, and needs no warm-up" {
   var detector = warmed_up(jars)
   _ = detector.add(500.0)
@@ -48,56 +57,11 @@ test "a limit that was worked out stays, even by way of the largest level" {
   expect feed(edit detector, [-45.0, none, -45.0]).alarms == [moved(4, 6, from: -40.0, to: -45.0)]
 }
 
-test "a stray jar of the old size is far from the new level" {
-  var detector = warmed_up(ignoring_three)
-  detector.set_level(250.0)
-  expect feed(edit detector, [250.0, 500.0, 250.0]) == Seen { listed: [(6, [5])] }
-}
-
-test "a jump that's accepted is over" {
-  var detector = warmed_up(kept(ignoring_two))
-  alarms = feed(edit detector, [530.0, 530.0, 530.0]).alarms
-  expect alarms == [moved(4, 6, to: 530.0)]
-
-  detector.set_level(alarms[0].new_level())
-  expect feed(edit detector, [560.0, 530.0]) == Seen { listed: [(8, [7])] }
-}
-
-test "a level is refused during the first warm-up, which carries on" {
-  var detector = Detector.new(jars)
-  _ = feed(edit detector, [499.0, 501.0])
-  expect detector.set_level(250.0) fails :no_baseline
-  expect detector.set_level(F64.nan()) fails :bad_level
-
-  expect detector.warm_up_left() == 2
-  _ = feed(edit detector, [499.0, 501.0])
-  expect baseline_of(detector).level == 500.0
-}
-
-test "a bad level is refused" {
+test "a new level is taken exactly, to the last bit" {
   var detector = warmed_up(jars)
-  just_over = F64.from_bits(cusum.max_magnitude.bits() + 1)
-  bad = each(F64.nan(), F64.infinity(), -F64.infinity(), -1e101, just_over, -just_over)
-  expect detector.set_level(bad) fails :bad_level
-  expect baseline_of(detector).level == 500.0 and detector.position == 4
-}
-
-test "a refusal leaves the totals, the held readings and the list of what was set aside" {
-  var watching = warmed_up(kept(ignoring_two))
-  _ = feed(edit watching, [503.0, 0.0, 530.0])
-  before = copy watching
-  expect watching.set_level(F64.nan()) fails :bad_level
-  expect watching == before and watching.set_aside == [5]
-
-  watching.relearn()
-  expect watching.set_level(250.0) fails :no_baseline
-  expect watching.set_aside == [6]
-}
-
-test "each refusal has a plain message" {
-  expect "{LevelRefusal.bad_level}" == "the level must be a number from -1e+100 to 1e+100"
-  expect "{LevelRefusal.no_baseline}"
-    == "the level can't be set during a warm-up, since there's no baseline yet"
+  level = each(250.00000000000003, 5e-324, 0.0, -0.0)
+  detector.set_level(level)
+  expect baseline_of(detector).level.bits() == level.bits()
 }
 
 test "evidence against the old level is no part of an alarm against the new one" {
@@ -109,6 +73,12 @@ test "evidence against the old level is no part of an alarm against the new one"
   detector.set_level(250.0)
   expect detector.total(:up) == 0.0 and detector.total(:down) == 0.0
   expect feed(edit detector, [after, after, after]).alarms == [moved(6, 8, from: 250.0, to: after)]
+}
+
+test "a stray jar of the old size is far from the new level" {
+  var detector = warmed_up(ignoring_three)
+  detector.set_level(250.0)
+  expect feed(edit detector, [250.0, 500.0, 250.0]) == Seen { listed: [(6, [5])] }
 }
 
 test "a new level sets aside the readings that are held, and lists them once" {
@@ -125,45 +95,13 @@ test "a new level sets aside the readings that are held, and lists them once" {
   expect detector.set_aside.is_empty()
 }
 
-test "giving the same level before every reading hides neither a small shift nor a jump" {
-  var told = warmed_up(kept(ignoring_two))
-  var left_alone = warmed_up(kept(ignoring_two))
-  var alarms = List<Alarm>()
-  for value in [503.0, 503.0, 503.0, 530.0, 530.0, 530.0, 530.0, 0.0, 500.0] {
-    told.set_level(500.0)
-    seen = feed(edit told, [value])
-    expect seen == feed(edit left_alone, [value])
-    alarms += seen.alarms
-  }
+test "a jump that's accepted is over" {
+  var detector = warmed_up(kept(ignoring_two))
+  alarms = feed(edit detector, [530.0, 530.0, 530.0]).alarms
+  expect alarms == [moved(4, 6, to: 530.0)]
 
-  expect alarms.map(alarm => (alarm.start, alarm.position)) == [(4, 6), (7, 9), (10, 10)]
-}
-
-test "a new level is taken exactly, to the last bit" {
-  var detector = warmed_up(jars)
-  level = each(250.00000000000003, 5e-324, 0.0, -0.0)
-  detector.set_level(level)
-  expect baseline_of(detector).level.bits() == level.bits()
-}
-
-test "a level is new only if it's beyond a tenth of the smallest shift by a millionth of it" {
-  var detector = warmed_up(jars)
-  (excess, is_new) = each((-0.2, false), (1.9e-6, false), (2.1e-6, true))
-  level = 500.0 + each(1.0, -1.0) * (0.2 + excess)
-  detector.set_level(level)
-  expect baseline_of(detector).level == if is_new { level } else { 500.0 }
-}
-
-test "a target that creeps a long way moves the baseline, and still doesn't hide empty jars" {
-  var detector = warmed_up(kept(ignoring_two)), alarms = List<Alarm>()
-  for jar in 1..=1000 {
-    detector.set_level(500.0 + 0.001 * F64(jar))
-    expect detector.set_aside.is_empty()
-    alarms += feed(edit detector, [0.0]).alarms
-  }
-
-  // Each of the five levels holds two jars before their jump is real, and the rest raise alarms.
-  expect alarms.size == 990 and baseline_of(detector).level.is_near(500.804, 1e-9)
+  detector.set_level(alarms[0].new_level())
+  expect feed(edit detector, [560.0, 530.0]) == Seen { listed: [(8, [7])] }
 }
 
 test "a new level every few readings hides even a jump, as README.md warns" {
@@ -175,28 +113,14 @@ test "a new level every few readings hides even a jump, as README.md warns" {
   }
 }
 
-test "a target that creeps doesn't hide empty jars" {
-  var detector = warmed_up(ignoring_three)
-  var alarms = List<Alarm>()
-  for level in [500.001, 500.002, 500.003, 500.004] {
-    detector.set_level(level)
-    expect detector.set_aside.is_empty()
-    seen = feed(edit detector, [0.0])
-    expect seen.listed.is_empty()
-    alarms += seen.alarms
-  }
+// A level near the baseline's
 
-  expect alarms == [moved(4, 7, to: 0.0)]
-}
-
-test "giving 0 and -0 by turns doesn't hide a shift" {
-  var detector = warmed_up(jars, level: 0.0), alarms = List<Alarm>()
-  for level in [0.0, -0.0, 0.0] {
-    detector.set_level(level)
-    alarms += feed(edit detector, [3.0]).alarms
-  }
-
-  expect alarms == [moved(4, 6, from: 0.0, to: 3.0)]
+test "a level is new only if it's beyond a tenth of the smallest shift by a millionth of it" {
+  var detector = warmed_up(jars)
+  (excess, is_new) = each((-0.2, false), (1.9e-6, false), (2.1e-6, true))
+  level = 500.0 + each(1.0, -1.0) * (0.2 + excess)
+  detector.set_level(level)
+  expect baseline_of(detector).level == if is_new { level } else { 500.0 }
 }
 
 test "a level that's just a tenth of the smallest shift away keeps the evidence" {
@@ -217,6 +141,58 @@ test "a level is compared with the baseline's, and not with the last one that wa
   expect detector.total(:up) == 0.0 and detector.total(:down) == 0.0
 }
 
+test "giving the same level before every reading hides neither a small shift nor a jump" {
+  var told = warmed_up(kept(ignoring_two))
+  var left_alone = warmed_up(kept(ignoring_two))
+  var alarms = List<Alarm>()
+  for value in [503.0, 503.0, 503.0, 530.0, 530.0, 530.0, 530.0, 0.0, 500.0] {
+    told.set_level(500.0)
+    seen = feed(edit told, [value])
+    expect seen == feed(edit left_alone, [value])
+    alarms += seen.alarms
+  }
+
+  expect alarms.map(alarm => (alarm.start, alarm.position)) == [(4, 6), (7, 9), (10, 10)]
+}
+
+test "giving 0 and -0 by turns doesn't hide a shift" {
+  var detector = warmed_up(jars, level: 0.0), alarms = List<Alarm>()
+  for level in [0.0, -0.0, 0.0] {
+    detector.set_level(level)
+    alarms += feed(edit detector, [3.0]).alarms
+  }
+
+  expect alarms == [moved(4, 6, from: 0.0, to: 3.0)]
+}
+
+test "a target that creeps doesn't hide empty jars" {
+  var detector = warmed_up(ignoring_three)
+  var alarms = List<Alarm>()
+  for level in [500.001, 500.002, 500.003, 500.004] {
+    detector.set_level(level)
+    expect detector.set_aside.is_empty()
+    seen = feed(edit detector, [0.0])
+    expect seen.listed.is_empty()
+    alarms += seen.alarms
+  }
+
+  expect alarms == [moved(4, 7, to: 0.0)]
+}
+
+test "a target that creeps a long way moves the baseline, and still doesn't hide empty jars" {
+  var detector = warmed_up(kept(ignoring_two)), alarms = List<Alarm>()
+  for jar in 1..=1000 {
+    detector.set_level(500.0 + 0.001 * F64(jar))
+    expect detector.set_aside.is_empty()
+    alarms += feed(edit detector, [0.0]).alarms
+  }
+
+  // Each of the five levels holds two jars before their jump is real, and the rest raise alarms.
+  expect alarms.size == 990 and baseline_of(detector).level.is_near(500.804, 1e-9)
+}
+
+// A level during a warm-up that an alarm began
+
 test "a changeover soon after an alarm ends the warm-up, with the noise and limit from before" {
   var detector = warmed_up(Settings { smallest_shift: 2.0, warm_up: 4 })
   learned = baseline_of(detector)
@@ -230,13 +206,6 @@ test "a changeover soon after an alarm ends the warm-up, with the noise and limi
   expect feed(edit detector, [254.0, 254.0, 254.0]).alarms == [moved(9, 11, from: 250.0, to: 254.0)]
 }
 
-// It has just raised an alarm at position 6, which began a warm-up.
-fn after_alarm() -> Detector {
-  var detector = warmed_up(jars)
-  expect feed(edit detector, [503.0, 503.0, 503.0]).alarms == [moved(4, 6, to: 503.0)]
-  detector
-}
-
 test "a warm-up that an alarm began takes any good level exactly, however near the old one" {
   var detector = after_alarm()
   expect detector.set_level(F64.nan()) fails :bad_level
@@ -244,12 +213,6 @@ test "a warm-up that an alarm began takes any good level exactly, however near t
 
   detector.set_level(500.1)
   expect baseline_of(detector).level == 500.1
-}
-
-test "a warm-up that was asked for refuses a level, even just after an alarm" {
-  var detector = after_alarm()
-  detector.relearn()
-  expect detector.set_level(250.0) fails :no_baseline
 }
 
 test "a warm-up that's ended early lists nothing, not even what its alarm set aside" {
@@ -283,4 +246,49 @@ test "a program that gives its target before every reading never relearns" {
   }
 
   expect alarms == [4, 7, 10].map(start => moved(start, start + 2, to: 503.0))
+}
+
+// Refusals
+
+test "a level is refused during the first warm-up, which carries on" {
+  var detector = Detector.new(jars)
+  _ = feed(edit detector, [499.0, 501.0])
+  expect detector.set_level(250.0) fails :no_baseline
+  expect detector.set_level(F64.nan()) fails :bad_level
+
+  expect detector.warm_up_left() == 2
+  _ = feed(edit detector, [499.0, 501.0])
+  expect baseline_of(detector).level == 500.0
+}
+
+test "a warm-up that was asked for refuses a level, even just after an alarm" {
+  var detector = after_alarm()
+  detector.relearn()
+  expect detector.set_level(250.0) fails :no_baseline
+}
+
+test "a bad level is refused" {
+  var detector = warmed_up(jars)
+  just_over = F64.from_bits(cusum.max_magnitude.bits() + 1)
+  bad = each(F64.nan(), F64.infinity(), -F64.infinity(), -1e101, just_over, -just_over)
+  expect detector.set_level(bad) fails :bad_level
+  expect baseline_of(detector).level == 500.0 and detector.position == 4
+}
+
+test "a refusal leaves the totals, the held readings and the list of what was set aside" {
+  var watching = warmed_up(kept(ignoring_two))
+  _ = feed(edit watching, [503.0, 0.0, 530.0])
+  before = copy watching
+  expect watching.set_level(F64.nan()) fails :bad_level
+  expect watching == before and watching.set_aside == [5]
+
+  watching.relearn()
+  expect watching.set_level(250.0) fails :no_baseline
+  expect watching.set_aside == [6]
+}
+
+test "each refusal has a plain message" {
+  expect "{LevelRefusal.bad_level}" == "the level must be a number from -1e+100 to 1e+100"
+  expect "{LevelRefusal.no_baseline}"
+    == "the level can't be set during a warm-up, since there's no baseline yet"
 }

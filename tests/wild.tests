@@ -5,6 +5,8 @@ import ./helpers { Seen, baseline_of, feed, ignoring_two, kept, moved, steady, w
 // This warm-up has one middle reading. A steady one takes positions 0 to 4.
 const odd_warm_up = Settings { ..ignoring_two, warm_up: 5 }
 
+// The setting
+
 test "the setting is off by default, and its longest burst is 3" {
   expect Settings { smallest_shift: 1.0 }.wild is none
   expect Wild { distance: 20.0 }.longest_burst == 3
@@ -27,6 +29,20 @@ test "a bad longest burst is refused" {
   expect Detector.new(Settings { ..odd_warm_up, wild }) fails :longest_burst
   expect "{BadSetting.longest_burst}" == "wild.longest_burst must be at least 1"
 }
+
+test "without the setting, a wild reading raises an alarm and isn't set aside" {
+  var detector = warmed_up(Settings { ..odd_warm_up, wild: none })
+  expect feed(edit detector, [0.0]) == Seen { alarms: [moved(5, 5, to: 0.0)] }
+}
+
+test "the example of wild readings in README.md finds what it says" {
+  settings = Settings { smallest_shift: 2.0, warm_up: 5, wild: Wild { distance: 20.0 } }
+  weights = [499.0, 0.0, 501.0, 500.0, 500.0, 0.0, 500.0, 530.0, 530.0, 530.0, 530.0]
+  found = cusum.search(weights, settings)
+  expect "{found.set_aside}" == "[1, 5]" and found.alarms == [moved(7, 10, to: 530.0)]
+}
+
+// During a warm-up
 
 test "a warm-up sets aside its wild readings, and learns from the rest" {
   var detector = Detector.new(odd_warm_up)
@@ -77,10 +93,13 @@ test "the list outlasts a refused reading, but not a missing one or a request to
   expect detector.set_aside.is_empty()
 }
 
-test "without the setting, a wild reading raises an alarm and isn't set aside" {
-  var detector = warmed_up(Settings { ..odd_warm_up, wild: none })
-  expect feed(edit detector, [0.0]) == Seen { alarms: [moved(5, 5, to: 0.0)] }
+test "a jump late in a warm-up is reported from the warm-up's end" {
+  readings = [499.0, 501.0, 500.0, 530.0, 530.0, 530.0, 530.0, 530.0]
+  expect cusum.search(readings, odd_warm_up)
+    == Findings { alarms: [moved(5, 7, to: 530.0)], set_aside: [3, 4] }
 }
+
+// Short bursts
 
 test "a short burst inside a run is set aside, and changes no total" {
   var detector = warmed_up(odd_warm_up)
@@ -94,6 +113,50 @@ test "a short burst inside a run is set aside, and changes no total" {
     == Seen { alarms: [moved(5, 10, to: 503.0)], listed: [(9, [6, 8])] }
 }
 
+test "a far reading on the other side begins a new burst, and one at the distance isn't far" {
+  var detector = warmed_up(odd_warm_up)
+  expect feed(edit detector, [530.0, 530.0, 470.0, 470.0, 500.0, 520.0])
+    == Seen { alarms: [moved(10, 10, to: 520.0)], listed: [(7, [5, 6]), (9, [7, 8])] }
+}
+
+test "a reading is far only if it's beyond the distance by a millionth of the smallest shift" {
+  (excess, is_far) = each((1.9e-6, false), (2.1e-6, true))
+  value = 500.0 + each(1.0, -1.0) * (20.0 + excess)
+  var watching = warmed_up(odd_warm_up), learning = Detector.new(odd_warm_up)
+  expect (watching.add(value) is none) == is_far
+  expect feed(edit learning, [500.0, value, 500.0, 500.0, 500.0]).listed.size == Int(is_far)
+}
+
+test "a reading that ends a burst and raises an alarm still lists the burst" {
+  var detector = warmed_up(odd_warm_up)
+  expect feed(edit detector, [0.0, 510.0])
+    == Seen { alarms: [moved(6, 6, to: 510.0)], listed: [(6, [5])] }
+}
+
+test "a refused reading neither lengthens nor ends a burst" {
+  var detector = warmed_up(odd_warm_up)
+  for _ in 0..2 {
+    expect detector.add(530.0) is none
+    before = copy detector
+    expect detector.add(1e101) fails cusum.BadReading { .. }
+    expect detector == before
+  }
+
+  expect detector.add(530.0) == moved(5, 7, to: 530.0)
+}
+
+test "wild readings that alternate with ordinary ones are listed, but raise no alarm" {
+  readings = steady(odd_warm_up) + [530.0, 500.0, 530.0, 500.0, 530.0, 500.0, 530.0]
+  expect cusum.search(readings, odd_warm_up) == Findings { alarms: [], set_aside: [5, 7, 9, 11] }
+}
+
+test "short bursts that alternate between the sides are all set aside" {
+  readings = steady(odd_warm_up) + [530.0, 530.0, 470.0, 530.0, 500.0]
+  expect cusum.search(readings, odd_warm_up) == Findings { alarms: [], set_aside: [5, 6, 7, 8] }
+}
+
+// Real jumps
+
 test "a longer burst is a real jump, and all of it counts" {
   // Only with the first reading does the burst cross the higher limit.
   (limit, to) = each((5.0, 530.0), (87.0, 523.0))
@@ -102,10 +165,13 @@ test "a longer burst is a real jump, and all of it counts" {
     == Seen { alarms: [moved(5, 9, to: to)] }
 }
 
-test "a far reading on the other side begins a new burst, and one at the distance isn't far" {
-  var detector = warmed_up(odd_warm_up)
-  expect feed(edit detector, [530.0, 530.0, 470.0, 470.0, 500.0, 520.0])
-    == Seen { alarms: [moved(10, 10, to: 520.0)], listed: [(7, [5, 6]), (9, [7, 8])] }
+test "a jump that hasn't crossed the limit yet shows in the total" {
+  var detector = warmed_up(Settings { ..odd_warm_up, limit: :fixed(100.0) })
+  for total in [0.0, 0.0, 87.0] {
+    expect detector.add(530.0) is none and detector.total(:up) == total
+  }
+
+  expect feed(edit detector, [530.0]) == Seen { alarms: [moved(5, 8, to: 530.0)] }
 }
 
 test "against a kept baseline, the rest of a jump counts at once" {
@@ -117,15 +183,6 @@ test "against a kept baseline, the rest of a jump counts at once" {
   expect detector.set_aside == [10]
   detector.relearn()
   expect detector.set_aside.is_empty()
-}
-
-test "a jump that hasn't crossed the limit yet shows in the total" {
-  var detector = warmed_up(Settings { ..odd_warm_up, limit: :fixed(100.0) })
-  for total in [0.0, 0.0, 87.0] {
-    expect detector.add(530.0) is none and detector.total(:up) == total
-  }
-
-  expect feed(edit detector, [530.0]) == Seen { alarms: [moved(5, 8, to: 530.0)] }
 }
 
 test "a wild reading in a real jump gives the alarms that a missing one would" {
@@ -155,31 +212,7 @@ test "a new warm-up ends a jump" {
   expect feed(edit detector, [560.0, 530.0]) == Seen { listed: [(14, [13])] }
 }
 
-test "a reading that ends a burst and raises an alarm still lists the burst" {
-  var detector = warmed_up(odd_warm_up)
-  expect feed(edit detector, [0.0, 510.0])
-    == Seen { alarms: [moved(6, 6, to: 510.0)], listed: [(6, [5])] }
-}
-
-test "a refused reading neither lengthens nor ends a burst" {
-  var detector = warmed_up(odd_warm_up)
-  for _ in 0..2 {
-    expect detector.add(530.0) is none
-    before = copy detector
-    expect detector.add(1e101) fails cusum.BadReading { .. }
-    expect detector == before
-  }
-
-  expect detector.add(530.0) == moved(5, 7, to: 530.0)
-}
-
-test "a reading is far only if it's beyond the distance by a millionth of the smallest shift" {
-  (excess, is_far) = each((1.9e-6, false), (2.1e-6, true))
-  value = 500.0 + each(1.0, -1.0) * (20.0 + excess)
-  var watching = warmed_up(odd_warm_up), learning = Detector.new(odd_warm_up)
-  expect (watching.add(value) is none) == is_far
-  expect feed(edit learning, [500.0, value, 500.0, 500.0, 500.0]).listed.size == Int(is_far)
-}
+// Searches
 
 test "a search lists what it set aside, and what was held when the series ended" {
   readings = steady(odd_warm_up) + [530.0, 530.0, 530.0, 530.0, 500.0, 530.0]
@@ -218,27 +251,4 @@ test "a series is too short only if the warm-up takes all of it" {
 
   expect cusum.search(steady(odd_warm_up) + [0.0], odd_warm_up)
     == Findings { alarms: [], set_aside: [5] }
-}
-
-test "wild readings that alternate with ordinary ones are listed, but raise no alarm" {
-  readings = steady(odd_warm_up) + [530.0, 500.0, 530.0, 500.0, 530.0, 500.0, 530.0]
-  expect cusum.search(readings, odd_warm_up) == Findings { alarms: [], set_aside: [5, 7, 9, 11] }
-}
-
-test "the example of wild readings in README.md finds what it says" {
-  settings = Settings { smallest_shift: 2.0, warm_up: 5, wild: Wild { distance: 20.0 } }
-  weights = [499.0, 0.0, 501.0, 500.0, 500.0, 0.0, 500.0, 530.0, 530.0, 530.0, 530.0]
-  found = cusum.search(weights, settings)
-  expect "{found.set_aside}" == "[1, 5]" and found.alarms == [moved(7, 10, to: 530.0)]
-}
-
-test "short bursts that alternate between the sides are all set aside" {
-  readings = steady(odd_warm_up) + [530.0, 530.0, 470.0, 530.0, 500.0]
-  expect cusum.search(readings, odd_warm_up) == Findings { alarms: [], set_aside: [5, 6, 7, 8] }
-}
-
-test "a jump late in a warm-up is reported from the warm-up's end" {
-  readings = [499.0, 501.0, 500.0, 530.0, 530.0, 530.0, 530.0, 530.0]
-  expect cusum.search(readings, odd_warm_up)
-    == Findings { alarms: [moved(5, 7, to: 530.0)], set_aside: [3, 4] }
 }
