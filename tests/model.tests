@@ -1,5 +1,5 @@
-// Compares the package with a slow model that's written from SPEC.md and NOTES.md. The model keeps
-// every reading and every total, and works in exact integers.
+// Compares the package with a slow model that's written from SPEC.md, README.md and NOTES.md. The
+// model keeps every reading and every total, and works in exact integers.
 import cusum { AfterAlarm, Alarm, Detector, Direction, Findings, Settings, TooShort, Wild }
 import random
 
@@ -214,6 +214,14 @@ fn compare(steps: [Step], take model: Model) {
   }
 }
 
+// Compares the two on the opening steps followed by each sequence of six of the choices.
+fn compare_every_short_series(opening: [Step], choices: [Step], model: Model) {
+  for code in 0..choices.size.pow(6) {
+    steps = List.filled_by(6, digit => choices[code / choices.size.pow(digit) % choices.size])
+    compare(opening + steps, model)
+  }
+}
+
 fn add_to_both(edit detector: Detector, edit model: Model, reading: Int?) {
   actual = detector.add(reading.map(value => F64(value)))
   expected = model.add(reading)
@@ -290,11 +298,8 @@ test "the detector agrees with the model" (
 
 test "they agree on every short series of a few values" {
   choices: List<Step> = [:read(-3), :read(0), :read(2), :read(3), :miss]
-  after_alarm = each(AfterAlarm.all)
-  for code in 0..5.pow(6) {
-    steps = List.filled_by(6, digit => choices[code / 5.pow(digit) % 5])
-    compare([:read(0)] + steps, Model { smallest_shift: 2, limit: 2, after_alarm })
-  }
+  model = Model { smallest_shift: 2, limit: 2, after_alarm: each(AfterAlarm.all) }
+  compare_every_short_series([:read(0)], choices, model)
 }
 
 test "a search finds the model's alarms" (
@@ -382,10 +387,7 @@ test "with wild readings, they agree on every short series of a few values" {
     wild: WildRule { distance: 3, longest_burst: each(1, 2) },
   }
 
-  for code in 0..5.pow(6) {
-    steps = List.filled_by(6, digit => choices[code / 5.pow(digit) % 5])
-    compare([:read(0), :read(0)] + steps, model)
-  }
+  compare_every_short_series([:read(0), :read(0)], choices, model)
 }
 
 test "with new levels, they agree on every short series of a few steps" {
@@ -397,10 +399,7 @@ test "with new levels, they agree on every short series of a few steps" {
     wild: each(none, WildRule { distance: 3, longest_burst: 1 }),
   }
 
-  for code in 0..5.pow(6) {
-    steps = List.filled_by(6, digit => choices[code / 5.pow(digit) % 5])
-    compare([:read(0), :read(0)] + steps, model)
-  }
+  compare_every_short_series([:read(0), :read(0)], choices, model)
 }
 
 // Values tend to repeat, so that there are bursts of many lengths.
