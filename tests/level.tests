@@ -36,10 +36,9 @@ test "a filler that was set wrong is caught, and the next warm-up learns its own
 
 test "a shift whose exact level is given isn't reported again, and the next is measured from it" {
   var detector = warmed_up(kept(jars))
-  alarms = feed(edit detector, [503.0, 503.0, 503.0]).alarms
-  expect alarms == [moved(4, 6, to: 503.0)]
+  expect feed(edit detector, [503.0, 503.0, 503.0]).alarms == [moved(4, 6, to: 503.0)]
 
-  detector.set_level(alarms[0].new_level())
+  detector.set_level(503.0)
   expect feed(edit detector, [503.0, 503.0, 507.0, 507.0]).alarms
     == [moved(9, 10, from: 503.0, to: 507.0)]
 }
@@ -95,12 +94,12 @@ test "a new level sets aside the readings that are held, and lists them once" {
   expect detector.set_aside.is_empty()
 }
 
-test "a jump that's accepted is over" {
+test "a new level ends a jump" {
   var detector = warmed_up(kept(ignoring_two))
-  alarms = feed(edit detector, [530.0, 530.0, 530.0]).alarms
-  expect alarms == [moved(4, 6, to: 530.0)]
+  expect feed(edit detector, [530.0, 530.0, 530.0]).alarms == [moved(4, 6, to: 530.0)]
 
-  detector.set_level(alarms[0].new_level())
+  // The line is known to have changed over to 530 g.
+  detector.set_level(530.0)
   expect feed(edit detector, [560.0, 530.0]) == Seen { listed: [(8, [7])] }
 }
 
