@@ -1,5 +1,5 @@
 // Worked examples of a detector and a search, with every reading counted.
-import ./tests/helpers { baseline_of, feed, kept, limit_after, moved, warmed_up }
+import ./tests/helpers { baseline_of, feed, jars, kept, limit_after, moved, steady, warmed_up }
 
 // A total forgives 1 of each deviation, and has to go above 4. The warm-up takes positions 0 and 1.
 const brief = Settings { smallest_shift: 2.0, warm_up: 2, limit: :fixed(4.0) }
@@ -58,6 +58,12 @@ test "a bad reading is refused, and changes nothing" {
   bad = each(F64.nan(), F64.infinity(), -F64.infinity(), 1e101, -1e101)
   expect detector.add(bad) fails BadReading { position: count }
   expect detector == before
+}
+
+test "a gap in place of a refused reading keeps later positions in step" {
+  var detector = warmed_up(jars)
+  expect detector.add(F64.nan()) fails BadReading { position: 4 }
+  expect feed(edit detector, [none, 503.0, 503.0, 503.0]).alarms == [moved(5, 7, to: 503.0)]
 }
 
 test "the very ends of the range are accepted, and the next numbers aren't" {
@@ -294,4 +300,10 @@ test "a series that's all warm-up isn't called steady" {
   expect find_shifts([1.0, 1.0, 1.0], settings).is_empty()
   expect "{TooShort { readings: 80, warm_up: 100 }}"
     == "the series has 80 readings, and warm_up takes 100"
+}
+
+test "a series that ends in a later warm-up isn't too short, but a bad reading there fails it" {
+  readings = steady(jars) + [510.0, 0.0, 0.0]
+  expect search(readings, jars) == Findings { alarms: [moved(4, 4, to: 510.0)], set_aside: [] }
+  expect search(readings + [F64.infinity()], jars) fails BadReading { position: 7 }
 }

@@ -4,9 +4,9 @@ import ./helpers {
   Seen, baseline_of, feed, ignoring_three, ignoring_two, jars, kept, moved, warmed_up,
 }
 
-// It has just raised an alarm at position 6, which began a warm-up.
-fn after_alarm() -> Detector {
-  var detector = warmed_up(jars)
+// It has just raised an alarm at position 6, which began a warm-up unless the baseline is kept.
+fn after_alarm(settings: Settings = jars) -> Detector {
+  var detector = warmed_up(settings)
   expect feed(edit detector, [503.0, 503.0, 503.0]).alarms == [moved(4, 6, to: 503.0)]
   detector
 }
@@ -190,6 +190,30 @@ test "a target that creeps a long way moves the baseline, and still doesn't hide
   expect alarms.size == 990 and baseline_of(detector).level.is_near(500.804, 1e-9)
 }
 
+test "a near level just after an alarm leaves a kept baseline alone" {
+  var detector = after_alarm(kept(jars))
+  detector.set_level(500.1)
+  expect baseline_of(detector).level == 500.0
+  expect feed(edit detector, [503.0, 503.0, 503.0]).alarms == [moved(7, 9, to: 503.0)]
+}
+
+test "a downward jump outlasts a near level, but not a new one" {
+  var detector = warmed_up(Settings { ..ignoring_three, limit: :fixed(200.0) })
+  expect feed(edit detector, [502.0, 502.0, 470.0, 470.0, 470.0]) == Seen {}
+  expect detector.total(:up) == 2.0 and detector.total(:down) == 0.0
+  expect feed(edit detector, [470.0]) == Seen {}
+  expect detector.total(:up) == 0.0 and detector.total(:down) == 116.0
+
+  detector.set_level(499.9)
+  expect detector.set_aside.is_empty() and feed(edit detector, [470.0]) == Seen {}
+  expect detector.total(:down) == 145.0
+
+  // This time the reading is held.
+  detector.set_level(499.0)
+  expect detector.set_aside.is_empty() and feed(edit detector, [470.0]) == Seen {}
+  expect detector.total(:up) == 0.0 and detector.total(:down) == 0.0
+}
+
 // A level during a warm-up that an alarm began
 
 test "a changeover soon after an alarm ends the warm-up, with the noise and limit from before" {
@@ -212,6 +236,35 @@ test "a warm-up that an alarm began takes any good level exactly, however near t
 
   detector.set_level(500.1)
   expect baseline_of(detector).level == 500.1
+}
+
+test "a level that's near one that ended a warm-up keeps the evidence" {
+  var detector = after_alarm()
+  detector.set_level(500.1)
+  expect feed(edit detector, [503.1]) == Seen {}
+  detector.set_level(500.0)
+  expect baseline_of(detector).level == 500.1 and detector.total(:up) == 2.0
+  expect feed(edit detector, [503.1, 503.1]).alarms == [moved(7, 9, from: 500.1, to: 503.1)]
+}
+
+test "a level that ends a warm-up doesn't bring back the jump" {
+  var detector = warmed_up(ignoring_three)
+  expect feed(edit detector, [530.0, 530.0, 530.0, 530.0]).alarms == [moved(4, 7, to: 530.0)]
+  detector.set_level(500.0)
+  expect feed(edit detector, [530.0, 500.0]) == Seen { listed: [(9, [8])] }
+}
+
+test "a level is taken again once a warm-up that was asked for is over" {
+  var detector = warmed_up(Settings { smallest_shift: 2.0, warm_up: 4 })
+  detector.relearn()
+  expect feed(edit detector, [248.0, 252.0, 248.0, 252.0, 300.0]).alarms
+    == [moved(8, 8, from: 250.0, to: 300.0)]
+
+  detector.set_level(500.0)
+  baseline = baseline_of(detector)
+  expect baseline.level == 500.0
+  expect baseline.noise.is_near(2.3094, 5e-5) and baseline.limit.is_near(26.4093, 5e-5)
+  expect feed(edit detector, [515.0, 515.0]).alarms == [moved(9, 10, to: 515.0)]
 }
 
 test "a warm-up that's ended early lists nothing, not even what its alarm set aside" {
