@@ -4,7 +4,8 @@
 pub module
 must only panic explicitly
 
-part src/plain, src/wild, proofs/median
+part src/plain, src/wild
+part terms/detector, terms/settings, proofs/median
 
 import ./src/side { Side }
 import ./src/stretch { Stretch }
@@ -691,254 +692,6 @@ fn Detector.add_safely(edit self, reading: F64?) -> Alarm? fails BadReading {
   claim if succeeds { @position == old @position + 1 }
 
   @add(reading)
-}
-
-// The claims above are written in terms of these definitions, which are never compiled.
-
-// The ranges are written out, so that a slip in Settings.problem or a constant can't move them.
-pub spec fn Settings.is_good(self, setting: BadSetting) -> Bool {
-  match setting {
-    :smallest_shift => 1e-100 <= @smallest_shift <= 1e100
-    :warm_up => @warm_up >= 2
-    :limit => match @limit {
-      :false_alarm_every(count) => count >= 1
-      :fixed(limit) => 0.0 < limit <= 1e100
-    }
-    :distance => if @wild is some(wild) { @smallest_shift <= wild.distance <= 1e100 } else { true }
-    :longest_burst => if @wild is some(wild) { wild.longest_burst >= 1 } else { true }
-  }
-}
-
-pub spec fn Settings.are_good(self) -> Bool {
-  @is_good(:smallest_shift)
-    and @is_good(:warm_up)
-    and @is_good(:limit)
-    and @is_good(:distance)
-    and @is_good(:longest_burst)
-}
-
-pub spec fn Settings.gives_limit(self, baseline: Baseline) -> Bool {
-  match @limit {
-    :fixed(limit) => identical(baseline.limit, limit)
-    :false_alarm_every(count) => {
-      bound = baseline.noise * baseline.noise / @smallest_shift * (2.0 * F64(count)).ln()
-      identical(baseline.limit, max(bound, @smallest_shift))
-    }
-  }
-}
-
-pub spec fn Settings.crosses(self, total: F64, limit: F64) -> Bool {
-  total > limit + @smallest_shift / 1e6
-}
-
-pub spec fn Detector.is_starting_warm_up(self) -> Bool {
-  @baseline() is none and @warm_up_left() == @settings.warm_up
-}
-
-// The baseline, or during a warm-up that an alarm began, the one from before that alarm.
-pub spec fn Detector.last_baseline(self) -> Baseline? {
-  match @phase {
-    :warming_up(_, _, before_alarm) => before_alarm
-    :watching(watch, _) => watch.baseline
-  }
-}
-
-// There's a baseline, and its level is within a tenth of the smallest shift of this one.
-pub spec fn Detector.has_level_near(self, level: F64) -> Bool {
-  @baseline() is some(baseline)
-    and (level - baseline.level).abs()
-      <= @settings.smallest_shift / 10.0 + @settings.smallest_shift / 1e6
-}
-
-// The side of `from` that a reading is far on, if it's far.
-pub spec fn Settings.side_of(self, value: F64, from: F64) -> Direction? {
-  claim if @are_good() and result is some(side) {
-    if side == :up { value > from } else { value < from }
-  }
-
-  wild = @wild else return none
-  if value - from > wild.distance + @smallest_shift / 1e6 { return :up }
-  if from - value > wild.distance + @smallest_shift / 1e6 { :down } else { none }
-}
-
-// A warm-up sets aside the readings that are far from its median, unless half or more are.
-pub spec fn Settings.sets_aside(self, value: F64, warm_up: [F64], median: F64) -> Bool {
-  @side_of(value, median) is not none
-    and 2 * warm_up.count(each => @side_of(each, median) is not none) < warm_up.size
-}
-
-// The readings that the warm-up under way has stored.
-internal spec fn Detector.stored(self) -> [Reading] {
-  if @phase is :warming_up(_, stored, _) { stored } else { [] }
-}
-
-internal spec fn Detector.has_sifted(self, readings: [Reading]) -> Bool {
-  if not (2 <= readings.size <= 1 << 48) { return false }
-
-  (rest, wild) = sift(readings, @settings)
-  @set_aside == wild
-    and @has_learned(rest.mean.first, rest.mean.offsets, rest.squared_deviations, rest.count())
-}
-
-// The side of the baseline's level that a reading is far on. It's none for a missing reading, and
-// during a warm-up.
-pub spec fn Detector.side_of(self, reading: F64?) -> Direction? {
-  if reading is some(value) and @baseline() is some(baseline) {
-    @settings.side_of(value, baseline.level)
-  } else {
-    none
-  }
-}
-
-// The positions of the readings that are held.
-pub spec fn Detector.held(self) -> [Int] {
-  if @phase is :watching(_, some(burst)) { burst.held } else { [] }
-}
-
-// The side that they're on, if there are any.
-pub spec fn Detector.held_side(self) -> Direction? {
-  if @phase is :watching(_, some(burst)) { burst.direction } else { none }
-}
-
-// The side of the real jump that's under way, if any.
-pub spec fn Detector.jump(self) -> Direction? {
-  if @phase is :watching(watch, _) { watch.jump } else { none }
-}
-
-pub spec fn Detector.lengthens_burst(self, reading: F64?) -> Bool {
-  @side_of(reading) is some(side) and @held_side() == side
-}
-
-// A far reading is held unless it goes on with a real jump, or makes its burst one.
-pub spec fn Detector.holds(self, reading: F64?) -> Bool {
-  @settings.wild is some(wild)
-    and @side_of(reading) is some(side)
-    and @jump() != side
-    and (not @lengthens_burst(reading) or @held().size < wild.longest_burst)
-}
-
-// The two have the same baseline, totals, runs and jump, whatever each is holding.
-pub spec fn Detector.watches_like(self, other: Detector) -> Bool {
-  @phase is :watching(watch, _) and other.phase is :watching(others, _) and identical(watch, others)
-}
-
-// The two are in the same state, but for what their last steps set aside.
-internal spec fn Detector.is_like(self, other: Detector) -> Bool {
-  identical(@settings, other.settings)
-    and @position == other.position
-    and identical(@phase, other.phase)
-}
-
-// One side's evidence. With `with_held`, here and below, it's as if the held readings had counted.
-internal spec fn Detector.side(self, direction: Direction, with_held: Bool) -> Side {
-  :watching(real, burst) = @phase else return Side.new()
-  watch = if with_held and burst is some(pending) { pending.if_real } else { real }
-  if direction == :up { watch.up } else { watch.down }
-}
-
-pub spec fn Detector.run_total(self, direction: Direction, with_held: Bool) -> F64 {
-  claim with_held or identical(result, @total(direction))
-
-  @side(direction, with_held).total
-}
-
-// A reading's deviation in that direction, less half the smallest shift.
-pub spec fn Detector.evidence_of(self, value: F64, direction: Direction) -> F64 {
-  baseline = @baseline() else return 0.0
-  deviation = if direction == :up { value - baseline.level } else { -(value - baseline.level) }
-  deviation - @settings.smallest_shift / 2.0
-}
-
-// A side's total with one more reading: its evidence is added, and the total is zero unless that
-// leaves more than a millionth of the smallest shift.
-pub spec fn Detector.total_with(self, value: F64, direction: Direction, with_held: Bool) -> F64 {
-  if @baseline() is none { return 0.0 }
-
-  total = @run_total(direction, with_held) + @evidence_of(value, direction)
-  if total > @settings.smallest_shift / 1e6 { total } else { 0.0 }
-}
-
-// Where a side's run began, or the next position if its total is zero.
-pub spec fn Detector.run_start(self, direction: Direction, with_held: Bool) -> Int {
-  side = @side(direction, with_held)
-  if side.total > 0.0 { side.start } else { @position }
-}
-
-// How many readings a side's run has counted.
-pub spec fn Detector.run_length(self, direction: Direction, with_held: Bool) -> Int {
-  @side(direction, with_held).run.count
-}
-
-// A side's run has this first reading, and this sum of offsets from it.
-pub spec fn Detector.has_run(
-  self,
-  direction: Direction,
-  first: F64,
-  offsets: F64,
-  with_held: Bool,
-) -> Bool {
-  run = @side(direction, with_held).run
-  @baseline() is not none and identical(run.first, first) and identical(run.offsets, offsets)
-}
-
-// The readings that are held, taken by themselves. Without `with_held`, there are none.
-internal spec fn Detector.alone(self, with_held: Bool) -> Stretch {
-  if with_held and @phase is :watching(_, some(burst)) { burst.alone } else { Stretch.new() }
-}
-
-// Their total from zero, with one more reading.
-internal spec fn Detector.total_alone_with(
-  self,
-  value: F64,
-  direction: Direction,
-  with_held: Bool,
-) -> F64 {
-  @alone(with_held).total + @evidence_of(value, direction)
-}
-
-// The readings that are held have this total from zero, first reading, sum of offsets and count.
-internal spec fn Detector.has_held(self, total: F64, first: F64, offsets: F64, count: Int) -> Bool {
-  alone = @alone(true)
-  identical(alone.total, total)
-    and identical(alone.readings.first, first)
-    and identical(alone.readings.offsets, offsets)
-    and alone.readings.count == count
-}
-
-// The alarm has the shift and the new level that it should, if this reading raises it.
-internal spec fn Detector.estimates(self, alarm: Alarm, value: F64, with_held: Bool) -> Bool {
-  baseline = @baseline() else return false
-  total_alone = @total_alone_with(value, alarm.direction, with_held)
-  (total, earlier) = if @settings.crosses(total_alone, baseline.limit) {
-    (total_alone, @alone(with_held).readings)
-  } else {
-    (@total_with(value, alarm.direction, with_held), @side(alarm.direction, with_held).run)
-  }
-
-  if earlier.count == Int.max_value() { return false }
-
-  count = F64(earlier.count + 1)
-  size = @settings.smallest_shift / 2.0 + total / count
-  identical(alarm.shift, if alarm.direction == :up { size } else { -size })
-    and identical(alarm.mean, earlier.first_with(value) + earlier.offsets_with(value) / count)
-}
-
-// The warm-up that's under way, or the one that gave the baseline, has this first reading, this sum
-// of offsets from it, and this sum of squared deviations. A baseline came from `count` readings.
-pub spec fn Detector.has_learned(
-  self,
-  first: F64,
-  offsets: F64,
-  squared_deviations: F64,
-  count: Int,
-) -> Bool {
-  match @phase {
-    :warming_up(warm_up, _, _) => identical(warm_up.mean.first, first)
-      and identical(warm_up.mean.offsets, offsets)
-      and identical(warm_up.squared_deviations, squared_deviations)
-    :watching(watch, _) => identical(watch.baseline.level, first + offsets / F64(count))
-      and identical(watch.baseline.noise, (squared_deviations / F64(count - 1)).sqrt())
-  }
 }
 
 // The prover can't follow rounding near 1e-100, but this shows it that half a shift isn't zero.
