@@ -4,278 +4,12 @@
 pub module
 must only panic explicitly
 
-part src/plain, src/wild
+part src/plain, src/results, src/search, src/settings, src/watch, src/wild
 part terms/detector, terms/settings, proofs/median
 
 import ./src/side { Side }
 import ./src/stretch { Stretch }
 import ./src/warm_up { WarmUp }
-
-// The detector squares readings and divides them by the smallest shift. Within these bounds, that
-// can't overflow an F64.
-pub const max_magnitude = 1e100
-pub const min_shift = 1e-100
-
-pub data Settings {
-  // The smallest change of level that's worth noticing, in the units of the readings.
-  smallest_shift: F64,
-  // How many readings the baseline is learned from. Missing ones don't count.
-  warm_up: Int = 100,
-  limit: Limit = :false_alarm_every(10_000),
-  after_alarm: AfterAlarm = :relearn,
-  // Which readings to set aside. If it's none, every reading counts.
-  wild: Wild? = none,
-}
-
-// How to choose the limit that a total has to cross.
-pub type Limit =
-  // Work it out from the warm-up's noise, aiming for at least this many steady readings between
-  // false alarms, on average.
-  | false_alarm_every(Int)
-  // Use this one, in the units of the readings.
-  | fixed(F64)
-
-pub type AfterAlarm =
-  // Start a new warm-up, so that the new level becomes normal and the shift is reported once.
-  | relearn
-  // Start both totals again from zero, so that the alarm repeats for as long as the shift lasts.
-  | keep_baseline
-
-pub data Wild {
-  // A reading is far from a number if it's more than this from it, in the units of the readings.
-  distance: F64,
-  // Up to this many far readings in a row, on one side of the baseline, are set aside. More are a
-  // real jump.
-  longest_burst: Int = 3,
-}
-
-pub type BadSetting = smallest_shift | warm_up | limit | distance | longest_burst
-
-BadSetting is Shown {
-  fn text(self) -> Text {
-    match self {
-      :smallest_shift => "smallest_shift must be from {min_shift} to {max_magnitude}"
-      :warm_up => "warm_up must be at least 2, since one reading shows no noise"
-      :limit => "limit must be above 0, and a fixed one can't be over {max_magnitude}"
-      :distance => "wild.distance must be from smallest_shift to {max_magnitude}"
-      :longest_burst => "wild.longest_burst must be at least 1"
-    }
-  }
-}
-
-fn Settings.problem(self) -> BadSetting? {
-  if not (min_shift <= @smallest_shift <= max_magnitude) { return :smallest_shift }
-  if @warm_up < 2 { return :warm_up }
-  match @limit {
-    :false_alarm_every(count) => if count < 1 { return :limit }
-    :fixed(limit) => if not (0.0 < limit <= max_magnitude) { return :limit }
-  }
-
-  wild = try @wild
-  if not (@smallest_shift <= wild.distance <= max_magnitude) { return :distance }
-  if wild.longest_burst < 1 { :longest_burst } else { none }
-}
-
-fn Settings.limit_for(self, noise: F64) -> F64 {
-  match @limit {
-    :fixed(limit) => limit
-    :false_alarm_every(count) => {
-      // For normal noise, total * smallest_shift / noise² is a log-likelihood ratio, which takes at
-      // least e^b steady readings on average to reach b (Lorden, 1971). There are two sides, hence
-      // the 2. The bound is loose, which leaves room for some of the error in a learned baseline.
-      bound = noise * noise / @smallest_shift * (2.0 * F64(count)).ln()
-
-      // After a warm-up with little or no noise, the bound alone would make an alarm of any one
-      // reading that's off by more than half the smallest shift.
-      max(bound, @smallest_shift)
-    }
-  }
-}
-
-// This much of each deviation is forgiven.
-fn allowance_for(smallest_shift: F64) -> F64 { smallest_shift / 2.0 }
-
-// Few decimals are exact as floats, so a number that's just on a boundary can come out a little
-// above it. Without a margin, that would keep a run going, raise an alarm, make a reading far, or
-// make a level new.
-fn margin_for(smallest_shift: F64) -> F64 { smallest_shift / 1e6 }
-
-// A level that's this near the baseline's is taken for the one that it already has.
-fn Settings.is_same_level(self, level: F64, baseline: Baseline) -> Bool {
-  (level - baseline.level).abs() <= @smallest_shift / 10.0 + margin_for(@smallest_shift)
-}
-
-// A reading was NaN, infinite, or further from zero than max_magnitude.
-pub data BadReading { position: Int }
-
-BadReading is Shown {
-  fn text(self) -> Text {
-    "reading {@position} must be a number from {-max_magnitude} to {max_magnitude}"
-  }
-}
-
-// Why set_level refused a level.
-pub type LevelRefusal =
-  // It was NaN, infinite, or further from zero than max_magnitude.
-  | bad_level
-  // It was in range, but the first warm-up is under way, or one that relearn began.
-  | no_baseline
-
-LevelRefusal is Shown {
-  fn text(self) -> Text {
-    match self {
-      :bad_level => "the level must be a number from {-max_magnitude} to {max_magnitude}"
-      :no_baseline => "the level can't be set during a warm-up, since there's no baseline yet"
-    }
-  }
-}
-
-// What a warm-up learned.
-pub data Baseline {
-  // The mean of its readings, but for any that it set aside, until set_level gives another.
-  level: F64,
-  // Those readings' sample standard deviation.
-  noise: F64,
-  // A total that goes above this raises an alarm.
-  limit: F64,
-}
-
-fn Baseline.learned(warm_up: WarmUp, settings: Settings) -> Baseline {
-  require warm_up.count() >= 2
-
-  noise = warm_up.noise()
-  Baseline { level: warm_up.mean.level(), noise, limit: settings.limit_for(noise) }
-}
-
-pub type Direction = up | down
-
-pub data Alarm {
-  direction: Direction,
-  // The position where the shift likely began: the first counted reading after this side's total
-  // was last zero.
-  start: Int,
-  // The position of the reading that took the total over the limit.
-  position: Int,
-  // The baseline's level.
-  old_level: F64,
-  // How far the level is estimated to have moved, which is negative for a downward shift.
-  shift: F64,
-  // The estimated new level. It's old_level + shift but for rounding, which in that sum would lose
-  // a small level after a large one.
-  mean: F64,
-}
-
-// The estimated new level. It's the reading that raised the alarm, or the mean of the burst that it
-// made a real jump, if that would have crossed the limit by itself. Otherwise it's the mean of the
-// counted readings from start to position.
-//
-// It's too rough to give to set_level. To accept a shift, start a warm-up.
-pub fn Alarm.new_level(self) -> F64 {
-  claim identical(result, @mean)
-
-  @mean
-}
-
-// The evidence against one baseline.
-type Watch {
-  baseline: Baseline,
-  up: Side,
-  down: Side,
-  // The side of the real jump that's under way, if the last counted reading was part of one.
-  jump: Direction?,
-}
-
-fn Watch.new(baseline: Baseline, jump: Direction? = none) -> Watch {
-  Watch { baseline, up: Side.new(), down: Side.new(), jump }
-}
-
-// Both runs can count another reading.
-fn Watch.has_room(self) -> Bool {
-  @up.run.count < Int.max_value() and @down.run.count < Int.max_value()
-}
-
-fn Watch.side(self, direction: Direction) -> Side {
-  if direction == :up { @up } else { @down }
-}
-
-// What a reading adds to one side's total.
-fn Watch.evidence(self, value: F64, direction: Direction, smallest_shift: F64) -> F64 {
-  deviation = value - @baseline.level
-  (if direction == :up { deviation } else { -deviation }) - allowance_for(smallest_shift)
-}
-
-// Adds a reading to the totals, without comparing them with the limit.
-fn Watch.count(edit self, value: F64, position: Int, smallest_shift: F64) {
-  require @has_room()
-  proved require smallest_shift >= min_shift
-
-  margin = margin_for(smallest_shift)
-  @up.add(value, @evidence(value, :up, smallest_shift), position, margin)
-  @down.add(value, @evidence(value, :down, smallest_shift), position, margin)
-}
-
-// Adds a reading to the totals, and returns the side that's then over the limit, if either is.
-fn Watch.add(edit self, value: F64, position: Int, smallest_shift: F64) -> Direction? {
-  require @has_room()
-  proved require smallest_shift >= min_shift, not (@baseline.limit < 0.0)
-
-  // A reading can only take its own side's total over the limit.
-  claim if result == :up {
-    value > @baseline.level or @is_over_limit(old @up.total, smallest_shift)
-  }
-
-  claim if result == :down {
-    value < @baseline.level or @is_over_limit(old @down.total, smallest_shift)
-  }
-
-  proof halving_keeps_order(min_shift, smallest_shift)
-  @count(value, position, smallest_shift)
-
-  // One reading, or one burst, can raise only one of the totals, so they can't both cross.
-  if @is_over_limit(@up.total, smallest_shift) { return :up }
-  if @is_over_limit(@down.total, smallest_shift) { :down } else { none }
-}
-
-fn Watch.is_over_limit(self, total: F64, smallest_shift: F64) -> Bool {
-  total > @baseline.limit + margin_for(smallest_shift)
-}
-
-// The shift and the new level, for a reading that has just taken that side's total over the limit.
-// `released` is the readings that were held, if this one has just made them a real jump.
-fn Watch.estimate(
-  self,
-  direction: Direction,
-  value: F64,
-  released: Stretch,
-  smallest_shift: F64,
-) -> (F64, F64) {
-  require released.readings.count < Int.max_value(), @side(direction).run.count > 0
-  proved require smallest_shift >= min_shift, not (@baseline.limit < 0.0)
-
-  claim if direction == :up { result.0 > 0.0 } else { result.0 < 0.0 }
-
-  // A run can begin with ordinary readings, which would water down a sudden jump.
-  var latest = released
-  latest.add(value, @evidence(value, direction, smallest_shift))
-  (total, readings) = if @is_over_limit(latest.total, smallest_shift) {
-    (latest.total, latest.readings)
-  } else {
-    (@side(direction).total, @side(direction).run)
-  }
-
-  proof halving_keeps_order(min_shift, smallest_shift)
-  size = allowance_for(smallest_shift) + mean_evidence(total, readings.count)
-  (if direction == :up { size } else { -size }, readings.level())
-}
-
-// A total that hasn't been raised back to zero is the sum of its readings' evidence.
-fn mean_evidence(total: F64, count: Int) -> F64 {
-  require count > 0
-
-  claim if total >= 0.0 { result >= 0.0 }
-
-  total / F64(count)
-}
 
 type Phase =
   // The list stays empty without the setting for wild readings. If an alarm began this warm-up, it
@@ -608,16 +342,6 @@ pub fn Detector.warm_up_left(self) -> Int {
   if @phase is :warming_up(warm_up, _, _) { @settings.warm_up - warm_up.count() } else { 0 }
 }
 
-// A series had no reading after its warm-up. An empty list of alarms would say that it was steady,
-// when none of it was watched.
-pub data TooShort { readings: Int, warm_up: Int }
-
-TooShort is Shown {
-  fn text(self) -> Text {
-    "the series has {@readings.with_noun("reading", "readings")}, and warm_up takes {@warm_up}"
-  }
-}
-
 // Runs a new detector over a whole series, and returns its alarms in order. Their positions are
 // indexes into the series.
 pub fn find_shifts(readings: [F64], settings: Settings) -> List<Alarm>
@@ -639,9 +363,6 @@ pub fn find_shifts_with_gaps(readings: [F64?], settings: Settings) -> List<Alarm
   findings_in(readings, settings, reading => reading).alarms
 }
 
-// A whole series' alarms, and the positions that were set aside, both in order.
-pub data Findings { alarms: List<Alarm>, set_aside: List<Int> }
-
 // The same as find_shifts, but it also lists what was set aside.
 pub fn search(readings: [F64], settings: Settings) -> Findings
     fails BadSetting | BadReading | TooShort {
@@ -660,43 +381,4 @@ pub fn search_with_gaps(readings: [F64?], settings: Settings) -> Findings
   claim terminates
 
   findings_in(readings, settings, reading => reading)
-}
-
-// Keep the loop step for step with the plain one in src/plain.stet, or `stet add` can't match them.
-fn findings_in<T>(items: [T], settings: Settings, reading_of: fn(T) -> F64?) -> Findings {
-  var detector = Detector.new(settings), alarms = List<Alarm>(), set_aside = List<Int>()
-  for at, item in items {
-    invariant detector.position == at
-
-    if detector.add_safely(reading_of(item)) is some(alarm) { alarms.push(alarm) }
-    if not detector.set_aside.is_empty() { set_aside.extend(detector.set_aside) }
-  }
-
-  // The end of the series sets aside any readings that are still held.
-  detector.relearn()
-  set_aside.extend(detector.set_aside)
-
-  readings = items.count(item => reading_of(item) is not none)
-  if readings <= settings.warm_up { fail TooShort { readings, warm_up: settings.warm_up } }
-  Findings { alarms, set_aside }
-}
-
-// This is just add, which is too long for the prover to check for panics from inside a loop. Keep
-// its `require` a plain one: with `proved require`, a program that mustn't panic can't search. And
-// don't make it `inline`, or the prover goes through add in each loop after all.
-fn Detector.add_safely(edit self, reading: F64?) -> Alarm? fails BadReading {
-  require @position < Int.max_value()
-
-  claim never panics
-  claim terminates
-  claim if succeeds { @position == old @position + 1 }
-
-  @add(reading)
-}
-
-// The prover can't follow rounding near 1e-100, but this shows it that half a shift isn't zero.
-proof fn halving_keeps_order(low: F64, high: F64) {
-  require low <= high
-
-  claim low / 2.0 <= high / 2.0
 }

@@ -1,18 +1,6 @@
 // Which readings the setting for wild readings sets aside.
 part of cusum
 
-// The side of `from` that a reading is far on, if it's far. Without the setting, none is.
-fn Settings.far_side(self, value: F64, from: F64) -> Direction? {
-  // Without this, an importer takes twice as long to prove that its search never panics.
-  claim if @are_good() and result is some(side) {
-    if side == :up { value > from } else { value < from }
-  }
-
-  wild = try @wild
-  reach = wild.distance + margin_for(@smallest_shift)
-  if value - from > reach { :up } else if from - value > reach { :down } else { none }
-}
-
 internal data Reading { position: Int, value: F64 }
 
 // For an even count, it's the lower of the two middle values.
