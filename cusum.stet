@@ -8,7 +8,7 @@ part src/plain, src/results, src/search, src/settings, src/watch, src/wild
 part terms/detector, terms/settings, proofs/median
 
 import ./src/side { Side }
-import ./src/stretch { Stretch }
+import ./src/tally { Tally }
 import ./src/warm_up { WarmUp }
 
 type Phase =
@@ -37,12 +37,12 @@ pub type Detector {
       and stored.size == if @settings.wild is none { 0 } else { warm_up.count() }
   }
   claim if @phase is :watching(watch, _) {
-    watch.up.run.count <= @position and watch.down.run.count <= @position
+    watch.up.run.count() <= @position and watch.down.run.count() <= @position
   }
   claim if @last_baseline() is some(baseline) { @settings.gives_limit(baseline) }
   claim if @phase is :watching(watch, _) {
-    not @settings.crosses(watch.up.total, watch.baseline.limit)
-      and not @settings.crosses(watch.down.total, watch.baseline.limit)
+    not @settings.crosses(watch.up.run.total, watch.baseline.limit)
+      and not @settings.crosses(watch.down.run.total, watch.baseline.limit)
   }
   claim if @phase is :watching(watch, some(burst)) { burst.fits(watch, @settings, @position) }
   claim if @phase is :watching(watch, _) and @settings.wild is none { watch.jump is none }
@@ -163,22 +163,20 @@ pub inline fn Detector.add(edit self, reading: F64?) -> Alarm? fails BadReading 
   // A run counts each of its readings, however long it gets.
   claim if succeeds and reading is some(value) {
     every direction: Direction {
-      run = before.side(direction, with_held).run
       if @run_total(direction, is_held) > 0.0 {
-        @run_length(direction, is_held) == run.count + 1
-          and @has_run(direction, run.first_with(value), run.offsets_with(value), is_held)
+        identical(
+          @side(direction, is_held).run,
+          before.side(direction, with_held).run.plus(value, before.evidence_of(value, direction)),
+        )
       }
     }
   }
 
   // A burst that's held is also added up by itself.
   claim if succeeds and reading is some(value) and is_held and @held_side() is some(direction) {
-    alone = before.alone(with_held)
-    @has_held(
-      before.total_alone_with(value, direction, with_held),
-      alone.readings.first_with(value),
-      alone.readings.offsets_with(value),
-      alone.readings.count + 1,
+    identical(
+      @burst_tally(with_held: true),
+      before.burst_tally(with_held).plus(value, before.evidence_of(value, direction)),
     )
   }
 
@@ -215,7 +213,7 @@ pub inline fn Detector.add(edit self, reading: F64?) -> Alarm? fails BadReading 
       none
     }
     :watching(watch, burst) => {
-      var released = Stretch.new()
+      var burst_tally = Tally.new()
       if @settings.wild is not none {
         // Most readings leave `hold` nothing to do, and skipping it saves testing its `require`s.
         side = @settings.far_side(value, watch.baseline.level)
@@ -223,19 +221,19 @@ pub inline fn Detector.add(edit self, reading: F64?) -> Alarm? fails BadReading 
           latest = Reading { position, value }
           match hold(edit burst, edit watch, edit @set_aside, latest, side, @settings) {
             :held => return none
-            :counts_with(earlier) => released = earlier
+            :counts_with(earlier) => burst_tally = earlier
           }
         }
       }
 
       // Only a burst can have left a total over the limit, and then this reading is on its side.
       prove value > watch.baseline.level
-        or not @settings.crosses(watch.up.total, watch.baseline.limit)
+        or not @settings.crosses(watch.up.run.total, watch.baseline.limit)
       prove value < watch.baseline.level
-        or not @settings.crosses(watch.down.total, watch.baseline.limit)
+        or not @settings.crosses(watch.down.run.total, watch.baseline.limit)
 
       direction = try watch.add(value, position, @settings.smallest_shift)
-      (shift, mean) = watch.estimate(direction, value, released, @settings.smallest_shift)
+      (shift, mean) = watch.estimate(direction, value, burst_tally, @settings.smallest_shift)
       (start, old_level) = (watch.side(direction).start, watch.baseline.level)
       match @settings.after_alarm {
         :relearn => @phase = Phase.new(watch.baseline)
@@ -330,8 +328,8 @@ pub fn Detector.total(self, direction: Direction) -> F64 {
 
   :watching(watch, _) = @phase else return 0.0
   match direction {
-    :up => watch.up.total
-    :down => watch.down.total
+    :up => watch.up.run.total
+    :down => watch.down.run.total
   }
 }
 

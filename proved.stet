@@ -3,7 +3,8 @@
 import ./cusum {
   Alarm, Baseline, Detector, Direction, Reading, Settings, are_numbers_in_order, median_of, sift,
 }
-import ./src/stretch { Stretch }
+import ./src/mean { Mean }
+import ./src/tally { Tally }
 import ./src/warm_up { WarmUp }
 
 part proofs/missing, proofs/rounding, proofs/runs, proofs/sifting
@@ -84,7 +85,7 @@ pub fn history(settings: Settings, steps: [Step], direction: Direction) -> Histo
         spec earlier = if with_held or reading is none { if_real } else { entries }
 
         proof if reading is some(value) {
-          lengthening_a_stretch(earlier, before, value, alarm, direction, with_held)
+          lengthening_a_burst(earlier, before, value, alarm, direction, with_held)
           counting_a_reading(earlier, before, detector, value, alarm, direction, with_held, is_held)
         } else {
           skipping_a_position(if_real, before, detector, direction, true)
@@ -568,6 +569,13 @@ pub spec fn without_wild(
   } else {
     reading
   })
+}
+
+// The running mean has taken just these readings.
+spec fn is_mean_of(mean: Mean, readings: [F64?]) -> Bool {
+  mean.count == reading_count(readings)
+    and identical(mean.first, first_of(readings))
+    and identical(mean.offsets, offsets(readings))
 }
 
 // This is exact but for rounding.

@@ -11,84 +11,72 @@ spec fn explains(
   entries.size <= Int.max_value()
     and starts_are_exact(entries, direction)
     and estimates_are_means(entries, detector.settings, direction)
-    and if detector.run_total(direction, with_held) > 0.0
-        and detector.baseline() is some(baseline) {
-          start = detector.run_start(direction, with_held)
-          follows_last_zero(entries, start, entries.size - 1)
-            and is_run(
-              readings_of(entries)[start..],
-              detector,
-              baseline.level,
-              direction,
-              with_held,
-            )
-        }
-}
-
-spec fn is_run(
-  run: [F64?],
-  detector: Detector,
-  level: F64,
-  direction: Direction,
-  with_held: Bool,
-) -> Bool {
-  detector.run_length(direction, with_held) == reading_count(run)
-    and detector.has_run(direction, first_of(run), offsets(run), with_held)
-    and identical(
-      detector.run_total(direction, with_held),
-      evidence(run, level, detector.settings.smallest_shift / 2.0, direction),
-    )
+    and if detector.run_total(direction, with_held) > 0.0 {
+      start = detector.run_start(direction, with_held)
+      follows_last_zero(entries, start, entries.size - 1)
+        and is_tally_since(
+          detector.side(direction, with_held).run,
+          entries,
+          start,
+          detector,
+          direction,
+        )
+    }
 }
 
 // The entries account for what the readings that are held on this side come to by themselves.
 spec fn explains_held(entries: [Entry], detector: Detector, direction: Direction) -> Bool {
   if detector.held_side() == direction {
-    since = held_since(detector, true)
-    0 <= since <= entries.size
-      and is_stretch(readings_of(entries)[since..], detector.alone(true), detector, direction)
+    is_tally_since(
+      detector.burst_tally(true),
+      entries,
+      held_since(detector, true),
+      detector,
+      direction,
+    )
   }
 }
 
-spec fn is_stretch(
-  readings: [F64?],
-  stretch: Stretch,
+// The tally has just the readings from that position on, against the detector's baseline.
+spec fn is_tally_since(
+  tally: Tally,
+  entries: [Entry],
+  since: Int,
   detector: Detector,
   direction: Direction,
 ) -> Bool {
-  detector.baseline() is some(baseline)
-    and stretch.readings.count == reading_count(readings)
-    and identical(stretch.readings.first, first_of(readings))
-    and identical(stretch.readings.offsets, offsets(readings))
+  if not (0 <= since <= entries.size) { return false }
+
+  baseline = detector.baseline() else return false
+  readings = readings_of(entries)[since..]
+  is_mean_of(tally.mean, readings)
     and identical(
-      stretch.total,
+      tally.total,
       evidence(readings, baseline.level, detector.settings.smallest_shift / 2.0, direction),
     )
 }
 
-// These entries end with a reading, and from the first that it's held with they're its stretch.
-spec fn ends_with_stretch(
+proof fn tallying_a_reading(
+  tally: Tally,
   entries: [Entry],
-  before: Detector,
+  entry: Entry,
   value: F64,
+  since: Int,
+  detector: Detector,
   direction: Direction,
-  with_held: Bool,
-) -> Bool {
-  since = held_since(before, with_held)
-  if not (0 <= since < entries.size) { return false }
+) {
+  require identical(entry.reading, some(value)), tally.mean.count < Int.max_value()
+  require is_tally_since(tally, entries, since, detector, direction)
 
-  baseline = before.baseline() else return false
-  latest = readings_of(entries)[since..]
-  earlier = before.alone(with_held).readings
-  reading_count(latest) == earlier.count + 1
-    and identical(first_of(latest), earlier.first_with(value))
-    and identical(offsets(latest), earlier.offsets_with(value))
-    and identical(
-      evidence(latest, baseline.level, before.settings.smallest_shift / 2.0, direction),
-      before.total_alone_with(value, direction, with_held),
-    )
+  spec longer = tally.plus(value, detector.evidence_of(value, direction))
+  claim is_tally_since(longer, entries + [entry], since, detector, direction)
+
+  earlier = readings_of(entries)[since..]
+  prove identical(readings_of(entries + [entry])[since..], earlier + [some(value)])
 }
 
-proof fn lengthening_a_stretch(
+// Without `with_held`, the reading is a burst of one.
+proof fn lengthening_a_burst(
   entries: [Entry],
   before: Detector,
   value: F64,
@@ -100,14 +88,16 @@ proof fn lengthening_a_stretch(
   require if with_held { explains_held(entries, before, direction) }
 
   spec entry = entry_for(before, value, alarm, direction, with_held)
-  claim if before.baseline() is not none and (not with_held or before.held_side() == direction) {
-    ends_with_stretch(entries + [entry], before, value, direction, with_held)
+  spec tally = before.burst_tally(with_held)
+  spec is_on_side =
+    before.baseline() is not none and (not with_held or before.held_side() == direction)
+  claim if is_on_side {
+    longer = tally.plus(value, before.evidence_of(value, direction))
+    is_tally_since(longer, entries + [entry], entry.since, before, direction)
   }
 
-  if before.baseline() is not none and (not with_held or before.held_side() == direction) {
-    since = held_since(before, with_held)
-    earlier = readings_of(entries)[since..]
-    prove identical(readings_of(entries + [entry])[since..], earlier + [some(value)])
+  if is_on_side {
+    tallying_a_reading(tally, entries, entry, value, entry.since, before, direction)
   }
 }
 
@@ -139,48 +129,41 @@ proof fn counting_a_reading(
   is_held: Bool,
 ) {
   spec run = before.side(direction, with_held).run
-  spec total = before.total_with(value, direction, with_held)
+  spec added = before.evidence_of(value, direction)
   spec entry = entry_for(before, value, alarm, direction, with_held)
 
   require explains(entries, before, direction, with_held),
     entries.size == before.position < Int.max_value()
-  require identical(after.settings, before.settings), run.count < Int.max_value()
+  require identical(after.settings, before.settings),
+    before.run_length(direction, with_held) < Int.max_value()
   require if after.run_total(direction, is_held) > 0.0 {
     identical(after.baseline(), before.baseline())
-      and identical(after.run_total(direction, is_held), total)
       and after.run_start(direction, is_held) == before.run_start(direction, with_held)
-      and after.run_length(direction, is_held) == run.count + 1
-      and after.has_run(direction, run.first_with(value), run.offsets_with(value), is_held)
+      and identical(after.side(direction, is_held).run, run.plus(value, added))
   }
 
   require if alarm is some(raised) and raised.direction == direction {
     before.baseline() is some(baseline)
-      and total > 0.0
+      and before.total_with(value, direction, with_held) > 0.0
       and identical(raised.old_level, baseline.level)
       and raised.start == before.run_start(direction, with_held)
       and raised.position == before.position
       and before.estimates(raised, value, with_held)
-      and ends_with_stretch(entries + [entry], before, value, direction, with_held)
+      and is_tally_since(
+        before.burst_tally(with_held).plus(value, added),
+        entries + [entry],
+        entry.since,
+        before,
+        direction,
+      )
   }
 
   claim explains(entries + [entry], after, direction, is_held)
 
   earlier_alarms_stay(entries, entry, before.settings, direction)
   start = before.run_start(direction, with_held)
-  earlier = readings_of(entries)[start..]
-  longer = readings_of(entries + [entry])[start..]
-  prove identical(longer, earlier + [some(value)])
-  if before.baseline() is some(baseline) {
-    // The totals agree with the entries before this one, even if the run starts only here.
-    prove is_run(earlier, before, baseline.level, direction, with_held)
-    prove reading_count(longer) == run.count + 1
-    prove identical(offsets(longer), run.offsets_with(value))
-    prove if total > 0.0 {
-      identical(
-        total,
-        evidence(longer, baseline.level, before.settings.smallest_shift / 2.0, direction),
-      )
-    }
+  if before.baseline() is not none {
+    tallying_a_reading(run, entries, entry, value, start, before, direction)
   }
 }
 

@@ -49,9 +49,7 @@ proof fn rest_is_filtered(readings: [F64?], values: [F64], median: F64, settings
 spec fn summarizes(warm_up: WarmUp, readings: [F64?]) -> Bool {
   require readings.size <= Int.max_value()
 
-  warm_up.count() == reading_count(readings)
-    and identical(warm_up.mean.first, first_of(readings))
-    and identical(warm_up.mean.offsets, offsets(readings))
+  is_mean_of(warm_up.mean, readings)
     and identical(warm_up.squared_deviations, squared_deviations(readings))
 }
 

@@ -32,9 +32,10 @@ pub fn Mean.deviation_of(self, value: F64) -> F64 {
   value - @first - @offsets / F64(@count)
 }
 
-// What `first` and `offsets` will be with one more reading.
-pub spec fn Mean.first_with(self, value: F64) -> F64 {
-  if @count == 0 { value } else { @first }
-}
+// What the mean has to be with one more reading.
+pub spec fn Mean.plus(self, value: F64) -> Mean {
+  require @count < Int.max_value()
 
-pub spec fn Mean.offsets_with(self, value: F64) -> F64 { @offsets + (value - @first_with(value)) }
+  first = if @count == 0 { value } else { @first }
+  Mean { count: @count + 1, first, offsets: @offsets + (value - first) }
+}

@@ -16,7 +16,7 @@ fn Watch.new(baseline: Baseline, jump: Direction? = none) -> Watch {
 
 // Both runs can count another reading.
 fn Watch.has_room(self) -> Bool {
-  @up.run.count < Int.max_value() and @down.run.count < Int.max_value()
+  @up.run.count() < Int.max_value() and @down.run.count() < Int.max_value()
 }
 
 fn Watch.side(self, direction: Direction) -> Side {
@@ -46,19 +46,19 @@ fn Watch.add(edit self, value: F64, position: Int, smallest_shift: F64) -> Direc
 
   // A reading can only take its own side's total over the limit.
   claim if result == :up {
-    value > @baseline.level or @is_over_limit(old @up.total, smallest_shift)
+    value > @baseline.level or @is_over_limit(old @up.run.total, smallest_shift)
   }
 
   claim if result == :down {
-    value < @baseline.level or @is_over_limit(old @down.total, smallest_shift)
+    value < @baseline.level or @is_over_limit(old @down.run.total, smallest_shift)
   }
 
   proof halving_keeps_order(min_shift, smallest_shift)
   @count(value, position, smallest_shift)
 
   // One reading, or one burst, can raise only one of the totals, so they can't both cross.
-  if @is_over_limit(@up.total, smallest_shift) { return :up }
-  if @is_over_limit(@down.total, smallest_shift) { :down } else { none }
+  if @is_over_limit(@up.run.total, smallest_shift) { return :up }
+  if @is_over_limit(@down.run.total, smallest_shift) { :down } else { none }
 }
 
 fn Watch.is_over_limit(self, total: F64, smallest_shift: F64) -> Bool {
@@ -66,31 +66,27 @@ fn Watch.is_over_limit(self, total: F64, smallest_shift: F64) -> Bool {
 }
 
 // The shift and the new level, for a reading that has just taken that side's total over the limit.
-// `released` is the readings that were held, if this one has just made them a real jump.
+// `burst_tally` is the readings that were held, if this one has just made them a real jump.
 fn Watch.estimate(
   self,
   direction: Direction,
   value: F64,
-  released: Stretch,
+  burst_tally: Tally,
   smallest_shift: F64,
 ) -> (F64, F64) {
-  require released.readings.count < Int.max_value(), @side(direction).run.count > 0
+  require burst_tally.count() < Int.max_value(), @side(direction).run.count() > 0
   proved require smallest_shift >= min_shift, not (@baseline.limit < 0.0)
 
   claim if direction == :up { result.0 > 0.0 } else { result.0 < 0.0 }
 
   // A run can begin with ordinary readings, which would water down a sudden jump.
-  var latest = released
-  latest.add(value, @evidence(value, direction, smallest_shift))
-  (total, readings) = if @is_over_limit(latest.total, smallest_shift) {
-    (latest.total, latest.readings)
-  } else {
-    (@side(direction).total, @side(direction).run)
-  }
+  var measured = burst_tally
+  measured.add(value, @evidence(value, direction, smallest_shift))
+  if not @is_over_limit(measured.total, smallest_shift) { measured = @side(direction).run }
 
   proof halving_keeps_order(min_shift, smallest_shift)
-  size = allowance_for(smallest_shift) + mean_evidence(total, readings.count)
-  (if direction == :up { size } else { -size }, readings.level())
+  size = allowance_for(smallest_shift) + mean_evidence(measured.total, measured.count())
+  (if direction == :up { size } else { -size }, measured.mean.level())
 }
 
 // A total that hasn't been raised back to zero is the sum of its readings' evidence.

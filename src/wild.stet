@@ -51,13 +51,12 @@ type Burst {
   held: List<Int>,
   // The evidence as it will be if they turn out to count.
   if_real: Watch,
-  // What they'd give a total of zero.
-  alone: Stretch,
+  // The readings by themselves. Each is far on this side, and so adds to the total, which makes
+  // that the total that they'd give a Side that began at zero.
+  tally: Tally,
 }
 
-fn Burst.has_room(self) -> Bool {
-  @if_real.has_room() and @alone.readings.count < Int.max_value()
-}
+fn Burst.has_room(self) -> Bool { @if_real.has_room() and @tally.count() < Int.max_value() }
 
 fn Burst.add(edit self, reading: Reading, smallest_shift: F64) {
   require @has_room()
@@ -65,7 +64,7 @@ fn Burst.add(edit self, reading: Reading, smallest_shift: F64) {
 
   @held.push(reading.position)
   @if_real.count(reading.value, reading.position, smallest_shift)
-  @alone.add(reading.value, @if_real.evidence(reading.value, @direction, smallest_shift))
+  @tally.add(reading.value, @if_real.evidence(reading.value, @direction, smallest_shift))
 }
 
 // What's true of a burst that's being held against this watch, before that position.
@@ -73,12 +72,12 @@ spec fn Burst.fits(self, watch: Watch, settings: Settings, position: Int) -> Boo
   other_side = if @direction == :up { @if_real.down } else { @if_real.up }
   settings.wild is some(wild)
     and 1 <= @held.size <= wild.longest_burst
-    and @alone.readings.count == @held.size
+    and @tally.count() == @held.size
     and watch.jump != @direction
     and identical(@if_real.baseline, watch.baseline)
-    and @if_real.up.run.count <= position
-    and @if_real.down.run.count <= position
-    and not settings.crosses(other_side.total, watch.baseline.limit)
+    and @if_real.up.run.count() <= position
+    and @if_real.down.run.count() <= position
+    and not settings.crosses(other_side.run.total, watch.baseline.limit)
 }
 
 // Ends the burst, if there is one, and returns the positions that this sets aside.
@@ -89,7 +88,7 @@ fn end(edit burst: Burst?) -> List<Int> {
 type Fate =
   | held
   // It's to be counted. These are any held readings that count with it, which are now in the watch.
-  | counts_with(Stretch)
+  | counts_with(Tally)
 
 // Decides what becomes of a reading after the warm-up, and of any that are held. `side` is the side
 // of the baseline that the reading is far on, if any.
@@ -105,15 +104,15 @@ fn hold(
   require if burst is some(earlier) { earlier.has_room() }
   proved require settings.are_good()
 
-  var released = Stretch.new()
-  wild = settings.wild else return :counts_with(released)
+  var burst_tally = Tally.new()
+  wild = settings.wild else return :counts_with(burst_tally)
   if burst is some(earlier) and side != earlier.direction { set_aside = end(edit burst) }
 
   // Holding a reading leaves the watch alone, even its jump, so that one that's set aside has no
   // more effect than a missing one.
   if side is some(direction) and side != watch.jump {
     edit longer = burst else {
-      var first = Burst { direction, held: [], if_real: watch, alone: Stretch.new() }
+      var first = Burst { direction, held: [], if_real: watch, tally: Tally.new() }
       first.add(reading, settings.smallest_shift)
       burst = first
       return :held
@@ -124,10 +123,10 @@ fn hold(
       return :held
     }
 
-    (watch, released) = (longer.if_real, longer.alone)
+    (watch, burst_tally) = (longer.if_real, longer.tally)
     burst = none
   }
 
   watch.jump = side
-  :counts_with(released)
+  :counts_with(burst_tally)
 }

@@ -105,7 +105,7 @@ internal spec fn Detector.side(self, direction: Direction, with_held: Bool) -> S
 pub spec fn Detector.run_total(self, direction: Direction, with_held: Bool) -> F64 {
   claim with_held or identical(result, @total(direction))
 
-  @side(direction, with_held).total
+  @side(direction, with_held).run.total
 }
 
 // A reading's deviation in that direction, less half the smallest shift.
@@ -127,68 +127,38 @@ pub spec fn Detector.total_with(self, value: F64, direction: Direction, with_hel
 // Where a side's run began, or the next position if its total is zero.
 pub spec fn Detector.run_start(self, direction: Direction, with_held: Bool) -> Int {
   side = @side(direction, with_held)
-  if side.total > 0.0 { side.start } else { @position }
+  if side.run.total > 0.0 { side.start } else { @position }
 }
 
 // How many readings a side's run has counted.
 pub spec fn Detector.run_length(self, direction: Direction, with_held: Bool) -> Int {
-  @side(direction, with_held).run.count
-}
-
-// A side's run has this first reading, and this sum of offsets from it.
-pub spec fn Detector.has_run(
-  self,
-  direction: Direction,
-  first: F64,
-  offsets: F64,
-  with_held: Bool,
-) -> Bool {
-  run = @side(direction, with_held).run
-  @baseline() is not none and identical(run.first, first) and identical(run.offsets, offsets)
+  @side(direction, with_held).run.mean.count
 }
 
 // Estimates
 
 // The readings that are held, taken by themselves. Without `with_held`, there are none.
-internal spec fn Detector.alone(self, with_held: Bool) -> Stretch {
-  if with_held and @phase is :watching(_, some(burst)) { burst.alone } else { Stretch.new() }
-}
-
-// Their total from zero, with one more reading.
-internal spec fn Detector.total_alone_with(
-  self,
-  value: F64,
-  direction: Direction,
-  with_held: Bool,
-) -> F64 {
-  @alone(with_held).total + @evidence_of(value, direction)
-}
-
-// The readings that are held have this total from zero, first reading, sum of offsets and count.
-internal spec fn Detector.has_held(self, total: F64, first: F64, offsets: F64, count: Int) -> Bool {
-  alone = @alone(true)
-  identical(alone.total, total)
-    and identical(alone.readings.first, first)
-    and identical(alone.readings.offsets, offsets)
-    and alone.readings.count == count
+internal spec fn Detector.burst_tally(self, with_held: Bool) -> Tally {
+  if with_held and @phase is :watching(_, some(burst)) { burst.tally } else { Tally.new() }
 }
 
 // The alarm has the shift and the new level that it should, if this reading raises it.
 internal spec fn Detector.estimates(self, alarm: Alarm, value: F64, with_held: Bool) -> Bool {
   baseline = @baseline() else return false
-  total_alone = @total_alone_with(value, alarm.direction, with_held)
-  (total, earlier) = if @settings.crosses(total_alone, baseline.limit) {
-    (total_alone, @alone(with_held).readings)
+  evidence = @evidence_of(value, alarm.direction)
+  earlier = if @settings.crosses(@burst_tally(with_held).total + evidence, baseline.limit) {
+    @burst_tally(with_held)
   } else {
-    (@total_with(value, alarm.direction, with_held), @side(alarm.direction, with_held).run)
+    @side(alarm.direction, with_held).run
   }
 
-  if earlier.count == Int.max_value() { return false }
+  if earlier.mean.count == Int.max_value() { return false }
 
-  count = F64(earlier.count + 1)
-  size = @settings.smallest_shift / 2.0 + total / count
+  measured = earlier.plus(value, evidence)
+  count = F64(measured.mean.count)
+  size = @settings.smallest_shift / 2.0 + measured.total / count
   identical(alarm.shift, if alarm.direction == :up { size } else { -size })
-    and identical(alarm.mean, earlier.first_with(value) + earlier.offsets_with(value) / count)
+    and identical(alarm.mean, measured.mean.first + measured.mean.offsets / count)
 }
 
 // Comparing two detectors
