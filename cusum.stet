@@ -4,22 +4,16 @@
 pub module
 must only panic explicitly
 
-part src/plain, src/results, src/search, src/settings, src/watch, src/wild
+part src/learning, src/plain, src/results, src/search, src/settings, src/watch, src/wild
 part terms/detector, terms/settings, proofs/median
 
 import ./src/side { Side }
 import ./src/tally { Tally }
 import ./src/warm_up { WarmUp }
 
-type Phase =
-  // The list stays empty without the setting for wild readings. If an alarm began this warm-up, it
-  // keeps that alarm's baseline, for set_level.
-  | warming_up(WarmUp, List<Reading>, Baseline?)
-  | watching(Watch, Burst?)
+type Phase = warming_up(Learning) | watching(Watch, Burst?)
 
-fn Phase.new(before_alarm: Baseline? = none) -> Phase {
-  :warming_up(WarmUp.new(), [], before_alarm)
-}
+internal data Reading { position: Int, value: F64 }
 
 pub type Detector {
   pub readonly settings: Settings,
@@ -32,10 +26,7 @@ pub type Detector {
 }
   claim @settings.are_good()
   claim @position >= 0
-  claim if @phase is :warming_up(warm_up, stored, _) {
-    warm_up.count() < @settings.warm_up
-      and stored.size == if @settings.wild is none { 0 } else { warm_up.count() }
-  }
+  claim if @phase is :warming_up(learning) { learning.fits(@settings) }
   claim if @phase is :watching(watch, _) {
     watch.up.run.count() <= @position and watch.down.run.count() <= @position
   }
@@ -60,7 +51,7 @@ pub fn Detector.new(settings: Settings) -> Detector fails BadSetting {
   claim if succeeds { result.last_baseline() is none }
 
   if settings.problem() is some(problem) { fail problem }
-  Detector { settings, position: 0, phase: Phase.new(), set_aside: [] }
+  Detector { settings, position: 0, phase: :warming_up(Learning.new()), set_aside: [] }
 }
 
 // Takes the next reading, or none if it's missing, and returns the alarm that it raises, if any.
@@ -202,12 +193,12 @@ pub inline fn Detector.add(edit self, reading: F64?) -> Alarm? fails BadReading 
   value = try reading
 
   match edit @phase {
-    :warming_up(warm_up, stored, _) => {
-      warm_up.add(value)
-      if @settings.wild is not none { stored.push(Reading { position, value }) }
-      if warm_up.count() == @settings.warm_up {
-        if @settings.wild is not none { (warm_up, @set_aside) = sift(stored, @settings) }
-        @phase = :watching(Watch.new(Baseline.learned(warm_up, @settings)), none)
+    :warming_up(learning) => {
+      learning.add(Reading { position, value }, @settings)
+      if learning.warm_up.count() == @settings.warm_up {
+        (baseline, wild) = learning.outcome(@settings)
+        @set_aside = wild
+        @phase = :watching(Watch.new(baseline), none)
       }
 
       none
@@ -236,7 +227,7 @@ pub inline fn Detector.add(edit self, reading: F64?) -> Alarm? fails BadReading 
       (shift, mean) = watch.estimate(direction, value, burst_tally, @settings.smallest_shift)
       (start, old_level) = (watch.side(direction).start, watch.baseline.level)
       match @settings.after_alarm {
-        :relearn => @phase = Phase.new(watch.baseline)
+        :relearn => @phase = :warming_up(Learning.new(watch.baseline))
         :keep_baseline => watch = Watch.new(watch.baseline, watch.jump)
       }
 
@@ -253,7 +244,7 @@ pub fn Detector.relearn(edit self) {
   claim @position == old @position and identical(@settings, old @settings)
 
   @set_aside = if edit @phase is :watching(_, burst) { end(edit burst) } else { [] }
-  @phase = Phase.new()
+  @phase = :warming_up(Learning.new())
 }
 
 // Gives the baseline a new level, with no warm-up, and leaves its noise and limit alone. The
@@ -297,8 +288,8 @@ pub fn Detector.set_level(edit self, level: F64) fails LevelRefusal {
   if not (level.abs() <= max_magnitude) { fail :bad_level }
 
   match edit @phase {
-    :warming_up(_, _, before_alarm) => {
-      baseline = before_alarm else fail :no_baseline
+    :warming_up(learning) => {
+      baseline = learning.before_alarm else fail :no_baseline
       @set_aside.clear()
       @phase = :watching(Watch.new(Baseline { ..baseline, level }), none)
     }
@@ -337,7 +328,7 @@ pub fn Detector.total(self, direction: Direction) -> F64 {
 pub fn Detector.warm_up_left(self) -> Int {
   claim result >= 0 and (result == 0) == (@baseline() is not none)
 
-  if @phase is :warming_up(warm_up, _, _) { @settings.warm_up - warm_up.count() } else { 0 }
+  if @phase is :warming_up(learning) { @settings.warm_up - learning.warm_up.count() } else { 0 }
 }
 
 // Runs a new detector over a whole series, and returns its alarms in order. Their positions are

@@ -11,13 +11,6 @@ pub data Baseline {
   limit: F64,
 }
 
-fn Baseline.learned(warm_up: WarmUp, settings: Settings) -> Baseline {
-  require warm_up.count() >= 2
-
-  noise = warm_up.noise()
-  Baseline { level: warm_up.mean.level(), noise, limit: settings.limit_for(noise) }
-}
-
 pub type Direction = up | down
 
 pub data Alarm {

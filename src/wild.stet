@@ -1,49 +1,5 @@
-// Which readings the setting for wild readings sets aside.
+// Which readings are held, set aside or counted after a warm-up.
 part of cusum
-
-internal data Reading { position: Int, value: F64 }
-
-// For an even count, it's the lower of the two middle values.
-internal fn median_of(values: [F64]) -> F64 {
-  require values.size > 0
-
-  claim if values.all(value => not value.is_nan()) {
-    2 * values.count(value => value < result) < values.size
-      and 2 * values.count(value => value <= result) >= values.size
-  }
-
-  ordered = values.sorted()
-  middle = (values.size - 1) / 2
-  proof if values.all(value => not value.is_nan()) { rank_is_index(ordered, middle) }
-  ordered[middle]
-}
-
-// Learns from a finished warm-up's readings but for the wild ones, and returns their positions too.
-internal fn sift(readings: [Reading], settings: Settings) -> (WarmUp, List<Int>) {
-  require readings.size >= 2
-
-  spec all = readings.map(reading => reading.value)
-  spec middle = median_of(all)
-  claim never panics
-  claim terminates
-  claim result.0.count() >= 2
-  claim identical(
-    result.0,
-    WarmUp.of(all.filter(value => not settings.sets_aside(value, all, middle))),
-  )
-  claim result.1 == readings
-    .filter(reading => settings.sets_aside(reading.value, all, middle))
-    .map(reading => reading.position)
-
-  values = readings.map(reading => reading.value)
-  median = median_of(values)
-  rest = values.filter(value => settings.far_side(value, median) is none)
-  proof filter_is_sifting(readings, median, settings)
-  if 2 * rest.size <= values.size { return (WarmUp.of(values), []) }
-
-  wild = readings.filter(reading => settings.far_side(reading.value, median) is not none)
-  (WarmUp.of(rest), wild.map(reading => reading.position))
-}
 
 // Far readings in a row, on one side of the baseline, that are too few so far to be a real jump.
 type Burst {

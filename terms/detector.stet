@@ -11,7 +11,7 @@ pub spec fn Detector.is_starting_warm_up(self) -> Bool {
 // The baseline, or during a warm-up that an alarm began, the one from before that alarm.
 pub spec fn Detector.last_baseline(self) -> Baseline? {
   match @phase {
-    :warming_up(_, _, before_alarm) => before_alarm
+    :warming_up(learning) => learning.before_alarm
     :watching(watch, _) => watch.baseline
   }
 }
@@ -25,7 +25,7 @@ pub spec fn Detector.has_level_near(self, level: F64) -> Bool {
 
 // The readings that the warm-up under way has stored.
 internal spec fn Detector.stored(self) -> [Reading] {
-  if @phase is :warming_up(_, stored, _) { stored } else { [] }
+  if @phase is :warming_up(learning) { learning.stored } else { [] }
 }
 
 internal spec fn Detector.has_sifted(self, readings: [Reading]) -> Bool {
@@ -46,7 +46,7 @@ pub spec fn Detector.has_learned(
   count: Int,
 ) -> Bool {
   match @phase {
-    :warming_up(warm_up, _, _) => identical(warm_up.mean.first, first)
+    :warming_up(Learning { warm_up, .. }) => identical(warm_up.mean.first, first)
       and identical(warm_up.mean.offsets, offsets)
       and identical(warm_up.squared_deviations, squared_deviations)
     :watching(watch, _) => identical(watch.baseline.level, first + offsets / F64(count))
