@@ -4,14 +4,14 @@
 pub module
 must only panic explicitly
 
-part src/learning, src/plain, src/results, src/search, src/settings, src/watch, src/wild
+part src/burst, src/learning, src/plain, src/results, src/search, src/settings, src/watch
 part terms/detector, terms/settings, proofs/median
 
 import ./src/side { Side }
 import ./src/tally { Tally }
 import ./src/warm_up { WarmUp }
 
-type Phase = warming_up(Learning) | watching(Watch, Burst?)
+type Phase = warming_up(Learning) | watching(Screen)
 
 internal data Reading { position: Int, value: F64 }
 
@@ -27,16 +27,8 @@ pub type Detector {
   claim @settings.are_good()
   claim @position >= 0
   claim if @phase is :warming_up(learning) { learning.fits(@settings) }
-  claim if @phase is :watching(watch, _) {
-    watch.up.run.count() <= @position and watch.down.run.count() <= @position
-  }
+  claim if @phase is :watching(screen) { screen.fits(@settings, @position) }
   claim if @last_baseline() is some(baseline) { @settings.gives_limit(baseline) }
-  claim if @phase is :watching(watch, _) {
-    not @settings.crosses(watch.up.run.total, watch.baseline.limit)
-      and not @settings.crosses(watch.down.run.total, watch.baseline.limit)
-  }
-  claim if @phase is :watching(watch, some(burst)) { burst.fits(watch, @settings, @position) }
-  claim if @phase is :watching(watch, _) and @settings.wild is none { watch.jump is none }
 
 pub fn Detector.new(settings: Settings) -> Detector fails BadSetting {
   // Good settings are always accepted, and a refusal names one that's at fault.
@@ -196,42 +188,21 @@ pub inline fn Detector.add(edit self, reading: F64?) -> Alarm? fails BadReading 
     :warming_up(learning) => {
       learning.add(Reading { position, value }, @settings)
       if learning.warm_up.count() == @settings.warm_up {
-        (baseline, wild) = learning.outcome(@settings)
-        @set_aside = wild
-        @phase = :watching(Watch.new(baseline), none)
+        var rest = learning.warm_up
+        if @settings.wild is not none { (rest, @set_aside) = sift(learning.stored, @settings) }
+        @phase = :watching(Screen.new(Baseline.learned(rest, @settings)))
       }
 
       none
     }
-    :watching(watch, burst) => {
-      var burst_tally = Tally.new()
-      if @settings.wild is not none {
-        // Most readings leave `hold` nothing to do, and skipping it saves testing its `require`s.
-        side = @settings.far_side(value, watch.baseline.level)
-        if burst is not none or side != watch.jump {
-          latest = Reading { position, value }
-          match hold(edit burst, edit watch, edit @set_aside, latest, side, @settings) {
-            :held => return none
-            :counts_with(earlier) => burst_tally = earlier
-          }
-        }
-      }
-
-      // Only a burst can have left a total over the limit, and then this reading is on its side.
-      prove value > watch.baseline.level
-        or not @settings.crosses(watch.up.run.total, watch.baseline.limit)
-      prove value < watch.baseline.level
-        or not @settings.crosses(watch.down.run.total, watch.baseline.limit)
-
-      direction = try watch.add(value, position, @settings.smallest_shift)
-      (shift, mean) = watch.estimate(direction, value, burst_tally, @settings.smallest_shift)
-      (start, old_level) = (watch.side(direction).start, watch.baseline.level)
+    :watching(screen) => {
+      alarm = try screen.add(Reading { position, value }, @settings, edit @set_aside)
       match @settings.after_alarm {
-        :relearn => @phase = :warming_up(Learning.new(watch.baseline))
-        :keep_baseline => watch = Watch.new(watch.baseline, watch.jump)
+        :relearn => @phase = :warming_up(Learning.new(screen.watch.baseline))
+        :keep_baseline => screen.watch = Watch.new(screen.watch.baseline, screen.watch.jump)
       }
 
-      Alarm { direction, start, position, old_level, shift, mean }
+      alarm
     }
   }
 }
@@ -243,7 +214,7 @@ pub fn Detector.relearn(edit self) {
   claim @set_aside == (old self).held()
   claim @position == old @position and identical(@settings, old @settings)
 
-  @set_aside = if edit @phase is :watching(_, burst) { end(edit burst) } else { [] }
+  @set_aside = if edit @phase is :watching(screen) { screen.end_burst() } else { [] }
   @phase = :warming_up(Learning.new())
 }
 
@@ -291,14 +262,14 @@ pub fn Detector.set_level(edit self, level: F64) fails LevelRefusal {
     :warming_up(learning) => {
       baseline = learning.before_alarm else fail :no_baseline
       @set_aside.clear()
-      @phase = :watching(Watch.new(Baseline { ..baseline, level }), none)
+      @phase = :watching(Screen.new(Baseline { ..baseline, level }))
     }
-    :watching(watch, burst) => if @settings.is_same_level(level, watch.baseline) {
+    :watching(screen) => if @settings.is_same_level(level, screen.watch.baseline) {
       // Starting again here would let a shift hide from a caller who gives its target every time.
       @set_aside.clear()
     } else {
-      @set_aside = end(edit burst)
-      watch = Watch.new(Baseline { ..watch.baseline, level })
+      @set_aside = screen.end_burst()
+      screen.watch = Watch.new(Baseline { ..screen.watch.baseline, level })
     }
   }
 }
@@ -308,7 +279,7 @@ pub fn Detector.baseline(self) -> Baseline? {
   // The limit is the one that the settings ask for.
   claim if result is some(baseline) { @settings.gives_limit(baseline) }
 
-  if @phase is :watching(watch, _) { watch.baseline } else { none }
+  if @phase is :watching(screen) { screen.watch.baseline } else { none }
 }
 
 // The evidence so far for a shift in that direction, to set beside the baseline's limit. It's zero
@@ -317,10 +288,10 @@ pub fn Detector.total(self, direction: Direction) -> F64 {
   claim result > 0.0 or identical(result, 0.0)
   claim if @baseline() is none { result == 0.0 }
 
-  :watching(watch, _) = @phase else return 0.0
+  :watching(screen) = @phase else return 0.0
   match direction {
-    :up => watch.up.run.total
-    :down => watch.down.run.total
+    :up => screen.watch.up.run.total
+    :down => screen.watch.down.run.total
   }
 }
 

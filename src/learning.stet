@@ -27,13 +27,11 @@ fn Learning.add(edit self, reading: Reading, settings: Settings) {
   if settings.wild is not none { @stored.push(reading) }
 }
 
-// The baseline that a finished warm-up gives, and the positions that it sets aside.
-fn Learning.outcome(self, settings: Settings) -> (Baseline, List<Int>) {
-  require @warm_up.count() >= 2, settings.wild is none or @stored.size >= 2
+fn Baseline.learned(warm_up: WarmUp, settings: Settings) -> Baseline {
+  require warm_up.count() >= 2
 
-  (rest, wild) = if settings.wild is none { (@warm_up, []) } else { sift(@stored, settings) }
-  noise = rest.noise()
-  (Baseline { level: rest.mean.level(), noise, limit: settings.limit_for(noise) }, wild)
+  noise = warm_up.noise()
+  Baseline { level: warm_up.mean.level(), noise, limit: settings.limit_for(noise) }
 }
 
 // For an even count, it's the lower of the two middle values.

@@ -30,33 +30,45 @@ fn Watch.evidence(self, value: F64, direction: Direction, smallest_shift: F64) -
 }
 
 // Adds a reading to the totals, without comparing them with the limit.
-fn Watch.count(edit self, value: F64, position: Int, smallest_shift: F64) {
+fn Watch.count(edit self, reading: Reading, smallest_shift: F64) {
   require @has_room()
   proved require smallest_shift >= min_shift
 
+  Reading { position, value } = reading
   margin = margin_for(smallest_shift)
   @up.add(value, @evidence(value, :up, smallest_shift), position, margin)
   @down.add(value, @evidence(value, :down, smallest_shift), position, margin)
 }
 
-// Adds a reading to the totals, and returns the side that's then over the limit, if either is.
-fn Watch.add(edit self, value: F64, position: Int, smallest_shift: F64) -> Direction? {
-  require @has_room()
+// Adds a reading to the totals, and returns an alarm if either is then over the limit.
+// `burst_tally` has the readings that were held, if this one has just made them a real jump, and is
+// otherwise empty.
+inline fn Watch.add(
+  edit self,
+  reading: Reading,
+  burst_tally: Tally,
+  smallest_shift: F64,
+) -> Alarm? {
+  require @has_room(), burst_tally.count() < Int.max_value()
   proved require smallest_shift >= min_shift, not (@baseline.limit < 0.0)
 
   // A reading can only take its own side's total over the limit.
-  claim if result == :up {
-    value > @baseline.level or @is_over_limit(old @up.run.total, smallest_shift)
-  }
-
-  claim if result == :down {
-    value < @baseline.level or @is_over_limit(old @down.run.total, smallest_shift)
+  claim if result is some(alarm) {
+    match alarm.direction {
+      :up => reading.value > @baseline.level or @is_over_limit(old @up.run.total, smallest_shift)
+      :down =>
+        reading.value < @baseline.level or @is_over_limit(old @down.run.total, smallest_shift)
+    }
   }
 
   proof halving_keeps_order(min_shift, smallest_shift)
-  @count(value, position, smallest_shift)
+  @count(reading, smallest_shift)
+  direction = try @side_over_limit(smallest_shift)
+  @alarm(direction, reading, burst_tally, smallest_shift)
+}
 
-  // One reading, or one burst, can raise only one of the totals, so they can't both cross.
+// One reading, or one burst, can raise only one of the totals, so they can't both cross.
+fn Watch.side_over_limit(self, smallest_shift: F64) -> Direction? {
   if @is_over_limit(@up.run.total, smallest_shift) { return :up }
   if @is_over_limit(@down.run.total, smallest_shift) { :down } else { none }
 }
@@ -65,28 +77,34 @@ fn Watch.is_over_limit(self, total: F64, smallest_shift: F64) -> Bool {
   total > @baseline.limit + margin_for(smallest_shift)
 }
 
-// The shift and the new level, for a reading that has just taken that side's total over the limit.
-// `burst_tally` is the readings that were held, if this one has just made them a real jump.
-fn Watch.estimate(
+// The alarm for a reading that has just taken that side's total over the limit.
+fn Watch.alarm(
   self,
   direction: Direction,
-  value: F64,
+  reading: Reading,
   burst_tally: Tally,
   smallest_shift: F64,
-) -> (F64, F64) {
+) -> Alarm {
   require burst_tally.count() < Int.max_value(), @side(direction).run.count() > 0
   proved require smallest_shift >= min_shift, not (@baseline.limit < 0.0)
 
-  claim if direction == :up { result.0 > 0.0 } else { result.0 < 0.0 }
+  claim if direction == :up { result.shift > 0.0 } else { result.shift < 0.0 }
 
   // A run can begin with ordinary readings, which would water down a sudden jump.
   var measured = burst_tally
-  measured.add(value, @evidence(value, direction, smallest_shift))
+  measured.add(reading.value, @evidence(reading.value, direction, smallest_shift))
   if not @is_over_limit(measured.total, smallest_shift) { measured = @side(direction).run }
 
   proof halving_keeps_order(min_shift, smallest_shift)
   size = allowance_for(smallest_shift) + mean_evidence(measured.total, measured.count())
-  (if direction == :up { size } else { -size }, measured.mean.level())
+  Alarm {
+    direction,
+    start: @side(direction).start,
+    position: reading.position,
+    old_level: @baseline.level,
+    shift: if direction == :up { size } else { -size },
+    mean: measured.mean.level(),
+  }
 }
 
 // A total that hasn't been raised back to zero is the sum of its readings' evidence.

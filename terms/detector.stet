@@ -12,7 +12,7 @@ pub spec fn Detector.is_starting_warm_up(self) -> Bool {
 pub spec fn Detector.last_baseline(self) -> Baseline? {
   match @phase {
     :warming_up(learning) => learning.before_alarm
-    :watching(watch, _) => watch.baseline
+    :watching(screen) => screen.watch.baseline
   }
 }
 
@@ -49,8 +49,8 @@ pub spec fn Detector.has_learned(
     :warming_up(Learning { warm_up, .. }) => identical(warm_up.mean.first, first)
       and identical(warm_up.mean.offsets, offsets)
       and identical(warm_up.squared_deviations, squared_deviations)
-    :watching(watch, _) => identical(watch.baseline.level, first + offsets / F64(count))
-      and identical(watch.baseline.noise, (squared_deviations / F64(count - 1)).sqrt())
+    :watching(screen) => identical(screen.watch.baseline.level, first + offsets / F64(count))
+      and identical(screen.watch.baseline.noise, (squared_deviations / F64(count - 1)).sqrt())
   }
 }
 
@@ -68,17 +68,17 @@ pub spec fn Detector.side_of(self, reading: F64?) -> Direction? {
 
 // The positions of the readings that are held.
 pub spec fn Detector.held(self) -> [Int] {
-  if @phase is :watching(_, some(burst)) { burst.held } else { [] }
+  if @phase is :watching(screen) and screen.burst is some(burst) { burst.held } else { [] }
 }
 
 // The side that they're on, if there are any.
 pub spec fn Detector.held_side(self) -> Direction? {
-  if @phase is :watching(_, some(burst)) { burst.direction } else { none }
+  if @phase is :watching(screen) and screen.burst is some(burst) { burst.direction } else { none }
 }
 
 // The side of the real jump that's under way, if any.
 pub spec fn Detector.jump(self) -> Direction? {
-  if @phase is :watching(watch, _) { watch.jump } else { none }
+  if @phase is :watching(screen) { screen.watch.jump } else { none }
 }
 
 pub spec fn Detector.lengthens_burst(self, reading: F64?) -> Bool {
@@ -97,8 +97,8 @@ pub spec fn Detector.holds(self, reading: F64?) -> Bool {
 
 // One side's evidence. With `with_held`, here and below, it's as if the held readings had counted.
 internal spec fn Detector.side(self, direction: Direction, with_held: Bool) -> Side {
-  :watching(real, burst) = @phase else return Side.new()
-  watch = if with_held and burst is some(pending) { pending.if_real } else { real }
+  :watching(screen) = @phase else return Side.new()
+  watch = if with_held and screen.burst is some(burst) { burst.if_real } else { screen.watch }
   if direction == :up { watch.up } else { watch.down }
 }
 
@@ -139,7 +139,11 @@ pub spec fn Detector.run_length(self, direction: Direction, with_held: Bool) -> 
 
 // The readings that are held, taken by themselves. Without `with_held`, there are none.
 internal spec fn Detector.burst_tally(self, with_held: Bool) -> Tally {
-  if with_held and @phase is :watching(_, some(burst)) { burst.tally } else { Tally.new() }
+  if with_held and @phase is :watching(screen) and screen.burst is some(burst) {
+    burst.tally
+  } else {
+    Tally.new()
+  }
 }
 
 // The alarm has the shift and the new level that it should, if this reading raises it.
@@ -165,7 +169,9 @@ internal spec fn Detector.estimates(self, alarm: Alarm, value: F64, with_held: B
 
 // The two have the same baseline, totals, runs and jump, whatever each is holding.
 pub spec fn Detector.watches_like(self, other: Detector) -> Bool {
-  @phase is :watching(watch, _) and other.phase is :watching(others, _) and identical(watch, others)
+  @phase is :watching(screen)
+    and other.phase is :watching(others)
+    and identical(screen.watch, others.watch)
 }
 
 // The two are in the same state, but for what their last steps set aside.
