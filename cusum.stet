@@ -19,12 +19,14 @@ pub type Detector {
   pub readonly settings: Settings,
   // The position that the next reading will have. Positions start at 0, and count missing readings.
   pub readonly position: Int,
+  leeway: Leeway,
   phase: Phase,
   // The positions that the last step set aside, in order. A step is a reading that's accepted, even
   // a missing one, a level that's accepted, or a call of relearn.
   pub readonly set_aside: List<Int>,
 }
   claim @settings.are_good()
+  claim @settings.gives_leeway(@leeway)
   claim @position >= 0
   claim if @phase is :warming_up(learning) { learning.fits(@settings) }
   claim if @phase is :watching(screen) { screen.fits(@settings, @position) }
@@ -43,7 +45,8 @@ pub fn Detector.new(settings: Settings) -> Detector fails BadSetting {
   claim if succeeds { result.last_baseline() is none }
 
   if settings.problem() is some(problem) { fail problem }
-  Detector { settings, position: 0, phase: :warming_up(Learning.new()), set_aside: [] }
+  leeway = Leeway.new(settings.smallest_shift)
+  Detector { settings, position: 0, leeway, phase: :warming_up(Learning.new()), set_aside: [] }
 }
 
 // Takes the next reading, or none if it's missing, and returns the alarm that it raises, if any.
@@ -196,7 +199,7 @@ pub inline fn Detector.add(edit self, reading: F64?) -> Alarm? fails BadReading 
       none
     }
     :watching(screen) => {
-      alarm = try screen.add(Reading { position, value }, @settings, edit @set_aside)
+      alarm = try screen.add(Reading { position, value }, @settings, @leeway, edit @set_aside)
       match @settings.after_alarm {
         :relearn => @phase = :warming_up(Learning.new(screen.watch.baseline))
         :keep_baseline => screen.watch = Watch.new(screen.watch.baseline, screen.watch.jump)
@@ -264,7 +267,7 @@ pub fn Detector.set_level(edit self, level: F64) fails LevelRefusal {
       @set_aside.clear()
       @phase = :watching(Screen.new(Baseline { ..baseline, level }))
     }
-    :watching(screen) => if @settings.is_same_level(level, screen.watch.baseline) {
+    :watching(screen) => if (level - screen.watch.baseline.level).abs() <= @leeway.same_level {
       // Starting again here would let a shift hide from a caller who gives its target every time.
       @set_aside.clear()
     } else {

@@ -13,7 +13,8 @@ proof fn rank_is_index(ordered: [F64], at: Int) {
 
 proof fn filter_is_sifting(readings: [Reading], median: F64, settings: Settings) {
   spec values = readings.map(reading => reading.value)
-  spec near = values.filter(value => settings.far_side(value, median) is none)
+  spec margin = margin_for(settings.smallest_shift)
+  spec near = values.filter(value => settings.far_side(value, median, margin) is none)
   spec rest = values.filter(value => not settings.sets_aside(value, values, median))
   spec wild = readings.filter(reading => settings.sets_aside(reading.value, values, median))
   claim if 2 * near.size <= values.size {
@@ -22,12 +23,12 @@ proof fn filter_is_sifting(readings: [Reading], median: F64, settings: Settings)
     identical(rest, near)
       and identical(
         wild,
-        readings.filter(reading => settings.far_side(reading.value, median) is not none),
+        readings.filter(reading => settings.far_side(reading.value, median, margin) is not none),
       )
   }
 
   prove every value: F64 {
-    settings.far_side(value, median) == settings.side_of(value, median)
+    settings.far_side(value, median, margin) == settings.side_of(value, median)
   }
 
   prove near.size == values.count(value => settings.side_of(value, median) is none)

@@ -14,13 +14,12 @@ type Burst {
 
 fn Burst.has_room(self) -> Bool { @if_real.has_room() and @tally.count() < Int.max_value() }
 
-fn Burst.add(edit self, reading: Reading, smallest_shift: F64) {
+fn Burst.add(edit self, reading: Reading, leeway: Leeway) {
   require @has_room()
-  proved require smallest_shift >= min_shift
 
   @held.push(reading.position)
-  @if_real.count(reading, smallest_shift)
-  @tally.add(reading.value, @if_real.evidence(reading.value, @direction, smallest_shift))
+  @if_real.count(reading, leeway)
+  @tally.add(reading.value, @if_real.evidence(reading.value, @direction, leeway))
 }
 
 // A watch, and the burst that's being kept from it, if any.
@@ -58,23 +57,18 @@ inline fn Screen.add(
   edit self,
   reading: Reading,
   settings: Settings,
+  leeway: Leeway,
   edit set_aside: List<Int>,
 ) -> Alarm? {
   // Most readings leave the rule for bursts nothing to do, and it's a tenth faster to skip it.
   if settings.wild is some(wild) {
-    side = settings.far_side(reading.value, @watch.baseline.level)
+    side = settings.far_side(reading.value, @watch.baseline.level, leeway.margin)
     if @burst is not none or side != @watch.jump {
-      return @hold_or_count(
-        reading,
-        side,
-        wild.longest_burst,
-        settings.smallest_shift,
-        edit set_aside,
-      )
+      return @hold_or_count(reading, side, wild.longest_burst, leeway, edit set_aside)
     }
   }
 
-  @watch.add(reading, Tally.new(), settings.smallest_shift)
+  @watch.add(reading, Tally.new(), leeway)
 }
 
 // This is the rule for bursts. `side` is the side of the baseline that the reading is far on, if
@@ -84,12 +78,12 @@ fn Screen.hold_or_count(
   reading: Reading,
   side: Direction?,
   longest_burst: Int,
-  smallest_shift: F64,
+  leeway: Leeway,
   edit set_aside: List<Int>,
 ) -> Alarm? {
   require @watch.has_room()
   require if @burst is some(burst) { burst.has_room() }
-  proved require smallest_shift >= min_shift, not (@watch.baseline.limit < 0.0)
+  proved require not (@watch.baseline.limit < 0.0)
   proved require if @burst is some(burst) { identical(burst.if_real.baseline, @watch.baseline) }
 
   if @burst is some(burst) and side != burst.direction { set_aside = @end_burst() }
@@ -100,13 +94,13 @@ fn Screen.hold_or_count(
   if side is some(direction) and side != @watch.jump {
     edit burst = @burst else {
       var first = Burst { direction, held: [], if_real: @watch, tally: Tally.new() }
-      first.add(reading, smallest_shift)
+      first.add(reading, leeway)
       @burst = first
       return none
     }
 
     if burst.held.size < longest_burst {
-      burst.add(reading, smallest_shift)
+      burst.add(reading, leeway)
       return none
     }
 
@@ -116,7 +110,7 @@ fn Screen.hold_or_count(
   }
 
   @watch.jump = side
-  @watch.add(reading, burst_tally, smallest_shift)
+  @watch.add(reading, burst_tally, leeway)
 }
 
 // Ends the burst, if there is one, and returns the positions that this sets aside.

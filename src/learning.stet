@@ -68,10 +68,11 @@ internal fn sift(readings: [Reading], settings: Settings) -> (WarmUp, List<Int>)
 
   values = readings.map(reading => reading.value)
   median = median_of(values)
-  rest = values.filter(value => settings.far_side(value, median) is none)
+  margin = margin_for(settings.smallest_shift)
+  rest = values.filter(value => settings.far_side(value, median, margin) is none)
   proof filter_is_sifting(readings, median, settings)
   if 2 * rest.size <= values.size { return (WarmUp.of(values), []) }
 
-  wild = readings.filter(reading => settings.far_side(reading.value, median) is not none)
+  wild = readings.filter(reading => settings.far_side(reading.value, median, margin) is not none)
   (WarmUp.of(rest), wild.map(reading => reading.position))
 }

@@ -82,27 +82,45 @@ fn Settings.limit_for(self, noise: F64) -> F64 {
   }
 }
 
-// This much of each deviation is forgiven.
-fn allowance_for(smallest_shift: F64) -> F64 { smallest_shift / 2.0 }
-
 // Few decimals are exact as floats, so a number that's just on a boundary can come out a little
 // above it. Without a margin, that would keep a run going, raise an alarm, make a reading far, or
 // make a level new.
 fn margin_for(smallest_shift: F64) -> F64 { smallest_shift / 1e6 }
 
-// A level that's this near the baseline's is taken for the one that it already has.
-fn Settings.is_same_level(self, level: F64, baseline: Baseline) -> Bool {
-  (level - baseline.level).abs() <= @smallest_shift / 10.0 + margin_for(@smallest_shift)
+// How far a number can be off before it matters. A detector works these out once, since dividing
+// for each reading makes add a tenth slower.
+type Leeway {
+  // This much of each deviation is forgiven.
+  allowance: F64,
+  margin: F64,
+  // A level that's this near the baseline's is taken for the one that it already has.
+  same_level: F64,
+}
+  claim @allowance > 0.0 and @margin >= 0.0
+
+fn Leeway.new(smallest_shift: F64) -> Leeway {
+  proved require smallest_shift >= min_shift
+
+  proof halving_keeps_order(min_shift, smallest_shift)
+  margin = margin_for(smallest_shift)
+  Leeway { allowance: smallest_shift / 2.0, margin, same_level: smallest_shift / 10.0 + margin }
 }
 
 // The side of `from` that a reading is far on, if it's far. Without the setting, none is.
-fn Settings.far_side(self, value: F64, from: F64) -> Direction? {
+fn Settings.far_side(self, value: F64, from: F64, margin: F64) -> Direction? {
   // Without this, an importer takes twice as long to prove that its search never panics.
-  claim if @are_good() and result is some(side) {
+  claim if @are_good() and margin >= 0.0 and result is some(side) {
     if side == :up { value > from } else { value < from }
   }
 
   wild = try @wild
-  reach = wild.distance + margin_for(@smallest_shift)
+  reach = wild.distance + margin
   if value - from > reach { :up } else if from - value > reach { :down } else { none }
+}
+
+// The prover can't follow rounding near 1e-100, but this shows it that half a shift isn't zero.
+proof fn halving_keeps_order(low: F64, high: F64) {
+  require low <= high
+
+  claim low / 2.0 <= high / 2.0
 }

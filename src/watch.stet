@@ -24,57 +24,48 @@ fn Watch.side(self, direction: Direction) -> Side {
 }
 
 // What a reading adds to one side's total.
-fn Watch.evidence(self, value: F64, direction: Direction, smallest_shift: F64) -> F64 {
+fn Watch.evidence(self, value: F64, direction: Direction, leeway: Leeway) -> F64 {
   deviation = value - @baseline.level
-  (if direction == :up { deviation } else { -deviation }) - allowance_for(smallest_shift)
+  (if direction == :up { deviation } else { -deviation }) - leeway.allowance
 }
 
 // Adds a reading to the totals, without comparing them with the limit.
-fn Watch.count(edit self, reading: Reading, smallest_shift: F64) {
+fn Watch.count(edit self, reading: Reading, leeway: Leeway) {
   require @has_room()
-  proved require smallest_shift >= min_shift
 
   Reading { position, value } = reading
-  margin = margin_for(smallest_shift)
-  @up.add(value, @evidence(value, :up, smallest_shift), position, margin)
-  @down.add(value, @evidence(value, :down, smallest_shift), position, margin)
+  @up.add(value, @evidence(value, :up, leeway), position, leeway.margin)
+  @down.add(value, @evidence(value, :down, leeway), position, leeway.margin)
 }
 
 // Adds a reading to the totals, and returns an alarm if either is then over the limit.
 // `burst_tally` has the readings that were held, if this one has just made them a real jump, and is
 // otherwise empty.
-inline fn Watch.add(
-  edit self,
-  reading: Reading,
-  burst_tally: Tally,
-  smallest_shift: F64,
-) -> Alarm? {
+inline fn Watch.add(edit self, reading: Reading, burst_tally: Tally, leeway: Leeway) -> Alarm? {
   require @has_room(), burst_tally.count() < Int.max_value()
-  proved require smallest_shift >= min_shift, not (@baseline.limit < 0.0)
+  proved require not (@baseline.limit < 0.0)
 
   // A reading can only take its own side's total over the limit.
   claim if result is some(alarm) {
     match alarm.direction {
-      :up => reading.value > @baseline.level or @is_over_limit(old @up.run.total, smallest_shift)
-      :down =>
-        reading.value < @baseline.level or @is_over_limit(old @down.run.total, smallest_shift)
+      :up => reading.value > @baseline.level or @is_over_limit(old @up.run.total, leeway)
+      :down => reading.value < @baseline.level or @is_over_limit(old @down.run.total, leeway)
     }
   }
 
-  proof halving_keeps_order(min_shift, smallest_shift)
-  @count(reading, smallest_shift)
-  direction = try @side_over_limit(smallest_shift)
-  @alarm(direction, reading, burst_tally, smallest_shift)
+  @count(reading, leeway)
+  direction = try @side_over_limit(leeway)
+  @alarm(direction, reading, burst_tally, leeway)
 }
 
 // One reading, or one burst, can raise only one of the totals, so they can't both cross.
-fn Watch.side_over_limit(self, smallest_shift: F64) -> Direction? {
-  if @is_over_limit(@up.run.total, smallest_shift) { return :up }
-  if @is_over_limit(@down.run.total, smallest_shift) { :down } else { none }
+fn Watch.side_over_limit(self, leeway: Leeway) -> Direction? {
+  if @is_over_limit(@up.run.total, leeway) { return :up }
+  if @is_over_limit(@down.run.total, leeway) { :down } else { none }
 }
 
-fn Watch.is_over_limit(self, total: F64, smallest_shift: F64) -> Bool {
-  total > @baseline.limit + margin_for(smallest_shift)
+fn Watch.is_over_limit(self, total: F64, leeway: Leeway) -> Bool {
+  total > @baseline.limit + leeway.margin
 }
 
 // The alarm for a reading that has just taken that side's total over the limit.
@@ -83,20 +74,19 @@ fn Watch.alarm(
   direction: Direction,
   reading: Reading,
   burst_tally: Tally,
-  smallest_shift: F64,
+  leeway: Leeway,
 ) -> Alarm {
   require burst_tally.count() < Int.max_value(), @side(direction).run.count() > 0
-  proved require smallest_shift >= min_shift, not (@baseline.limit < 0.0)
+  proved require not (@baseline.limit < 0.0)
 
   claim if direction == :up { result.shift > 0.0 } else { result.shift < 0.0 }
 
   // A run can begin with ordinary readings, which would water down a sudden jump.
   var measured = burst_tally
-  measured.add(reading.value, @evidence(reading.value, direction, smallest_shift))
-  if not @is_over_limit(measured.total, smallest_shift) { measured = @side(direction).run }
+  measured.add(reading.value, @evidence(reading.value, direction, leeway))
+  if not @is_over_limit(measured.total, leeway) { measured = @side(direction).run }
 
-  proof halving_keeps_order(min_shift, smallest_shift)
-  size = allowance_for(smallest_shift) + mean_evidence(measured.total, measured.count())
+  size = leeway.allowance + mean_evidence(measured.total, measured.count())
   Alarm {
     direction,
     start: @side(direction).start,
@@ -114,11 +104,4 @@ fn mean_evidence(total: F64, count: Int) -> F64 {
   claim if total >= 0.0 { result >= 0.0 }
 
   total / F64(count)
-}
-
-// The prover can't follow rounding near 1e-100, but this shows it that half a shift isn't zero.
-proof fn halving_keeps_order(low: F64, high: F64) {
-  require low <= high
-
-  claim low / 2.0 <= high / 2.0
 }

@@ -34,6 +34,12 @@ pub spec fn Settings.gives_limit(self, baseline: Baseline) -> Bool {
   }
 }
 
+spec fn Settings.gives_leeway(self, leeway: Leeway) -> Bool {
+  identical(leeway.allowance, @smallest_shift / 2.0)
+    and identical(leeway.margin, @smallest_shift / 1e6)
+    and identical(leeway.same_level, @smallest_shift / 10.0 + @smallest_shift / 1e6)
+}
+
 pub spec fn Settings.crosses(self, total: F64, limit: F64) -> Bool {
   total > limit + @smallest_shift / 1e6
 }
