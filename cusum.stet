@@ -58,6 +58,8 @@ pub inline fn Detector.add(edit self, reading: F64?) -> Alarm? fails BadReading 
   // A reading that lengthens a burst is added to the totals as they'd be with the rest of it.
   spec with_held = before.lengthens_burst(reading)
 
+  // --- Refused and missing readings ---
+
   // Only an unusable number is refused, and it changes nothing.
   claim fails == (reading is some(value) and not (-1e100 <= value <= 1e100))
   claim if fails { identical(self, before) } else { @position == before.position + 1 }
@@ -68,6 +70,8 @@ pub inline fn Detector.add(edit self, reading: F64?) -> Alarm? fails BadReading 
   claim if reading is none {
     succeeds and result is none and identical(@phase, before.phase) and @set_aside.is_empty()
   }
+
+  // --- The warm-up and the baseline ---
 
   // A warm-up raises no alarm, and each reading brings its end one nearer.
   claim if succeeds and reading is not none and before.baseline() is none {
@@ -83,6 +87,11 @@ pub inline fn Detector.add(edit self, reading: F64?) -> Alarm? fails BadReading 
     if @baseline() is none { identical(@stored(), all) } else { @has_sifted(all) }
   }
 
+  // A warm-up holds nothing for later, and sets nothing aside until its end.
+  claim if succeeds and before.baseline() is none {
+    @held().is_empty() and (@baseline() is not none or @set_aside.is_empty())
+  }
+
   // The baseline is frozen until an alarm, and stays so afterward if the settings say to keep it.
   claim if succeeds and before.baseline() is not none {
     if result is not none and @settings.after_alarm == :relearn {
@@ -95,6 +104,11 @@ pub inline fn Detector.add(edit self, reading: F64?) -> Alarm? fails BadReading 
   // A warm-up that an alarm began keeps that alarm's baseline, and no other warm-up has one.
   claim if @baseline() is none { identical(@last_baseline(), before.last_baseline()) }
 
+  // --- Bursts and jumps ---
+
+  // Without the setting, every reading counts.
+  claim if succeeds and @settings.wild is none { @set_aside.is_empty() and @held().is_empty() }
+
   // A burst's readings are held until it ends, which sets them aside, or until it's a real jump.
   claim if succeeds and reading is not none and before.baseline() is not none {
     earlier = if with_held { before.held() } else { [] }
@@ -103,23 +117,26 @@ pub inline fn Detector.add(edit self, reading: F64?) -> Alarm? fails BadReading 
       and @held_side() == (if is_held { before.side_of(reading) } else { none })
   }
 
+  // A reading that's held raises no alarm, and changes no total.
+  claim if succeeds and is_held { result is none and @watches_like(before) }
+
+  // A burst that's held is also added up by itself.
+  claim if succeeds and reading is some(value) and is_held and @held_side() is some(direction) {
+    identical(
+      @burst_tally(with_held: true),
+      before.burst_tally(with_held).plus(value, before.evidence_of(value, direction)),
+    )
+  }
+
   // A jump lasts until a reading counts that isn't far on its side, or until a new warm-up.
   claim if succeeds and reading is not none and not is_held {
     @jump() == if @baseline() is none { none } else { before.side_of(reading) }
   }
 
-  // A warm-up holds nothing for later, and sets nothing aside until its end.
-  claim if succeeds and before.baseline() is none {
-    @held().is_empty() and (@baseline() is not none or @set_aside.is_empty())
-  }
+  // --- Totals and alarms ---
 
-  // Without the setting, every reading counts.
-  claim if succeeds and @settings.wild is none { @set_aside.is_empty() and @held().is_empty() }
-
-  // A reading that's held raises no alarm, and changes no total.
-  claim if succeeds and is_held { result is none and @watches_like(before) }
-
-  // Otherwise an alarm is raised exactly when a total crosses the limit, and names that side.
+  // After a warm-up, an alarm is raised exactly when a total crosses the limit, and names that
+  // side. A reading that's held only goes into the totals as they'd be with its burst.
   claim if succeeds and reading is some(value) and before.baseline() is some(baseline) {
     if result is some(alarm) {
       @settings.crosses(before.total_with(value, alarm.direction, with_held), baseline.limit)
@@ -158,13 +175,7 @@ pub inline fn Detector.add(edit self, reading: F64?) -> Alarm? fails BadReading 
     }
   }
 
-  // A burst that's held is also added up by itself.
-  claim if succeeds and reading is some(value) and is_held and @held_side() is some(direction) {
-    identical(
-      @burst_tally(with_held: true),
-      before.burst_tally(with_held).plus(value, before.evidence_of(value, direction)),
-    )
-  }
+  // --- Estimates ---
 
   // The new level is the mean of this reading and any that it releases, if they cross the limit by
   // themselves, and otherwise of the whole run. The shift is what was forgiven, plus the total of
