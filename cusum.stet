@@ -61,7 +61,7 @@ pub inline fn Detector.add(edit self, reading: F64?) -> Alarm? fails BadReading 
   // --- Refused and missing readings ---
 
   // Only an unusable number is refused, and it changes nothing.
-  claim fails == (reading is some(value) and not (-1e100 <= value <= 1e100))
+  claim fails == not is_usable(reading)
   claim if fails { identical(self, before) } else { @position == before.position + 1 }
   claim if fails refusal { refusal.position == before.position }
   claim identical(@settings, before.settings)
@@ -241,14 +241,14 @@ pub fn Detector.relearn(edit self) {
 // alarm. It ends the warm-up, whose readings are forgotten. Any other warm-up refuses a level.
 pub fn Detector.set_level(edit self, level: F64) fails LevelRefusal {
   spec before = old self
-  spec is_usable = -1e100 <= level <= 1e100
   spec is_near = before.has_level_near(level)
 
   // A bad level is refused as one, even during a warm-up, and a refusal changes nothing.
   claim never panics
-  claim succeeds == (is_usable and before.last_baseline() is not none)
+  claim succeeds == (is_usable(level) and before.last_baseline() is not none)
   claim if fails refusal {
-    refusal == (if is_usable { :no_baseline } else { :bad_level }) and identical(self, before)
+    refusal == (if is_usable(level) { :no_baseline } else { :bad_level })
+      and identical(self, before)
   }
 
   claim @position == before.position and identical(@settings, before.settings)

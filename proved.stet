@@ -1,7 +1,8 @@
 // Laws about many calls, each stated on a function that makes them. The package's users can't
 // import this file.
 import ./cusum {
-  Alarm, Baseline, Detector, Direction, Reading, Settings, are_numbers_in_order, median_of, sift,
+  Alarm, Baseline, Detector, Direction, Reading, Settings, are_numbers_in_order, is_usable,
+  median_of, sift,
 }
 import ./src/mean { Mean }
 import ./src/tally { Tally }
@@ -159,9 +160,7 @@ pub spec fn accounts_for(
   }
 }
 
-pub spec fn takes_a_position(step: Step) -> Bool {
-  step is :add(reading) and if reading is some(value) { -1e100 <= value <= 1e100 } else { true }
-}
+pub spec fn takes_a_position(step: Step) -> Bool { step is :add(reading) and is_usable(reading) }
 
 pub spec fn starts_are_exact(entries: [Entry], direction: Direction) -> Bool {
   every position, entry in entries {
@@ -358,7 +357,7 @@ pub fn after_near_level(
 // the caller saw, unless they've asked for a warm-up since, and the baseline that they're left
 // with.
 pub fn changeover(settings: Settings, steps: [Step], level: F64) -> (Baseline?, Baseline?) {
-  proved require -1e100 <= level <= 1e100
+  proved require is_usable(level)
 
   // Whatever alarms there were, the next reading is watched, with that baseline's noise and limit.
   // Only the first warm-up, or one that the caller asked for, carries on.
@@ -402,7 +401,7 @@ fn follow(edit detector: Detector, step: Step) -> Alarm? {
 pub fn lasting_jump(edit detector: Detector, readings: [F64?], side: Direction) -> List<Int> {
   spec before = old detector
   proved require every reading in readings {
-    reading is none or (takes_a_position(:add(reading)) and before.side_of(reading) == side)
+    reading is none or (is_usable(reading) and before.side_of(reading) == side)
   }
 
   proved require before.settings.wild is some(wild) and reading_count(readings) > wild.longest_burst
@@ -436,7 +435,7 @@ pub fn lasting_jump(edit detector: Detector, readings: [F64?], side: Direction) 
 // Gives a detector a reading that lengthens no burst, whatever it has seen before.
 pub fn sudden_jump(edit detector: Detector, value: F64) -> Alarm? {
   spec before = old detector
-  proved require takes_a_position(:add(value)), not before.lengthens_burst(value)
+  proved require is_usable(value), not before.lengthens_burst(value)
 
   // Nothing that came earlier waters down a reading that's enough by itself.
   claim succeeds
@@ -472,7 +471,7 @@ pub fn learned_from(edit detector: Detector, readings: [F64?]) -> (Baseline?, Li
   spec median = median_of(values)
   spec rest = without_wild(readings, values, median, settings)
 
-  claim succeeds == readings.all(reading => takes_a_position(:add(reading)))
+  claim succeeds == readings.all(is_usable)
 
   // Just the wild readings are listed, in order.
   claim if succeeds {

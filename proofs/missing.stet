@@ -26,7 +26,7 @@ spec fn shadows(missing: Detector, wild: Detector, blanked: [Int]) -> Bool {
 
 // A burst makes no difference to a reading that ends it.
 fn add_to_both(edit wild: Detector, edit missing: Detector, reading: F64?) -> (Alarm?, Alarm?) {
-  proved require takes_a_position(:add(reading))
+  proved require is_usable(reading)
   proved require identical(wild.settings, missing.settings), wild.position == missing.position
 
   spec ends_burst = reading is not none and not (old wild).lengthens_burst(reading)

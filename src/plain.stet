@@ -105,10 +105,6 @@ fn plain_find_shifts(readings: [F64], settings: Settings) -> List<Alarm>
   plain_search(readings, settings).alarms
 }
 
-spec fn is_usable(reading: F64?) -> Bool {
-  if reading is some(value) { -1e100 <= value <= 1e100 } else { true }
-}
-
 // Each alarm's run begins and ends at a reading that isn't missing, and comes after the last one's.
 spec fn are_apart(alarms: [Alarm], readings: [F64?]) -> Bool {
   every i, alarm in alarms {

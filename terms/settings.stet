@@ -1,6 +1,12 @@
-// What the claims say about settings. These definitions repeat the code's rules on purpose, so
-// don't share one between the two: one slip would then change both. They're never compiled.
+// What the claims say about inputs and settings. These definitions repeat the code's rules on
+// purpose, so don't share one between the two: one slip would then change both. They're never
+// compiled.
 part of cusum
+
+// A reading or a level is a number that's in range. A missing reading is usable too.
+internal spec fn is_usable(number: F64?) -> Bool {
+  if number is some(value) { -1e100 <= value <= 1e100 } else { true }
+}
 
 // The ranges are written out, so that a slip in Settings.problem or a constant can't move them.
 pub spec fn Settings.is_good(self, setting: BadSetting) -> Bool {
