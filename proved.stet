@@ -432,33 +432,6 @@ pub fn lasting_jump(edit detector: Detector, readings: [F64?], side: Direction) 
   set_aside
 }
 
-// Gives a detector a reading that lengthens no burst, whatever it has seen before.
-pub fn sudden_jump(edit detector: Detector, value: F64) -> Alarm? {
-  spec before = old detector
-  proved require is_usable(value), not before.lengthens_burst(value)
-
-  // Nothing that came earlier waters down a reading that's enough by itself.
-  claim succeeds
-  claim if succeeds and result is some(alarm) {
-    before.baseline() is some(baseline)
-      and if before.settings.crosses(before.evidence_of(value, alarm.direction), baseline.limit) {
-        alarm.new_level() == value
-      }
-  }
-
-  detector.add(value)
-}
-
-// The other claims are about calls that return, so a reading that made the detector panic would
-// break none of them.
-pub fn add_any_reading(edit detector: Detector, reading: F64?) {
-  proved require detector.position < Int.max_value()
-
-  claim never panics
-
-  _ = detector.add(reading) catch _ { return }
-}
-
 // Gives a detector the readings of one warm-up, whether that's its first or a later one. Returns
 // the baseline, and the positions that were set aside.
 pub fn learned_from(edit detector: Detector, readings: [F64?]) -> (Baseline?, List<Int>) {

@@ -26,6 +26,7 @@ fn findings_in<T>(items: [T], settings: Settings, reading_of: fn(T) -> F64?) -> 
 fn Detector.add_safely(edit self, reading: F64?) -> Alarm? fails BadReading {
   require @position < Int.max_value()
 
+  // Add's own claims are about calls that return, so a panic would break none of them.
   claim never panics
   claim terminates
   claim if succeeds { @position == old @position + 1 }
