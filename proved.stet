@@ -1,5 +1,14 @@
-// Laws about many calls, each stated on a function that makes them. The package's users can't
-// import this file.
+// Laws about many calls, each stated on a function that makes them:
+//
+// - history: whatever the steps, each alarm's start and estimate are right, and no reading is lost.
+// - with_blanks: readings that are set aside give the alarms that missing ones would.
+// - after_near_level: a level that's near the baseline's changes no later alarm.
+// - changeover: a level leaves the line watched, whatever alarms came before.
+// - lasting_jump: a burst that's too long to ignore counts in full.
+// - learned_from: a baseline comes from its warm-up's readings, but for the wild ones.
+//
+// Their terms are defined in terms/, and the lemmas behind them are in proofs/. The package's users
+// can't import this file.
 import ./cusum {
   Alarm, Baseline, Detector, Direction, Reading, Settings, are_numbers_in_order, is_usable,
   median_of, sift,
@@ -8,21 +17,10 @@ import ./src/mean { Mean }
 import ./src/tally { Tally }
 import ./src/warm_up { WarmUp }
 
+part terms/history, terms/readings
 part proofs/missing, proofs/rounding, proofs/runs, proofs/sifting
 
 pub type Step = add(F64?) | relearn | set_level(F64)
-
-// One position, with one side's total just before it. Its reading is none if it's still held, or
-// was set aside after a warm-up.
-pub data Entry {
-  total_before: F64,
-  reading: F64?,
-  alarm: Alarm?,
-  // The position of the first reading that was held with this one, or else this one's own.
-  since: Int,
-  // The baseline's limit, or 0 during a warm-up.
-  limit: F64,
-}
 
 pub data History {
   // What the caller gave, and got back, at each position.
@@ -124,139 +122,6 @@ pub fn history(settings: Settings, steps: [Step], direction: Direction) -> Histo
   proof estimates_are_near(entries, settings, direction)
   detector.relearn()
   History { readings, alarms, uncounted: listed + detector.set_aside, entries: proof_only(entries) }
-}
-
-// The entry for the detector's next position.
-spec fn entry_for(
-  detector: Detector,
-  reading: F64?,
-  alarm: Alarm?,
-  direction: Direction,
-  with_held: Bool,
-) -> Entry {
-  Entry {
-    total_before: detector.run_total(direction, with_held),
-    reading,
-    alarm,
-    since: held_since(detector, with_held),
-    limit: detector.baseline()?.limit else 0.0,
-  }
-}
-
-spec fn held_since(detector: Detector, with_held: Bool) -> Int {
-  if with_held and detector.held().first() is some(first) { first } else { detector.position }
-}
-
-// The entries have the real alarms, and the real readings but for those at the uncounted positions.
-pub spec fn accounts_for(
-  entries: [Entry],
-  readings: [F64?],
-  alarms: [Alarm?],
-  uncounted: [Int],
-) -> Bool {
-  entries.size == readings.size == alarms.size and every position, entry in entries {
-    identical(entry.alarm, alarms[position])
-      and identical(entry.reading, if uncounted.has(position) { none } else { readings[position] })
-  }
-}
-
-pub spec fn takes_a_position(step: Step) -> Bool { step is :add(reading) and is_usable(reading) }
-
-pub spec fn starts_are_exact(entries: [Entry], direction: Direction) -> Bool {
-  every position, entry in entries {
-    if entry.alarm is some(alarm) and alarm.direction == direction {
-      alarm.position == position and follows_last_zero(entries, alarm.start, position)
-    }
-  }
-}
-
-// There's a reading at start, which found the total at zero, and no later one up to last did.
-pub spec fn follows_last_zero(entries: [Entry], start: Int, last: Int) -> Bool {
-  0 <= start <= last < entries.size
-    and entries[start].reading is not none
-    and entries[start].total_before == 0.0
-    and every i in start + 1..=last { entries[i].total_before > 0.0 }
-}
-
-// The readings that an alarm's estimate has to come from. That's the one that raised it, with any
-// that it released, if they cross the limit by themselves. Otherwise it's all since its start.
-pub spec fn measured(entries: [Entry], position: Int, alarm: Alarm, settings: Settings) -> [F64?] {
-  require 0 <= alarm.start <= position < entries.size, 0 <= entries[position].since <= position
-
-  latest = readings_of(entries)[entries[position].since..=position]
-  total = evidence(latest, alarm.old_level, settings.smallest_shift / 2.0, alarm.direction)
-  if settings.crosses(total, entries[position].limit) {
-    latest
-  } else {
-    readings_of(entries)[alarm.start..=position]
-  }
-}
-
-pub spec fn estimates_are_means(
-  entries: [Entry],
-  settings: Settings,
-  direction: Direction,
-) -> Bool {
-  every position, entry in entries {
-    if entry.alarm is some(alarm) and alarm.direction == direction {
-      0 <= alarm.start <= position
-        and 0 <= entry.since <= position
-        and is_mean(alarm, measured(entries, position, alarm, settings), settings)
-    }
-  }
-}
-
-pub spec fn estimates_are_accurate(
-  entries: [Entry],
-  settings: Settings,
-  direction: Direction,
-) -> Bool {
-  every position, entry in entries {
-    if entry.alarm is some(alarm) and alarm.direction == direction {
-      0 <= alarm.start <= position
-        and 0 <= entry.since <= position
-        and is_near_mean(alarm, measured(entries, position, alarm, settings), settings)
-    }
-  }
-}
-
-pub spec fn is_mean(alarm: Alarm, readings: [F64?], settings: Settings) -> Bool {
-  readings.size <= Int.max_value()
-    and reading_count(readings) > 0
-    and identical(alarm.new_level(), mean_of(readings))
-    and is_mean_deviation(alarm, readings, settings.smallest_shift / 2.0)
-}
-
-pub spec fn is_near_mean(alarm: Alarm, run: [F64?], settings: Settings) -> Bool {
-  if are_modest(run) {
-    (alarm.new_level() - plain_mean(run)).abs() <= 0.001
-      and if alarm.old_level.abs() <= 1e6 and settings.smallest_shift <= 1e6 {
-        (alarm.old_level + alarm.shift - plain_mean(run)).abs() <= 0.001
-      }
-  }
-}
-
-// The allowance comes off each deviation before they're added up, and goes back on their mean. That
-// changes nothing but the rounding.
-pub spec fn is_mean_deviation(alarm: Alarm, run: [F64?], allowance: F64) -> Bool {
-  size =
-    allowance + evidence(run, alarm.old_level, allowance, alarm.direction) / F64(reading_count(run))
-  identical(alarm.shift, if alarm.direction == :up { size } else { -size })
-}
-
-pub spec fn readings_of(entries: [Entry]) -> [F64?] { entries.map(entry => entry.reading) }
-
-pub spec fn reading_count(readings: [F64?]) -> Int {
-  readings.count(reading => reading is not none)
-}
-
-// The sum of each reading's deviation in that direction, less the allowance.
-pub spec fn evidence(run: [F64?], level: F64, allowance: F64, direction: Direction) -> F64 {
-  last = run.last() else return 0.0
-  earlier = evidence(run[..run.size - 1], level, allowance, direction)
-  value = last else return earlier
-  deviation = if direction == :up { value - level } else { -(value - level) }
-  earlier + (deviation - allowance)
 }
 
 pub data Comparison {
@@ -385,17 +250,6 @@ pub fn changeover(settings: Settings, steps: [Step], level: F64) -> (Baseline?, 
   (last_seen, detector.baseline())
 }
 
-// Takes a step, and carries on if it's refused.
-fn follow(edit detector: Detector, step: Step) -> Alarm? {
-  match step {
-    :add(reading) => return detector.add(reading) catch _ { none }
-    :relearn => detector.relearn()
-    :set_level(level) => detector.set_level(level) catch _ {}
-  }
-
-  none
-}
-
 // Gives a detector far readings on one side, whatever it has seen before, until they or its
 // baseline come to an end. Returns the positions that they set aside.
 pub fn lasting_jump(edit detector: Detector, readings: [F64?], side: Direction) -> List<Int> {
@@ -507,99 +361,13 @@ pub fn learned_from(edit detector: Detector, readings: [F64?]) -> (Baseline?, Li
   (detector.baseline(), set_aside)
 }
 
-spec fn wild_positions(
-  readings: [Reading],
-  values: [F64],
-  median: F64,
-  settings: Settings,
-) -> [Int] {
-  readings
-    .filter(reading => settings.sets_aside(reading.value, values, median))
-    .map(reading => reading.position)
-}
-
-spec fn values_of(readings: [F64?]) -> [F64] { readings.filter_map(reading => reading) }
-
-// The readings that aren't missing, each with its position.
-spec fn placed(readings: [F64?], first: Int) -> [Reading] {
-  last = readings.last() else return []
-  earlier = placed(readings[..readings.size - 1], first)
-  value = last else return earlier
-  if not (0 <= first + readings.size - 1 <= Int.max_value()) { return earlier }
-  earlier + [Reading { position: first + readings.size - 1, value }]
-}
-
-// The readings, with none in place of each that the warm-up sets aside.
-pub spec fn without_wild(
-  readings: [F64?],
-  values: [F64],
-  median: F64,
-  settings: Settings,
-) -> [F64?] {
-  readings.map(reading => if reading is some(value) and settings.sets_aside(value, values, median) {
-    none
-  } else {
-    reading
-  })
-}
-
-// The running mean has taken just these readings.
-spec fn is_mean_of(mean: Mean, readings: [F64?]) -> Bool {
-  mean.count == reading_count(readings)
-    and identical(mean.first, first_of(readings))
-    and identical(mean.offsets, offsets(readings))
-}
-
-// This is exact but for rounding.
-pub spec fn mean_of(readings: [F64?]) -> F64 {
-  require readings.size <= Int.max_value()
-
-  first_of(readings) + offsets(readings) / F64(reading_count(readings))
-}
-
-// The first reading that isn't missing, or 0 if there's none.
-pub spec fn first_of(readings: [F64?]) -> F64 {
-  last = readings.last() else return 0.0
-  earlier = readings[..readings.size - 1]
-  if last is some(value) and reading_count(earlier) == 0 { value } else { first_of(earlier) }
-}
-
-// The sum of how far each reading is above the first.
-pub spec fn offsets(readings: [F64?]) -> F64 {
-  last = readings.last() else return 0.0
-  earlier = offsets(readings[..readings.size - 1])
-  if last is some(value) { earlier + (value - first_of(readings)) } else { earlier }
-}
-
-// Welford's recurrence, which is exact but for rounding.
-pub spec fn squared_deviations(readings: [F64?]) -> F64 {
-  require readings.size <= Int.max_value()
-
-  last = readings.last() else return 0.0
-  earlier = readings[..readings.size - 1]
-  value = last else return squared_deviations(earlier)
-  if reading_count(earlier) == 0 { return 0.0 }
-
-  count = F64(reading_count(earlier))
-  deviation = value - first_of(earlier) - offsets(earlier) / count
-  squared_deviations(earlier) + deviation * deviation * count / (count + 1.0)
-}
-
-// The prover needs a range for each number in order to follow its rounding.
-pub spec fn are_modest(readings: [F64?]) -> Bool {
-  readings.size <= 100_000 and every reading in readings {
-    if reading is some(value) { value.abs() <= 1e6 }
+// Takes a step, and carries on if it's refused.
+fn follow(edit detector: Detector, step: Step) -> Alarm? {
+  match step {
+    :add(reading) => return detector.add(reading) catch _ { none }
+    :relearn => detector.relearn()
+    :set_level(level) => detector.set_level(level) catch _ {}
   }
-}
 
-pub spec fn plain_mean(readings: [F64?]) -> F64 {
-  require are_modest(readings)
-
-  plain_sum(readings) / F64(reading_count(readings))
-}
-
-pub spec fn plain_sum(readings: [F64?]) -> F64 {
-  last = readings.last() else return 0.0
-  earlier = plain_sum(readings[..readings.size - 1])
-  if last is some(value) { earlier + value } else { earlier }
+  none
 }

@@ -1,6 +1,27 @@
 // Why a side's run, and each alarm so far, still match the history after one more position.
 part of proved
 
+// The entry for the detector's next position.
+spec fn entry_for(
+  detector: Detector,
+  reading: F64?,
+  alarm: Alarm?,
+  direction: Direction,
+  with_held: Bool,
+) -> Entry {
+  Entry {
+    total_before: detector.run_total(direction, with_held),
+    reading,
+    alarm,
+    since: held_since(detector, with_held),
+    limit: detector.baseline()?.limit else 0.0,
+  }
+}
+
+spec fn held_since(detector: Detector, with_held: Bool) -> Int {
+  if with_held and detector.held().first() is some(first) { first } else { detector.position }
+}
+
 // The entries account for the alarms so far, and for the run that's under way.
 spec fn explains(
   entries: [Entry],
@@ -35,6 +56,13 @@ spec fn explains_held(entries: [Entry], detector: Detector, direction: Direction
       direction,
     )
   }
+}
+
+// The running mean has taken just these readings.
+spec fn is_mean_of(mean: Mean, readings: [F64?]) -> Bool {
+  mean.count == reading_count(readings)
+    and identical(mean.first, first_of(readings))
+    and identical(mean.offsets, offsets(readings))
 }
 
 // The tally has just the readings from that position on, against the detector's baseline.
