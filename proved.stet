@@ -38,10 +38,12 @@ pub fn history(settings: Settings, steps: [Step], direction: Direction) -> Histo
 
   // The shift and the new level are means over all the readings that `measured` gives, and no
   // others.
-  claim if succeeds { estimates_are_means(result.entries, settings, direction) }
+  claim if succeeds { every_estimate(result.entries, settings, direction, is_mean) }
 
   // So they're what a user would get by adding up those readings and dividing.
-  claim if succeeds { estimates_are_accurate(result.entries, settings, direction) }
+  claim if succeeds {
+    every_estimate(result.entries, settings, direction, is_near_mean)
+  }
 
   // Each number is counted once, or else listed once or still held.
   claim if succeeds {

@@ -128,9 +128,10 @@ proof fn evidence_step(
 
 proof fn estimates_are_near(entries: [Entry], settings: Settings, direction: Direction) {
   require settings.are_good(), entries.size <= Int.max_value()
-  require starts_are_exact(entries, direction), estimates_are_means(entries, settings, direction)
+  require starts_are_exact(entries, direction),
+    every_estimate(entries, settings, direction, is_mean)
 
-  claim estimates_are_accurate(entries, settings, direction)
+  claim every_estimate(entries, settings, direction, is_near_mean)
 
   prove every position, entry in entries {
     if entry.alarm is some(alarm) and alarm.direction == direction {

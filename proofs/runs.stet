@@ -31,7 +31,7 @@ spec fn explains(
 ) -> Bool {
   entries.size <= Int.max_value()
     and starts_are_exact(entries, direction)
-    and estimates_are_means(entries, detector.settings, direction)
+    and every_estimate(entries, detector.settings, direction, is_mean)
     and if detector.run_total(direction, with_held) > 0.0 {
       start = detector.run_start(direction, with_held)
       follows_last_zero(entries, start, entries.size - 1)
@@ -202,7 +202,8 @@ proof fn earlier_alarms_stay(
   direction: Direction,
 ) {
   require entries.size < Int.max_value()
-  require starts_are_exact(entries, direction), estimates_are_means(entries, settings, direction)
+  require starts_are_exact(entries, direction),
+    every_estimate(entries, settings, direction, is_mean)
 
   claim identical(readings_of(entries + [entry]), readings_of(entries) + [entry.reading])
   claim every position in 0..entries.size {

@@ -64,30 +64,18 @@ pub spec fn measured(entries: [Entry], position: Int, alarm: Alarm, settings: Se
   }
 }
 
-pub spec fn estimates_are_means(
+// Each alarm in that direction passes the check, given the readings that it was measured from.
+pub spec fn every_estimate(
   entries: [Entry],
   settings: Settings,
   direction: Direction,
+  passes: fn(Alarm, [F64?], Settings) -> Bool,
 ) -> Bool {
   every position, entry in entries {
     if entry.alarm is some(alarm) and alarm.direction == direction {
       0 <= alarm.start <= position
         and 0 <= entry.since <= position
-        and is_mean(alarm, measured(entries, position, alarm, settings), settings)
-    }
-  }
-}
-
-pub spec fn estimates_are_accurate(
-  entries: [Entry],
-  settings: Settings,
-  direction: Direction,
-) -> Bool {
-  every position, entry in entries {
-    if entry.alarm is some(alarm) and alarm.direction == direction {
-      0 <= alarm.start <= position
-        and 0 <= entry.since <= position
-        and is_near_mean(alarm, measured(entries, position, alarm, settings), settings)
+        and passes(alarm, measured(entries, position, alarm, settings), settings)
     }
   }
 }
