@@ -5,7 +5,7 @@ pub module
 must only panic explicitly
 
 part src/burst, src/learning, src/plain, src/results, src/search, src/settings, src/watch
-part terms/detector, terms/settings, proofs/median
+part terms/detector, terms/settings, proofs/sifting
 
 import ./src/side { Side }
 import ./src/tally { Tally }

@@ -11,14 +11,14 @@
 // can't import this file.
 import ./cusum {
   Alarm, Baseline, Detector, Direction, Reading, Settings, are_numbers_in_order, is_usable,
-  median_of, sift,
+  max_list_size, median_of, sift,
 }
 import ./src/mean { Mean }
 import ./src/tally { Tally }
 import ./src/warm_up { WarmUp }
 
 part terms/history, terms/readings
-part proofs/missing, proofs/rounding, proofs/runs, proofs/sifting
+part proofs/learning, proofs/missing, proofs/rounding, proofs/runs
 
 pub type Step = add(F64?) | relearn | set_level(F64)
 
@@ -213,8 +213,8 @@ pub fn after_near_level(
   for step in steps {
     invariant told.is_like(left_alone) and identical(alarms, alarms_if_left_alone)
 
-    alarms.push(follow(edit told, step))
-    alarms_if_left_alone.push(follow(edit left_alone, step))
+    alarms.push(take_step(edit told, step))
+    alarms_if_left_alone.push(take_step(edit left_alone, step))
   }
 
   (alarms, alarms_if_left_alone)
@@ -244,7 +244,7 @@ pub fn changeover(settings: Settings, steps: [Step], level: F64) -> (Baseline?, 
   for step in steps {
     invariant identical(last_seen, detector.last_baseline())
 
-    _ = follow(edit detector, step)
+    _ = take_step(edit detector, step)
     last_seen = if step is :relearn { none } else { detector.baseline() else last_seen }
   }
 
@@ -332,7 +332,7 @@ pub fn learned_from(edit detector: Detector, readings: [F64?]) -> (Baseline?, Li
     invariant identical(detector.settings, settings) and detector.position == first + at
     invariant detector.warm_up_left() == settings.warm_up - reading_count(readings[..at])
     invariant if settings.wild is none or detector.baseline() is none {
-      set_aside.is_empty() and has_learned(detector, readings[..at], settings.warm_up)
+      set_aside.is_empty() and detector_matches(detector, readings[..at], settings.warm_up)
     }
 
     invariant if settings.wild is not none and detector.baseline() is none {
@@ -342,7 +342,7 @@ pub fn learned_from(edit detector: Detector, readings: [F64?]) -> (Baseline?, Li
     invariant if settings.wild is not none
         and detector.baseline() is not none
         and first + readings.size <= Int.max_value() {
-      has_learned(detector, rest, reading_count(rest))
+      detector_matches(detector, rest, reading_count(rest))
         and reading_count(rest) >= 2
         and set_aside == wild_positions(placed(readings, first), values, median, settings)
     }
@@ -364,7 +364,7 @@ pub fn learned_from(edit detector: Detector, readings: [F64?]) -> (Baseline?, Li
 }
 
 // Takes a step, and carries on if it's refused.
-fn follow(edit detector: Detector, step: Step) -> Alarm? {
+fn take_step(edit detector: Detector, step: Step) -> Alarm? {
   match step {
     :add(reading) => return detector.add(reading) catch _ { none }
     :relearn => detector.relearn()

@@ -7,7 +7,7 @@ proof fn mean_is_near_plain_mean(readings: [F64?]) {
 
   claim (mean_of(readings) - plain_mean(readings)).abs() <= 0.001
 
-  offsets_follow_the_sum(readings)
+  offsets_stay_near_sum(readings)
 }
 
 proof fn alarm_is_near_plain_mean(alarm: Alarm, run: [F64?], settings: Settings) {
@@ -17,18 +17,23 @@ proof fn alarm_is_near_plain_mean(alarm: Alarm, run: [F64?], settings: Settings)
 
   if are_modest(run) { mean_is_near_plain_mean(run) }
   if are_modest(run) and alarm.old_level.abs() <= 1e6 and settings.smallest_shift <= 1e6 {
-    evidence_follows_the_sum(run, alarm.old_level, settings.smallest_shift / 2.0, alarm.direction)
+    total_stays_near_sum(run, alarm.old_level, settings.smallest_shift / 2.0, alarm.direction)
   }
 }
 
-proof fn offsets_follow_the_sum(readings: [F64?]) {
+proof fn offsets_stay_near_sum(readings: [F64?]) {
   require are_modest(readings)
 
-  claim agree(first_of(readings), offsets(readings), plain_sum(readings), reading_count(readings))
+  claim offsets_match_sum(
+    first_of(readings),
+    offsets(readings),
+    plain_sum(readings),
+    reading_count(readings),
+  )
 
   if readings.last() is some(last) {
     earlier = readings[..readings.size - 1]
-    offsets_follow_the_sum(earlier)
+    offsets_stay_near_sum(earlier)
     if last is some(value) {
       offsets_step(
         first_of(readings),
@@ -42,7 +47,7 @@ proof fn offsets_follow_the_sum(readings: [F64?]) {
 }
 
 // The sum of the offsets, with the first reading put back for each, is near the plain sum.
-spec fn agree(first: F64, offset_sum: F64, sum: F64, count: Int) -> Bool {
+spec fn offsets_match_sum(first: F64, offset_sum: F64, sum: F64, count: Int) -> Bool {
   0 <= count <= 100_000
     and first.abs() <= 1e6
     and offset_sum.abs() <= F64(count) * 2.1e6
@@ -51,15 +56,15 @@ spec fn agree(first: F64, offset_sum: F64, sum: F64, count: Int) -> Bool {
 }
 
 proof fn offsets_step(first: F64, offset_sum: F64, sum: F64, count: Int, value: F64) {
-  require count < 100_000, value.abs() <= 1e6, agree(first, offset_sum, sum, count)
+  require count < 100_000, value.abs() <= 1e6, offsets_match_sum(first, offset_sum, sum, count)
 
-  claim agree(first, offset_sum + (value - first), sum + value, count + 1)
+  claim offsets_match_sum(first, offset_sum + (value - first), sum + value, count + 1)
 }
 
-proof fn evidence_follows_the_sum(run: [F64?], level: F64, allowance: F64, direction: Direction) {
+proof fn total_stays_near_sum(run: [F64?], level: F64, allowance: F64, direction: Direction) {
   require are_modest(run), level.abs() <= 1e6, 0.0 <= allowance <= 1e6
 
-  claim follows(
+  claim total_matches_sum(
     evidence(run, level, allowance, direction),
     plain_sum(run),
     reading_count(run),
@@ -70,9 +75,9 @@ proof fn evidence_follows_the_sum(run: [F64?], level: F64, allowance: F64, direc
 
   if run.last() is some(last) {
     earlier = run[..run.size - 1]
-    evidence_follows_the_sum(earlier, level, allowance, direction)
+    total_stays_near_sum(earlier, level, allowance, direction)
     if last is some(value) {
-      evidence_step(
+      total_step(
         evidence(earlier, level, allowance, direction),
         plain_sum(earlier),
         reading_count(earlier),
@@ -86,7 +91,7 @@ proof fn evidence_follows_the_sum(run: [F64?], level: F64, allowance: F64, direc
 }
 
 // The total, with the level and the allowance put back for each reading, is near the plain sum.
-spec fn follows(
+spec fn total_matches_sum(
   total: F64,
   sum: F64,
   count: Int,
@@ -103,7 +108,7 @@ spec fn follows(
     }
 }
 
-proof fn evidence_step(
+proof fn total_step(
   total: F64,
   sum: F64,
   count: Int,
@@ -113,10 +118,10 @@ proof fn evidence_step(
   direction: Direction,
 ) {
   require count < 100_000, value.abs() <= 1e6, level.abs() <= 1e6, 0.0 <= allowance <= 1e6
-  require follows(total, sum, count, level, allowance, direction)
+  require total_matches_sum(total, sum, count, level, allowance, direction)
 
   spec deviation = if direction == :up { value - level } else { -(value - level) }
-  claim follows(
+  claim total_matches_sum(
     total + (deviation - allowance),
     sum + value,
     count + 1,

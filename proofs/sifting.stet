@@ -1,75 +1,76 @@
-// Why sifting a warm-up's stored readings gives the baseline that the rest of them would have.
-part of proved
+// Why `sift` is right: sorting finds a warm-up's median, one filter finds the readings that it
+// keeps, and the positions that it lists are in order.
+part of cusum
 
-spec fn has_learned(detector: Detector, readings: [F64?], count: Int) -> Bool {
-  require readings.size <= Int.max_value()
-
-  detector.has_learned(first_of(readings), offsets(readings), squared_deviations(readings), count)
-}
-
-proof fn sifting_leaves_the_rest(detector: Detector, readings: [F64?], first: Int) {
-  require first >= 0, first + readings.size <= Int.max_value(), readings.size <= 1 << 48
-  require detector.has_sifted(placed(readings, first)), reading_count(readings) >= 2
-
-  spec settings = detector.settings
-  spec values = values_of(readings)
-  spec median = median_of(values)
-  spec rest = without_wild(readings, values, median, settings)
-  claim has_learned(detector, rest, reading_count(rest)) and reading_count(rest) >= 2
-  claim detector.set_aside == wild_positions(placed(readings, first), values, median, settings)
-
-  values_are_placed(readings, first)
-  rest_is_filtered(readings, values, median, settings)
-  of_follows(rest, values.filter(value => not settings.sets_aside(value, values, median)))
-}
-
-proof fn values_are_placed(readings: [F64?], first: Int) {
-  claim if 0 <= first and first + readings.size <= Int.max_value() {
-    identical(placed(readings, first).map(reading => reading.value), values_of(readings))
+proof fn rank_is_index(ordered: [F64], at: Int) {
+  require 0 <= at < ordered.size
+  require every j in 0..ordered.size {
+    every i in 0..=j { ordered[i] <= ordered[j] }
   }
 
-  claim values_of(readings).size == reading_count(readings)
+  spec item = ordered[at]
+  claim ordered.count(value => value < item) <= at < ordered.count(value => value <= item)
 }
 
-proof fn gaps_place_nothing(readings: [F64?], end: Int, first: Int) {
-  require 0 <= end <= readings.size
-
-  claim if reading_count(readings[..end]) == reading_count(readings) {
-    identical(placed(readings[..end], first), placed(readings, first))
+proof fn filter_is_sifting(readings: [Reading], median: F64, settings: Settings) {
+  spec values = readings.map(reading => reading.value)
+  spec margin = margin_for(settings.smallest_shift)
+  spec near = values.filter(value => settings.far_side(value, median, margin) is none)
+  spec rest = values.filter(value => not settings.sets_aside(value, values, median))
+  spec wild = readings.filter(reading => settings.sets_aside(reading.value, values, median))
+  claim if 2 * near.size <= values.size {
+    identical(rest, values) and wild.is_empty()
+  } else {
+    identical(rest, near)
+      and identical(
+        wild,
+        readings.filter(reading => settings.far_side(reading.value, median, margin) is not none),
+      )
   }
+
+  prove every value: F64 {
+    settings.far_side(value, median, margin) == settings.side_of(value, median)
+  }
+
+  prove near.size == values.count(value => settings.side_of(value, median) is none)
+  prove near.size + values.count(value => settings.side_of(value, median) is not none)
+    == values.size
 }
 
-proof fn rest_is_filtered(readings: [F64?], values: [F64], median: F64, settings: Settings) {
-  claim identical(
-    values_of(without_wild(readings, values, median, settings)),
-    values_of(readings).filter(value => not settings.sets_aside(value, values, median)),
+spec fn positions_of(stored: [Reading]) -> [Int] { stored.map(reading => reading.position) }
+
+proof fn sifting_keeps_order(
+  detector: Detector,
+  stored: [Reading],
+  earlier: [Int],
+  readings: [F64?],
+) {
+  require detector.has_sifted(stored),
+    are_numbers_in_order(earlier + positions_of(stored), readings)
+
+  claim are_numbers_in_order(earlier + detector.set_aside, readings)
+
+  values = stored.map(reading => reading.value)
+  median = median_of(values)
+  filtering_keeps_order(
+    stored,
+    reading => detector.settings.sets_aside(reading.value, values, median),
+    earlier,
+    readings,
   )
 }
 
-spec fn summarizes(warm_up: WarmUp, readings: [F64?]) -> Bool {
-  require readings.size <= Int.max_value()
+proof fn filtering_keeps_order(
+  stored: [Reading],
+  keep: fn(Reading) -> Bool,
+  earlier: [Int],
+  readings: [F64?],
+) {
+  require are_numbers_in_order(earlier + positions_of(stored), readings)
 
-  is_mean_of(warm_up.mean, readings)
-    and identical(warm_up.squared_deviations, squared_deviations(readings))
-}
+  claim are_numbers_in_order(earlier + positions_of(stored.filter(keep)), readings)
 
-proof fn of_follows(readings: [F64?], values: [F64]) {
-  require readings.size <= 1 << 48, values.size <= 1 << 48, identical(values_of(readings), values)
-
-  claim summarizes(WarmUp.of(values), readings)
-
-  values_are_placed(readings, 0)
-  passes_follow(readings, values)
-}
-
-proof fn passes_follow(readings: [F64?], values: [F64]) {
-  require readings.size <= 1 << 48, values.size <= 1 << 48, values_of(readings).is_prefix_of(values)
-
-  claim summarizes(WarmUp.of.given(values).after(reading_count(readings)).warm_up, readings)
-
-  values_are_placed(readings, 0)
-  if readings.last() is some(last) {
-    earlier = readings[..readings.size - 1]
-    passes_follow(earlier, values)
+  prove every j in 0..stored.size {
+    every i in 0..j { stored[i].position < stored[j].position }
   }
 }

@@ -28,8 +28,13 @@ internal spec fn Detector.stored(self) -> [Reading] {
   if @phase is :warming_up(learning) { learning.stored } else { [] }
 }
 
+// Stet's limit on the size of a list. A proof's lists have no limit, so one has to be within this
+// before it's passed to real code, such as `sift`. It rules out no input that a program could give.
+internal const max_list_size = 1 << 48
+
+// The baseline and the list of what was set aside are what sifting these readings gives.
 internal spec fn Detector.has_sifted(self, readings: [Reading]) -> Bool {
-  if not (2 <= readings.size <= 1 << 48) { return false }
+  if not (2 <= readings.size <= max_list_size) { return false }
 
   (rest, wild) = sift(readings, @settings)
   @set_aside == wild
