@@ -184,14 +184,6 @@ pub inline fn Detector.add(edit self, reading: F64?) -> Alarm? fails BadReading 
     before.estimates(alarm, value, with_held)
   }
 
-  // So nothing that came earlier waters down a single reading that's enough by itself.
-  claim if succeeds and reading is some(value) and result is some(alarm) and not with_held {
-    before.baseline() is some(baseline)
-      and if @settings.crosses(before.evidence_of(value, alarm.direction), baseline.limit) {
-        alarm.new_level() == value
-      }
-  }
-
   // A reading never raises an alarm in one direction if it's on the other side of the baseline.
   claim if succeeds and result is some(alarm) {
     reading is some(value) and match alarm.direction {

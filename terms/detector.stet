@@ -153,6 +153,15 @@ internal spec fn Detector.burst_tally(self, with_held: Bool) -> Tally {
 
 // The alarm has the shift and the new level that it should, if this reading raises it.
 internal spec fn Detector.estimates(self, alarm: Alarm, value: F64, with_held: Bool) -> Bool {
+  // So nothing that came earlier waters down a single reading that's enough by itself. This is true
+  // of add's alarms too, but as a claim on add it would keep an importer waiting much longer.
+  claim if result and is_usable(value) and not with_held {
+    @baseline() is some(baseline)
+      and if @settings.crosses(@evidence_of(value, alarm.direction), baseline.limit) {
+        alarm.mean == value
+      }
+  }
+
   baseline = @baseline() else return false
   evidence = @evidence_of(value, alarm.direction)
   earlier = if @settings.crosses(@burst_tally(with_held).total + evidence, baseline.limit) {
