@@ -1,5 +1,11 @@
 // A two-sided cumulative sum (CUSUM) detector. It learns a baseline, notices small lasting shifts,
 // and estimates when each began and how large it is.
+//
+// This file has the public calls. For a stream, those are Detector's new, add, relearn, set_level,
+// baseline, total and warm_up_left. For a whole series, they're find_shifts and search, and their
+// versions with gaps. What they take is in src/settings.stet, and what they give back is in
+// src/results.stet. The rest of src/ is private. The terms that the claims use are defined in
+// terms/.
 
 pub module
 must only panic explicitly
@@ -10,10 +16,6 @@ part terms/detector, terms/settings, proofs/sifting
 import ./src/side { Side }
 import ./src/tally { Tally }
 import ./src/warm_up { WarmUp }
-
-type Phase = warming_up(Learning) | watching(Screen)
-
-internal data Reading { position: Int, value: F64 }
 
 pub type Detector {
   pub readonly settings: Settings,
@@ -31,6 +33,8 @@ pub type Detector {
   claim if @phase is :warming_up(learning) { learning.fits(@settings) }
   claim if @phase is :watching(screen) { screen.fits(@settings, @position) }
   claim if @last_baseline() is some(baseline) { @settings.gives_limit(baseline) }
+
+type Phase = warming_up(Learning) | watching(Screen)
 
 pub fn Detector.new(settings: Settings) -> Detector fails BadSetting {
   // Good settings are always accepted, and a refusal names one that's at fault.
@@ -52,6 +56,7 @@ pub fn Detector.new(settings: Settings) -> Detector fails BadSetting {
 // Takes the next reading, or none if it's missing, and returns the alarm that it raises, if any.
 // A reading that's refused takes no position. It's inline, which makes a search a tenth faster.
 pub inline fn Detector.add(edit self, reading: F64?) -> Alarm? fails BadReading {
+  // These claims are here, and not on the helpers, since the laws and an importer rely on them.
   spec before = old self
   spec is_held = before.holds(reading)
 
@@ -202,6 +207,7 @@ pub inline fn Detector.add(edit self, reading: F64?) -> Alarm? fails BadReading 
     :warming_up(learning) => {
       learning.add(Reading { position, value }, @settings)
       if learning.warm_up.count() == @settings.warm_up {
+        // A search is up to a tenth slower if this is moved to a function of its own.
         var rest = learning.warm_up
         if @settings.wild is not none { (rest, @set_aside) = sift(learning.stored, @settings) }
         @phase = :watching(Screen.new(Baseline.learned(rest, @settings)))

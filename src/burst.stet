@@ -22,6 +22,19 @@ fn Burst.add(edit self, reading: Reading, leeway: Leeway) {
   @tally.add(reading.value, @if_real.evidence(reading.value, @direction, leeway))
 }
 
+// What's true of a burst that's being held against this watch, before that position.
+spec fn Burst.fits(self, watch: Watch, settings: Settings, position: Int) -> Bool {
+  other_side = if @direction == :up { @if_real.down } else { @if_real.up }
+  settings.wild is some(wild)
+    and 1 <= @held.size <= wild.longest_burst
+    and @tally.count() == @held.size
+    and watch.jump != @direction
+    and identical(@if_real.baseline, watch.baseline)
+    and @if_real.up.run.count() <= position
+    and @if_real.down.run.count() <= position
+    and not settings.crosses(other_side.run.total, watch.baseline.limit)
+}
+
 // A watch, and the burst that's being kept from it, if any.
 type Screen { watch: Watch, burst: Burst? }
 
@@ -38,21 +51,9 @@ spec fn Screen.fits(self, settings: Settings, position: Int) -> Bool {
     and if @burst is some(burst) { burst.fits(@watch, settings, position) }
 }
 
-// What's true of a burst that's being held against this watch, before that position.
-spec fn Burst.fits(self, watch: Watch, settings: Settings, position: Int) -> Bool {
-  other_side = if @direction == :up { @if_real.down } else { @if_real.up }
-  settings.wild is some(wild)
-    and 1 <= @held.size <= wild.longest_burst
-    and @tally.count() == @held.size
-    and watch.jump != @direction
-    and identical(@if_real.baseline, watch.baseline)
-    and @if_real.up.run.count() <= position
-    and @if_real.down.run.count() <= position
-    and not settings.crosses(other_side.run.total, watch.baseline.limit)
-}
-
 // Takes a reading, and returns the alarm that it raises, if any. If it ends a burst, that's listed
-// in `set_aside`.
+// in `set_aside`, which is a parameter so that the other readings have no list to return. It's
+// inline for speed.
 inline fn Screen.add(
   edit self,
   reading: Reading,
@@ -60,7 +61,7 @@ inline fn Screen.add(
   leeway: Leeway,
   edit set_aside: List<Int>,
 ) -> Alarm? {
-  // Most readings leave the rule for bursts nothing to do, and it's a tenth faster to skip it.
+  // Most readings leave the rule for bursts nothing to do, and skipping that call saves time.
   if settings.wild is some(wild) {
     side = settings.far_side(reading.value, @watch.baseline.level, leeway.margin)
     if @burst is not none or side != @watch.jump {

@@ -1,6 +1,8 @@
 // The two totals, when they raise an alarm, and what that alarm estimates.
 part of cusum
 
+internal data Reading { position: Int, value: F64 }
+
 // The evidence against one baseline.
 type Watch {
   baseline: Baseline,
@@ -14,7 +16,7 @@ fn Watch.new(baseline: Baseline, jump: Direction? = none) -> Watch {
   Watch { baseline, up: Side.new(), down: Side.new(), jump }
 }
 
-// Both runs can count another reading.
+// Both runs can count another reading. Callers pass this `require` on, for the reason at Mean.add.
 fn Watch.has_room(self) -> Bool {
   @up.run.count() < Int.max_value() and @down.run.count() < Int.max_value()
 }
@@ -40,7 +42,7 @@ fn Watch.count(edit self, reading: Reading, leeway: Leeway) {
 
 // Adds a reading to the totals, and returns an alarm if either is then over the limit.
 // `burst_tally` has the readings that were held, if this one has just made them a real jump, and is
-// otherwise empty.
+// otherwise empty. It's inline for speed.
 inline fn Watch.add(edit self, reading: Reading, burst_tally: Tally, leeway: Leeway) -> Alarm? {
   require @has_room(), burst_tally.count() < Int.max_value()
   proved require not (@baseline.limit < 0.0)
