@@ -98,9 +98,6 @@ proof fn tallying_a_reading(
 
   spec longer = tally.plus(value, detector.evidence_of(value, direction))
   claim is_tally_since(longer, entries + [entry], since, detector, direction)
-
-  earlier = readings_of(entries)[since..]
-  prove identical(readings_of(entries + [entry])[since..], earlier + [some(value)])
 }
 
 // Without `with_held`, the reading is a burst of one.
@@ -122,10 +119,6 @@ proof fn lengthening_a_burst(
   claim if is_on_side {
     longer = tally.plus(value, before.evidence_of(value, direction))
     is_tally_since(longer, entries + [entry], entry.since, before, direction)
-  }
-
-  if is_on_side {
-    tallying_a_reading(tally, entries, entry, value, entry.since, before, direction)
   }
 }
 

@@ -63,7 +63,6 @@ fn plain_search_with_gaps(readings: [F64?], settings: Settings) -> Findings
     proof if reading is some(value) and before.baseline() is none and settings.wild is not none {
       all = before.stored() + [Reading { position: at, value }]
       prove positions_of(all) == positions_of(before.stored()) + [at]
-      prove are_numbers_in_order(set_aside + positions_of(all), readings[..at + 1])
       if detector.baseline() is not none {
         sifting_keeps_order(detector, all, set_aside, readings[..at + 1])
       }

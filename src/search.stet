@@ -5,6 +5,7 @@ part of cusum
 fn findings_in<T>(items: [T], settings: Settings, reading_of: fn(T) -> F64?) -> Findings {
   var detector = Detector.new(settings), alarms = List<Alarm>(), set_aside = List<Int>()
   for at, item in items {
+    // No index reaches the last position, which is why a search never panics.
     invariant detector.position == at
 
     if detector.add_safely(reading_of(item)) is some(alarm) { alarms.push(alarm) }
