@@ -17,12 +17,8 @@
 
 ## Other rules
 - The limit that's worked out is noise² ÷ smallest_shift × ln(2 × count), where noise is the warm-up's sample standard deviation. It's never less than smallest_shift. So after a warm-up with no noise, one reading raises an alarm by itself if it's off by more than 1.5 × smallest_shift, which can be a single step of a coarse scale.
-- A total that's just at the limit hasn't crossed it.
 - The margin for rounding (README.md) is enough while level ÷ smallest_shift × the run's length is under about a billion. Past that, decimals that cancel on paper can leave a total above zero, and then the run goes on.
 - A noise below about 1e-154 loses digits, and can be given as 0, since its square is too small for an F64. That changes no limit.
-- A refused reading takes no position. To keep positions in step with your own list, add `none` in its place.
-- smallest_shift is from 1e-100 to 1e100, and a fixed limit is above 0 and at most 1e100. With the bound on readings, that keeps the arithmetic from overflowing. The count for `:false_alarm_every` is at least 1, and warm_up is at least 2. Neither has an upper limit.
+- smallest_shift is from 1e-100 to 1e100, a fixed limit is above 0 and at most 1e100, and the distance for wild readings is from smallest_shift to 1e100. With the bound on readings, that keeps the arithmetic from overflowing. The count for `:false_alarm_every` and the longest burst are at least 1, and warm_up is at least 2. None of those has an upper limit.
 - Neither the readings that raised an alarm nor the warm-up's own readings count toward what comes next: a new warm-up begins with the reading after the alarm, and the totals with the reading after the warm-up.
-- The distance for wild readings is from smallest_shift to 1e100. The longest burst is at least 1, and has no upper limit.
-- A missing reading, or a level that the baseline already has, is a step that sets nothing aside, so it empties the list of what the last step set aside. A refused reading or level leaves that list as it was.
 - A series isn't too short if it has a number after its first warm-up, even one that's set aside.
