@@ -62,7 +62,7 @@ test "a bad reading is refused, and changes nothing" {
 
 test "a gap in place of a refused reading keeps later positions in step" {
   var detector = warmed_up(jars)
-  expect detector.add(F64.nan()) fails BadReading { position: 4 }
+  expect detector.add(each(F64.nan(), (0.0).ln())) fails BadReading { position: 4 }
   expect feed(edit detector, [none, 503.0, 503.0, 503.0]).alarms == [moved(5, 7, to: 503.0)]
 }
 

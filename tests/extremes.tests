@@ -133,6 +133,16 @@ test "a shift that's too small to show in the new level still has a size" {
   expect alarm.new_level() == level and alarm.shift.is_near(0.8, 1e-12)
 }
 
+// The margin's reach
+
+test "readings of twelve digits can misdate a shift, as README.md warns" {
+  // In exact arithmetic, the start is 5 at any level.
+  (level, start) = each((10_000_000, 5), (100_000_000, 2))
+  readings = [49, 49, 51, 49, 50, 58].map(part => F64.from_decimal(1000 * level + part, -3))
+  settings = Settings { smallest_shift: 0.002, warm_up: 2, limit: :fixed(0.005) }
+  expect find_shifts(readings, settings).map(alarm => alarm.start) == [start]
+}
+
 // Overflow and NaN
 
 test "the largest limit that can be asked for is finite" {

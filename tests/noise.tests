@@ -50,6 +50,20 @@ test "a kept baseline keeps to the rate of false alarms with the warm-up that RE
   expect false_alarms <= 100
 }
 
+test "rare false alarms want a longer warm-up, as README.md warns" {
+  set_time_limit(120s)
+
+  // Of 300 series, about 5% and 0.5% have one.
+  (warm_up, fewest, most) = each((100, 10, 20), (400, 0, 3))
+  settings = Settings { smallest_shift: noise, warm_up, limit: :false_alarm_every(1_000_000) }
+  var rng = random.new(14), with_alarm = 0
+  for _ in 0..300 {
+    with_alarm += Int(not find_shifts(noisy(edit rng, normal_level, 10_000), settings).is_empty())
+  }
+
+  expect fewest <= with_alarm <= most
+}
+
 // How many alarms 300,000 steady jars raise on a scale that shows whole grams. The default settings
 // ask for at most 30.
 fn alarms_in_whole_grams(level: F64, spread: F64, smallest_shift: F64) -> Int {
