@@ -34,6 +34,9 @@ fn add_to_both(edit wild: Detector, edit missing: Detector, reading: F64?) -> (A
   claim succeeds
   claim if succeeds and ((old missing).is_like(old wild) or (ends_burst and differ_by_burst)) {
     identical(result.0, result.1) and missing.is_like(wild)
+  } by {
+    // Without this, the proof is near the prover's limit.
+    cases (old missing).is_like(old wild)
   }
 
   (wild.add(reading), missing.add(reading))
