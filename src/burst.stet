@@ -38,11 +38,7 @@ spec fn Burst.fits(self, watch: Watch, settings: Settings, position: Int) -> Boo
 // A watch, and the burst that's being kept from it, if any.
 type Screen { watch: Watch, burst: Burst? }
 
-fn Screen.new(baseline: Baseline) -> Screen {
-  proved require not (baseline.limit < 0.0)
-
-  Screen { watch: Watch.new(baseline), burst: none }
-}
+fn Screen.new(baseline: Baseline) -> Screen { Screen { watch: Watch.new(baseline), burst: none } }
 
 // What's true of a screen between calls, when the next reading will have this position.
 spec fn Screen.fits(self, settings: Settings, position: Int) -> Bool {
@@ -88,6 +84,8 @@ fn Screen.hold_or_count(
 ) -> Alarm? {
   require @watch.has_room()
   require if @burst is some(burst) { burst.has_room() }
+  proved require not (@watch.baseline.limit < 0.0)
+  proved require if @burst is some(burst) { identical(burst.if_real.baseline, @watch.baseline) }
 
   if @burst is some(burst) and side != burst.direction { set_aside = @end_burst() }
 

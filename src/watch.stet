@@ -11,11 +11,8 @@ type Watch {
   // The side of the real jump that's under way, if the last counted reading was part of one.
   jump: Direction?,
 }
-  claim not (@baseline.limit < 0.0)
 
 fn Watch.new(baseline: Baseline, jump: Direction? = none) -> Watch {
-  proved require not (baseline.limit < 0.0)
-
   Watch { baseline, up: Side.new(), down: Side.new(), jump }
 }
 
@@ -48,6 +45,7 @@ fn Watch.count(edit self, reading: Reading, leeway: Leeway) {
 // otherwise empty. It's inline for speed.
 inline fn Watch.add(edit self, reading: Reading, burst_tally: Tally, leeway: Leeway) -> Alarm? {
   require @has_room(), burst_tally.count() < Int.max_value()
+  proved require not (@baseline.limit < 0.0)
 
   // A reading can only take its own side's total over the limit.
   claim if result is some(alarm) {
@@ -81,6 +79,7 @@ fn Watch.alarm(
   leeway: Leeway,
 ) -> Alarm {
   require burst_tally.count() < Int.max_value(), @side(direction).run.count() > 0
+  proved require not (@baseline.limit < 0.0)
 
   claim if direction == :up { result.shift > 0.0 } else { result.shift < 0.0 }
 
