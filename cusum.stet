@@ -216,9 +216,6 @@ pub inline fn Detector.add(edit self, reading: F64?) -> Alarm? fails BadReading 
       none
     }
     :watching(screen) => {
-      // Watch.add needs this, and the prover is slow to find it from inside Screen.add.
-      prove not (screen.watch.baseline.limit < 0.0)
-
       alarm = try screen.add(Reading { position, value }, @settings, @leeway, edit @set_aside)
       match @settings.after_alarm {
         :relearn => @phase = :warming_up(Learning.new(screen.watch.baseline))

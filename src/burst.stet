@@ -61,6 +61,11 @@ inline fn Screen.add(
   leeway: Leeway,
   edit set_aside: List<Int>,
 ) -> Alarm? {
+  require @watch.has_room()
+  require if @burst is some(burst) { burst.has_room() }
+  proved require not (@watch.baseline.limit < 0.0)
+  proved require if @burst is some(burst) { identical(burst.if_real.baseline, @watch.baseline) }
+
   // Most readings leave the rule for bursts nothing to do, and skipping that call saves time.
   if settings.wild is some(wild) {
     side = settings.far_side(reading.value, @watch.baseline.level, leeway.margin)
